@@ -1,0 +1,21 @@
+// The sizes of an image, its pages and its pointers.
+must not panic
+
+pub const max_page_size = 1 << 16  // An offset in a page has to fit in a u16.
+
+pub type PointerSize = Int where it == 4 or it == 8, "must be 4 or 8"
+
+// A page is at least as large as a pointer, so that a pointer touches at most two pages.
+pub type PageSize = Int
+  where 8 <= it <= max_page_size and it.is_power_of_two(), "must be a power of two from 8 to 65536"
+
+pub data Geometry { image_size: Size, page_size: PageSize, pointer_size: PointerSize }
+
+// The last page may be short.
+pub fn Geometry.page_count(self) -> Size { @image_size.ceil_div(@page_size) }
+
+test "a short last page counts" {
+  expect Geometry { image_size: 0, page_size: 16, pointer_size: 8 }.page_count() == 0
+  expect Geometry { image_size: 32, page_size: 16, pointer_size: 8 }.page_count() == 2
+  expect Geometry { image_size: 33, page_size: 16, pointer_size: 8 }.page_count() == 3
+}
