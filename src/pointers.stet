@@ -1,0 +1,55 @@
+// The list of an image's pointers, as a user writes it: one offset on each line, in any order.
+import ./geometry { Geometry }
+import ./numbers
+
+// Each pointer is listed once, lies inside the image and shares no byte with another.
+pub type Pointers { pub readonly geometry: Geometry, pub readonly offsets: List<Size> }
+
+pub type Invalid =
+  | not_a_number(line: Int)
+  | outside(offset: u64)
+  | overlap(first: Size, second: Size)
+
+Invalid is Shown {
+  fn text(self) -> LogLine {
+    match self {
+      :not_a_number(line) => "line {line} isn't an offset, such as 4096 or 0x1000"
+      :outside(offset) => "the pointer at {offset} doesn't fit inside the image"
+      :overlap(first, second) => "the pointers at {first} and {second} overlap"
+    }
+  }
+}
+
+// Collects the offsets of a list as they arrive.
+pub type Collector { geometry: Geometry, offsets: List<Size> = [], line_count: Size = 0 }
+
+pub fn Collector.new(geometry: Geometry) -> Collector { Collector { geometry } }
+
+// A line may be blank, or end with a comment that begins with #.
+pub fn Collector.add_line(edit self, line: [u8]) {
+  @line_count += 1
+  if numbers.parse(line) is some(offset) { return @add(offset) }
+
+  text = line.cut('#').0.trim()
+  if text.is_empty() { return }
+  @add(numbers.parse(text) else fail Invalid.not_a_number(@line_count))
+}
+
+pub fn Collector.add(edit self, offset: u64) {
+  if offset > @geometry.image_size - @geometry.pointer_size { fail Invalid.outside(offset) }
+  @offsets.push(Int(offset))
+}
+
+// An offset that's listed twice is one pointer.
+pub fn Collector.finish(take self) -> Pointers {
+  var offsets = take @offsets
+  if not offsets.is_sorted() { offsets.sort_by_int(offset => offset) }
+  offsets.dedup()
+  for i in 1..offsets.size {
+    if offsets[i] - offsets[i - 1] < @geometry.pointer_size {
+      fail Invalid.overlap(offsets[i - 1], offsets[i])
+    }
+  }
+
+  Pointers { geometry: @geometry, offsets }
+}
