@@ -1,0 +1,54 @@
+fn starts_of(program: [u8], limit: Amount = 4096) -> List<u16> {
+  var layout = Layout(8)
+  decode(program, limit, edit layout)
+  layout.starts
+}
+
+fn sample() -> List<u8> {
+  var operations = List<u8>()
+  Operation { gap: 16, tail: :single }.write(3, edit operations)
+  Operation { gap: 8, tail: :run(2) }.write(3, edit operations)
+  Operation { gap: 0, tail: :stride(2, 24) }.write(3, edit operations)
+  Operation { gap: 512, tail: :bitmap([0b101, 0b1]) }.write(3, edit operations)
+  assemble([], 3, operations)
+}
+
+test "each kind of operation, worked by hand" {
+  expect sample() == [11 * 8 + 3, 4, 3, 4, 1, 5, 3, 0x81, 1, 6, 0b101, 0b1]
+  expect starts_of(sample()) == [16, 32, 40, 48, 56, 88, 120, 640, 648, 664, 712]
+}
+
+test "the first gap counts from the end of a crossing pointer" {
+  program = assemble([0xaa, 0xbb, 0xcc], 0, [2 * 2])
+  expect program == [1 * 8 + 4, 3, 0xaa, 0xbb, 0xcc, 4]
+
+  var layout = Layout(8)
+  decode(program, 16, edit layout)
+  expect layout.low_bytes == [0xaa, 0xbb, 0xcc] and layout.starts == [7]
+}
+
+test "a page with no pointers takes one byte" {
+  expect assemble([], 0, []) == [0]
+  expect starts_of([0, 0xff]).is_empty()
+}
+
+test "a program that's cut short is refused" {
+  program = sample()
+  for size in 0..program.size { expect starts_of(program[..size]) fails Malformed {} }
+
+  // Here the header is right, and an operation runs past the end that it gives.
+  cut_operations: List<List<u8>> = [[0x80], [1], [1, 1], [1, 6, 0xff]]
+  for operations in cut_operations {
+    expect starts_of(assemble([], 0, operations) + [0, 0]) fails Malformed {}
+  }
+}
+
+test "a pointer past the limit is refused" {
+  expect starts_of(sample(), limit: 713) succeeds
+  expect starts_of(sample(), limit: 712) fails Malformed {}
+}
+
+test "a crossing pointer needs bytes on both sides" {
+  expect starts_of([4, 0]) fails Malformed {}
+  expect starts_of([4, 8, 1, 2, 3, 4, 5, 6, 7, 8]) fails Malformed {}
+}
