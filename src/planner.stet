@@ -1,0 +1,161 @@
+// Chooses the shortest program for a page, by dynamic programming.
+//
+// The pointers are visited from last to first, and each learns the cheapest way to describe the
+// rest of the page if an operation starts there. Trying every end for that operation would take
+// quadratic time. But a longer operation never takes fewer bytes, so an end is only worth trying if
+// it leaves a cheaper rest than every nearer end does. Each pointer links to the next such end, and
+// those chains are short, since one operation's few bytes bound what a chain can gain.
+import ./layout { Layout }
+import ./program { Operation, UnitShift }
+
+type Kind = single | run | stride | bitmap
+
+// What's known about the pointers from one index to the end of the page.
+data Suffix {
+  cost: i32,
+  kind: Kind,       // the first operation of the cheapest program
+  end: i32,         // the index after that operation's last pointer
+  cheaper: i32,     // the next index with a lower cost
+  bitmap_key: i32,  // what a bitmap that ends before this index leads to, in bytes of the page
+  lower_key: i32,   // the next index with a lower key
+}
+
+// Returns the page's program.
+pub fn plan(layout: Layout) -> List<u8> {
+  gaps = gaps_of(layout)
+  unit_shift = largest_unit(gaps)
+  suffixes = solve(layout, gaps, unit_shift)
+
+  var operations = List<u8>(), bits = List<u8>(), at = 0
+  while at < gaps.size {
+    end = Int(suffixes[at].end)
+    tail: program.Tail = match suffixes[at].kind {
+      :single => :single
+      :run => :run(end - at - 1)
+      :stride => :stride(end - at - 1, gaps[at + 1])
+      :bitmap => {
+        fill_bitmap(layout.starts[at..end], layout.pointer_size, edit bits)
+        :bitmap(bits)
+      }
+    }
+
+    Operation { gap: gaps[at], tail }.write(unit_shift, edit operations)
+    at = end
+  }
+
+  program.assemble(layout.low_bytes, unit_shift, operations)
+}
+
+fn gaps_of(layout: Layout) -> List<u16> {
+  List.filled_by(layout.starts.size, i => {
+    free = if i == 0 { layout.crossing_size() } else { layout.starts[i - 1] + layout.pointer_size }
+    u16(layout.starts[i] - free)
+  })
+}
+
+fn largest_unit(gaps: [u16]) -> UnitShift {
+  var all_bits = u16(8)
+  for gap in gaps { all_bits |= gap }
+  all_bits.trailing_zeros()
+}
+
+// Returns a suffix for each pointer, and an empty one after them.
+fn solve(layout: Layout, gaps: [u16], unit_shift: UnitShift) -> List<Suffix> {
+  count = gaps.size
+  starts = layout.starts[..count]
+  pointer_size = layout.pointer_size
+  span_shift = 3 + pointer_size.trailing_zeros()  // One byte of a bitmap spans eight slots.
+  nowhere = i32(count + 1)
+  var suffixes = List.filled(count + 1, Suffix {
+    cost: 0,
+    kind: :single,
+    end: 0,
+    cheaper: nowhere,
+    bitmap_key: 0,
+    lower_key: nowhere,
+  })
+
+  // How far a stride and a bitmap can reach from the current pointer.
+  var stride_reach = count, bitmap_reach = count
+  for at in reverse 0..count {
+    next = at + 1
+    key = i32(starts[at]) + (suffixes[next].cost << span_shift)
+    var lower_key = next + 1
+    while lower_key <= count and suffixes[lower_key].bitmap_key >= key {
+      lower_key = suffixes[lower_key].lower_key
+    }
+
+    suffixes[next].bitmap_key = key
+    suffixes[next].lower_key = i32(lower_key)
+
+    var best = Choice { cost: suffixes[next].cost, kind: :single, end: next }
+    if next < count {
+      gap = Int(gaps[next])
+      if next + 1 < count and gaps[next + 1] != gap { stride_reach = next + 1 }
+      if gap == 0 {
+        best.try_repeats(suffixes, at, stride_reach, :run, 0)
+      } else {
+        best.try_repeats(suffixes, at, stride_reach, :stride, varint_size(gap >> unit_shift))
+      }
+
+      if gap & (pointer_size - 1) != 0 { bitmap_reach = next }
+      var end = lower_key
+      while end <= bitmap_reach {
+        size = (Int(starts[end - 1] - starts[at]) + (1 << span_shift) - 1) >> span_shift
+        best.consider(tag_size(size) + size + suffixes[end].cost, :bitmap, end)
+        end = suffixes[end].lower_key
+      }
+    }
+
+    cost = best.cost + varint_size((Int(gaps[at]) >> unit_shift) * 2)
+    var cheaper = next
+    while cheaper <= count and suffixes[cheaper].cost >= cost {
+      cheaper = suffixes[cheaper].cheaper
+    }
+
+    edit suffix = suffixes[at]
+    (suffix.cost, suffix.cheaper) = (i32(cost), i32(cheaper))
+    (suffix.kind, suffix.end) = (best.kind, i32(best.end))
+  }
+
+  suffixes
+}
+
+// The best tail so far for an operation. Its cost includes the rest of the page.
+data Choice { cost: Int, kind: Kind, end: Int }
+
+inline fn Choice.consider(edit self, cost: Int, kind: Kind, end: Int) {
+  if cost < @cost { self = Choice { cost, kind, end } }
+}
+
+// Tries a tail that holds a count of pointers and `extra` bytes more, at each end up to `reach`.
+inline fn Choice.try_repeats(
+  edit self,
+  suffixes: [Suffix],
+  at: Int,
+  reach: Int,
+  kind: Kind,
+  extra: Int,
+) {
+  var end = Int(suffixes[at + 1].cheaper)
+  while end <= reach {
+    @consider(tag_size(end - at - 1) + extra + suffixes[end].cost, kind, end)
+    end = suffixes[end].cheaper
+  }
+}
+
+// No number in a program needs more than three bytes.
+fn varint_size(n: Int) -> Int { 1 + Int(n >= 1 << 7) + Int(n >= 1 << 14) }
+
+fn tag_size(count: Int) -> Int { varint_size((count - 1) * 4) }
+
+// Sets a bit for each pointer but the first.
+fn fill_bitmap(starts: [u16], pointer_size: Int, edit bits: List<u8>) {
+  slot_shift = pointer_size.trailing_zeros()
+  bits.clear()
+  for start in starts[1..] {
+    slot = (Int(start - starts[0]) >> slot_shift) - 1
+    while bits.size <= slot / 8 { bits.push(0) }
+    bits[slot / 8] |= u8(1) << (slot % 8)
+  }
+}

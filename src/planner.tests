@@ -1,0 +1,117 @@
+import leb128
+import random
+import ./geometry { PointerSize }
+
+fn layout_with(pointer_size: PointerSize, gaps: [Int], low_bytes: [u8] = []) -> Layout {
+  var layout = Layout(pointer_size)
+  layout.restart(low_bytes)
+  for gap in gaps {
+    if layout.end + gap < 65536 { layout.add(layout.end + gap) }
+  }
+
+  layout
+}
+
+// Returns a page with stretches of several textures, so that each kind of operation has its place.
+fn mixed_gaps(seed: u64, pointer_size: Int) -> List<Int> {
+  var rng = random.new(seed), gaps = List<Int>()
+  is_aligned = rng.below(3) > 0
+  for _ in 0..rng.below(6) {
+    length = 1 + rng.below(if rng.below(3) == 0 { 70 } else { 8 })
+    spread = [1, 2, 4, 12, 200][rng.below(5)]
+    unit = if is_aligned or rng.below(2) == 0 { pointer_size } else { 1 + rng.below(4) }
+    same = rng.below(spread) * unit
+    is_even = rng.below(3) == 0
+    for _ in 0..length {
+      gaps.push(if is_even { same } else { rng.below(spread) * unit })
+    }
+  }
+
+  gaps
+}
+
+fn written_size(n: Int) -> Int {
+  var out = List<u8>()
+  leb128.put(edit out, u64(n))
+  out.size
+}
+
+// Tries every operation on every range of pointers, in every unit, and returns the fewest bytes
+// that the operations can take.
+fn fewest_bytes(layout: Layout) -> Int {
+  size = layout.pointer_size
+  starts = layout.starts.map(start => Int(start))
+  gaps = List.filled_by(starts.size, i => {
+    starts[i] - if i == 0 { layout.crossing_size() } else { starts[i - 1] + size }
+  })
+
+  var fewest = Int.max_value()
+  for unit in [1, 2, 4, 8] {
+    if gaps.any(gap => gap % unit != 0) { continue }
+    var best = List.filled(gaps.size + 1, 1 << 30)
+    best[0] = 0
+    for first in 0..gaps.size {
+      head = best[first] + written_size(gaps[first] / unit * 2 + 1)
+      best[first + 1] = min(best[first + 1], head)
+      var is_even = true, is_aligned = true
+      for last in first + 1..gaps.size {
+        is_even = is_even and gaps[last] == gaps[first + 1]
+        is_aligned = is_aligned and gaps[last] % size == 0
+        if is_even {
+          stride = if gaps[last] == 0 { 0 } else { written_size(gaps[last] / unit) }
+          best[last + 1] = min(best[last + 1], head + written_size((last - first - 1) * 4) + stride)
+        }
+
+        if is_aligned {
+          bytes = ((starts[last] - starts[first]) / size).ceil_div(8)
+          best[last + 1] = min(best[last + 1], head + written_size((bytes - 1) * 4) + bytes)
+        }
+      }
+    }
+
+    fewest = min(fewest, best[gaps.size])
+  }
+
+  fewest
+}
+
+fn operations_size(planned: [u8]) -> Int {
+  var at = 0
+  Int((leb128.read(planned, edit at) else panic("a program has a header")) / 8)
+}
+
+fn expect_round_trip(layout: Layout, planned: [u8]) {
+  var decoded = Layout(layout.pointer_size)
+  program.decode(planned, 65536, edit decoded)
+  expect decoded == layout
+}
+
+test "each texture gets its own kind of operation" {
+  expect plan(layout_with(8, [])) == [3]
+  expect plan(layout_with(8, [16, 80])) == [2 * 8 + 3, 4, 20]
+  expect plan(layout_with(8, [0].repeat(10))) == [2 * 8 + 3, 1, 8 * 4]
+  expect plan(layout_with(8, [40].repeat(10))) == [3 * 8 + 3, 11, 8 * 4 + 1, 5]
+  expect plan(layout_with(8, [0, 0, 8, 0, 16, 0])) == [3 * 8 + 3, 1, 2, 0b1100_1101]
+}
+
+test "a plan describes its page, and no plan is shorter" (
+  seed: u64,
+  pointer_size: PointerSize,
+  is_crossed: Bool,
+) {
+  low_bytes: List<u8> = if is_crossed { [1, 2, 3] } else { [] }
+  layout = layout_with(pointer_size, mixed_gaps(seed, pointer_size), low_bytes)
+  planned = plan(layout)
+  expect_round_trip(layout, planned)
+  expect operations_size(planned) == fewest_bytes(layout)
+}
+
+test "the largest page, when it's full or nearly empty" {
+  full = layout_with(4, [0].repeat(16384))
+  expect operations_size(plan(full)) == 4
+  expect_round_trip(full, plan(full))
+
+  lonely = layout_with(8, [65535])
+  expect operations_size(plan(lonely)) == 3
+  expect_round_trip(lonely, plan(lonely))
+}
