@@ -14,6 +14,12 @@ pub data Geometry { image_size: Size, page_size: PageSize, pointer_size: Pointer
 // The last page may be short.
 pub fn Geometry.page_count(self) -> Size { @image_size.ceil_div(@page_size) }
 
+pub fn Geometry.page_length(self, page: Size) -> Size {
+  require page < @page_count()
+
+  min(@page_size, @image_size - page * @page_size)
+}
+
 test "a short last page counts" {
   expect Geometry { image_size: 0, page_size: 16, pointer_size: 8 }.page_count() == 0
   expect Geometry { image_size: 32, page_size: 16, pointer_size: 8 }.page_count() == 2

@@ -1,4 +1,4 @@
-// A page's layout as a short program.
+// A page's layout as a short program. FORMAT.md describes the bytes.
 //
 // Pointers are placed by their gaps. A gap is the number of bytes between the end of one pointer
 // and the start of the next, so no program can make two pointers overlap.

@@ -1,0 +1,43 @@
+# The table's format
+
+Numbers are little-endian. A *varint* is an unsigned LEB128 number.
+
+| Size | Field |
+|-|-|
+| 4 | `RELO` |
+| 1 | the format's version, 1 |
+| 1 | the pointer size, 4 or 8 |
+| 1 | the page size's logarithm, from 3 to 16 |
+| 1 | the size of an entry point, from 1 to 8 |
+| varint | the image's size |
+| varint | the address that the image was built for |
+| an entry point for each page | where the page's program begins, counted from the first program |
+| the rest | the programs. Pages that have the same layout share one |
+| 4 | the CRC-32C of all the bytes above |
+
+## A program
+
+A program places the pointers that start in one page, in order. A *gap* is the distance from the end
+of one pointer to the start of the next. The first is counted from the start of the page, or from
+the end of a pointer that crosses into it.
+
+| Size | Field |
+|-|-|
+| varint | `size << 3 \| crossing << 2 \| unit`. The program's gaps are multiples of `1 << unit` bytes, and are written divided by that |
+| 1 + n, if `crossing` | n, and then the n original low bytes of the pointer that crosses into this page |
+| `size` | the operations |
+
+An operation begins with the varint `gap << 1 | more`, which places one pointer. If `more` is set,
+the varint `(count - 1) << 2 | kind` follows:
+
+| Kind | Then | It goes on to place |
+|-|-|-|
+| 0, a run | nothing | `count` pointers with no gaps |
+| 1, a stride | a gap, as a varint | `count` pointers with that gap before each |
+| 2, a bitmap | `count` bytes | a pointer for each bit that's set. Bit 0 is the pointer-sized slot just after the first pointer |
+
+## A pointer that crosses a boundary
+
+Its first page adds the distance to the low bytes, and drops the carry. Its second page puts the
+saved low bytes under its own high bytes, adds the distance, and writes back only the high bytes. So
+neither page reads the other, and their order doesn't matter.

@@ -1,0 +1,53 @@
+// Pages 0 and 1 share a program, which has one pointer at offset 8.
+fn sample(image_size: Size = 36, entry_points: List<Size> = [0, 0, 2]) -> List<u8> {
+  geometry = Geometry { image_size, page_size: 16, pointer_size: 8 }
+  write(Contents { geometry, base: 0x1000, entry_points, programs: [11, 2, 0, 4, 1, 0xaa] })
+}
+
+fn starts_by_page(bytes: [u8]) -> List<List<u16>> {
+  table = read(bytes)
+  var layout = Layout(table.geometry.pointer_size), pages = List<List<u16>>()
+  for page in 0..table.geometry.page_count() {
+    table.decode_page(page, edit layout)
+    pages.push(layout.starts)
+  }
+
+  pages
+}
+
+test "the format, worked by hand" {
+  bytes = sample()
+  expect bytes.starts_with("RELO")
+  expect bytes[4..bytes.size - 4] == [1, 8, 4, 1, 36, 0x80, 0x20, 0, 0, 2, 11, 2, 0, 4, 1, 0xaa]
+  expect read(bytes).base == 0x1000
+  expect starts_by_page(bytes) == [[8], [8], []]
+}
+
+test "entry points grow with the programs" {
+  geometry = Geometry { image_size: 32, page_size: 16, pointer_size: 8 }
+  programs = List.filled(70_000, u8(0)) + [11, 2]
+  bytes = write(Contents { geometry, base: 0, entry_points: [70_000, 0], programs })
+  expect read(bytes).entry_size == 3
+  expect starts_by_page(bytes) == [[8], []]
+}
+
+test "a flipped bit or a missing end is noticed" {
+  bytes = sample()
+  for size in 0..bytes.size { expect read(bytes[..size]) fails _ }
+  for bit in 0..bytes.size * 8 {
+    var flipped = copy bytes
+    flipped[bit / 8] ^= u8(1) << (bit % 8)
+    expect read(flipped) fails _
+  }
+
+  expect read("hello") fails :not_a_table
+  expect read("RELO22222") fails :unknown_version('2')
+}
+
+test "a table with a good checksum still can't reach outside the image" {
+  expect starts_by_page(sample(31, [0, 0])) fails :damaged     // The last pointer doesn't fit.
+  expect starts_by_page(sample(36, [2, 2, 3])) fails :damaged  // Nor does a crossing one's end.
+  expect starts_by_page(sample(36, [3, 2, 2])) fails :damaged  // Nothing can cross into page 0.
+  expect starts_by_page(sample(36, [0, 0, 6])) fails :damaged
+  expect read(sample(1 << 50)) fails :damaged
+}
