@@ -1,0 +1,33 @@
+import random
+import ./geometry { Geometry, PointerSize }
+import ./samples { Sample }
+
+// Moves the pages in a shuffled order. Each gets a new Mover, which sees only that page's bytes.
+fn expect_every_page_moves(sample: Sample, base: u64, address: u64, seed: u64) {
+  bytes = sample.pack(base)
+  table = table_file.read(bytes)
+  expected = sample.moved_by(address -% base)
+  var image = copy sample.image, pages = List.filled_by(table.geometry.page_count(), i => i)
+  var rng = random.new(seed)
+  rng.shuffle(edit pages)
+  for page in pages {
+    var mover = Mover(table, address)
+    start = page * table.geometry.page_size
+    mover.move_page(page, edit image[start..min(start + table.geometry.page_size, image.size)])
+  }
+
+  expect image == expected
+}
+
+test "pages that are moved in any order match the model" (seed: u64, base: u64, address: u64) {
+  expect_every_page_moves(samples.generated(seed), base, address, seed)
+}
+
+test "every pair of pointers in a small image" (pointer_size: PointerSize, address: u64) {
+  geometry = Geometry { image_size: 21, page_size: 8, pointer_size }
+  for first in 0..=21 - pointer_size {
+    for second in first + pointer_size..=21 - pointer_size {
+      expect_every_page_moves(Sample(geometry, [first, second]), 0, address, u64(second))
+    }
+  }
+}

@@ -1,0 +1,58 @@
+// Builds the table for an image, which it's shown a page at a time.
+import parallel
+import ./layout { Layout }
+import ./planner
+import ./pointers { Pointers }
+import ./table_file
+
+pub type Packer {
+  pointers: Pointers,
+  next_pointer: Size = 0,
+  // The next page's layout, which so far has only the pointer that crosses into it.
+  layout: Layout,
+  // A long array of records repeats a few layouts, and each is planned and stored only once.
+  layout_numbers: Map<Layout, Size> = Map(),
+  page_layouts: List<Size> = [],
+}
+
+pub fn Packer.new(take pointers: Pointers) -> Packer {
+  Packer { layout: Layout(pointers.geometry.pointer_size), pointers }
+}
+
+// Takes the bytes of the next page.
+pub fn Packer.add_page(edit self, bytes: [u8]) {
+  require @page_layouts.size < @pointers.geometry.page_count()
+  require bytes.size == @pointers.geometry.page_length(@page_layouts.size)
+
+  page_start = @page_layouts.size * @pointers.geometry.page_size
+  for offset in @pointers.offsets[@next_pointer..] {
+    if offset >= page_start + bytes.size { break }
+    @layout.add(offset - page_start)
+  }
+
+  @next_pointer += @layout.starts.size
+  new_number = @layout_numbers.size
+  @page_layouts.push(@layout_numbers.get_or_insert(@layout, new_number))
+
+  crosses_out = @layout.end > bytes.size
+  @layout.restart(if crosses_out { bytes[@layout.end - @layout.pointer_size..] } else { [] })
+}
+
+// Returns the table, for an image that was built to be loaded at `base`.
+pub fn Packer.finish(take self, base: u64) -> List<u8> {
+  require @page_layouts.size == @pointers.geometry.page_count()
+
+  var programs = List<u8>(), program_offsets = List<Size>()
+  for program in parallel.map(@layout_numbers.keys(), layout => planner.plan(layout)) {
+    program_offsets.push(programs.size)
+    programs.extend(program)
+  }
+
+  entry_points = @page_layouts.map(number => program_offsets[number])
+  table_file.write(table_file.Contents {
+    geometry: @pointers.geometry,
+    base,
+    entry_points,
+    programs,
+  })
+}

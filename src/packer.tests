@@ -1,0 +1,16 @@
+import ./geometry { Geometry }
+import ./samples { Sample }
+
+test "pages with the same layout share a program" {
+  size_with = [16, 32].map(page_count => {
+    geometry = Geometry { image_size: page_count * 64, page_size: 64, pointer_size: 8 }
+    Sample(geometry, List.filled_by(page_count * 2, i => i * 32)).pack().size
+  })
+
+  expect size_with[1] - size_with[0] == 16  // Each page adds only its entry point.
+}
+
+test "an empty image has a table" {
+  bytes = Sample(Geometry { image_size: 0, page_size: 64, pointer_size: 8 }, []).pack()
+  expect table_file.read(bytes).geometry.page_count() == 0
+}

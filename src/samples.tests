@@ -1,0 +1,65 @@
+// Images for the tests, and a plain way to move one.
+import random
+import ./geometry { Geometry }
+import ./packer { Packer }
+import ./pointers
+
+pub data Sample { geometry: Geometry, image: List<u8>, offsets: List<Int> }
+
+// Half of the bytes are 0xff, so that carries travel a long way.
+pub fn Sample.new(geometry: Geometry, offsets: [Int]) -> Sample {
+  var rng = random.new(u64(geometry.image_size))
+  image = List.filled_by(geometry.image_size, _ => u8(min(255, rng.below(512))))
+  Sample { geometry, image, offsets: offsets.list() }
+}
+
+// Returns an image of record arrays, both aligned and packed, among scattered pointers and holes.
+pub fn generated(seed: u64) -> Sample {
+  var rng = random.new(seed), offsets = List<Int>(), end = 0
+  pointer_size = [4, 8][rng.below(2)]
+  page_size = [8, 16, 64, 256, 1024][rng.below(5)]
+  records = List.filled_by(3, _ => {
+    unit = [1, pointer_size, pointer_size][rng.below(3)]
+    List.filled_by(1 + rng.below(5), _ => rng.below(5) * unit)
+  })
+
+  for _ in 0..rng.below(7) {
+    gaps = match rng.below(4) {
+      0 => List.filled_by(rng.below(20), _ => rng.below(4) * pointer_size)
+      1 => List.filled_by(rng.below(4), _ => rng.below(300))
+      else => records[rng.below(3)].repeat(rng.below(30))
+    }
+
+    for gap in gaps {
+      offsets.push(end + gap)
+      end += gap + pointer_size
+    }
+  }
+
+  image_size = end + [0, 1, 300][rng.below(3)]
+  Sample(Geometry { image_size, page_size, pointer_size }, offsets)
+}
+
+pub fn Sample.pack(self, base: u64 = 0) -> List<u8> {
+  var collector = pointers.Collector(@geometry)
+  for offset in @offsets { collector.add(u64(offset)) }
+
+  var packer = Packer(collector.finish())
+  for page in @image.chunks(@geometry.page_size) { packer.add_page(page) }
+  packer.finish(base)
+}
+
+// The model: long addition on each listed pointer, which knows nothing of pages or tables.
+pub fn Sample.moved_by(self, distance: u64) -> List<u8> {
+  var moved = copy @image
+  for offset in @offsets {
+    var carry = 0
+    for i in 0..@geometry.pointer_size {
+      sum = Int(@image[offset + i]) + Int(distance.le_bytes()[i]) + carry
+      moved[offset + i] = u8(sum % 256)
+      carry = sum / 256
+    }
+  }
+
+  moved
+}
