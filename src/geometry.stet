@@ -20,6 +20,10 @@ pub fn Geometry.page_length(self, page: Size) -> Size {
   min(@page_size, @image_size - page * @page_size)
 }
 
+pub fn can_hold(pointer_size: PointerSize, address: u64) -> Bool {
+  pointer_size == 8 or address <= u32.max_value()
+}
+
 test "a short last page counts" {
   expect Geometry { image_size: 0, page_size: 16, pointer_size: 8 }.page_count() == 0
   expect Geometry { image_size: 32, page_size: 16, pointer_size: 8 }.page_count() == 2

@@ -9,6 +9,17 @@ pub fn parse(text: [u8]) -> u64? {
   }
 }
 
+pub data Address { value: u64 }
+
+pub Address is Shown {
+  fn text(self) -> Text { "0x{@value.hex(1)}" }
+}
+
+pub Address is FromText {
+  misfit = "must be an address, such as 4096 or 0x1000"
+  fn read(text: Str) -> Address? { Address { value: try parse(text) } }
+}
+
 test parse {
   "4096"                => 4096
   "010"                 => 10
