@@ -3,23 +3,34 @@ import cli
 import io
 import ./geometry { Geometry }
 import ./layout { Layout }
+import ./mover { Mover }
 import ./numbers { Address }
 import ./options { Command }
 import ./packer { Packer }
+import ./pages { Pages }
 import ./pointers
-import ./table_file
+import ./table_file { Table }
 
 // A whole number of pages of any size, which is small enough to stay in the processor's cache.
 const chunk_size = 4 * geometry.max_page_size
 
-type Misuse = address_too_wide | output_is_input
+type Misuse = address_too_wide | no_such_page(Size) | output_is_input
 
 Misuse is Shown {
   fn text(self) -> LogLine {
     match self {
       :address_too_wide => "the address doesn't fit in a 4-byte pointer"
+      :no_such_page(page) => "the image has no page {page}"
       :output_is_input => "--out would overwrite an input"
     }
+  }
+}
+
+type WrongSize { expected: Size, actual: Size }
+
+WrongSize is Shown {
+  fn text(self) -> LogLine {
+    "the image has {@actual} bytes, but the table is for one of {@expected}"
   }
 }
 
@@ -39,6 +50,7 @@ fn main() -> u8 {
 fn run(command: Command) {
   match command {
     :pack(image, list, settings) => pack(image.path(), list.path(), settings)
+    :move(image, table, settings) => move(image.path(), table.path(), settings)
     :list(table) => list_pointers(table.path())
   }
 }
@@ -71,6 +83,30 @@ fn pack(image_path: Path, list_path: Path?, settings: options.Pack) {
   io.save_or_print(settings.out.path(), add => add(table))
 }
 
+fn move(image_path: Path, table_path: Path, settings: options.Move) {
+  check_not_input(settings.out.path(), image_path)
+  check_not_input(settings.out.path(), table_path)
+  bytes = io.read(table_path)
+  table = table_file.read(bytes)
+  shape = table.geometry
+  check_address(settings.to, shape.pointer_size)
+  chosen = chosen_pages(settings.pages, shape)
+  var mover = Mover(table, settings.to.value, chosen)
+
+  written = if settings.extract { chosen } else { Pages.all(shape.page_count()) }
+  image = io.open(image_path)
+  io.save_or_print(settings.out.path(), add => image.fail_if_changed(() => {
+    check_size(image.size(), table)
+    for range in written.ranges {
+      end = min((range.last + 1) * shape.page_size, shape.image_size)
+      each_chunk(image, range.first * shape.page_size, end, (offset, edit chunk) => {
+        mover.move_chunk(offset, edit chunk)
+        add(chunk)
+      })
+    }
+  }))
+}
+
 fn list_pointers(table_path: Path) {
   bytes = io.read(table_path)
   table = table_file.read(bytes)
@@ -83,6 +119,21 @@ fn list_pointers(table_path: Path) {
       add(lines)
     }
   })
+}
+
+fn chosen_pages(named: Pages?, shape: Geometry) -> Pages {
+  chosen = named else Pages.all(shape.page_count())
+  if chosen.ranges.last() is some(range) and range.last >= shape.page_count() {
+    fail Misuse.no_such_page(range.last)
+  }
+
+  chosen
+}
+
+fn check_size(image_size: Size, table: Table) {
+  if image_size != table.geometry.image_size {
+    fail WrongSize { expected: table.geometry.image_size, actual: image_size }
+  }
 }
 
 fn check_address(address: Address, pointer_size: geometry.PointerSize) {

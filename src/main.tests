@@ -63,3 +63,63 @@ test "pack refuses what it can't describe, and leaves the files alone" with scen
     expect run_command("list image") == refusal(1, "it isn't a relocation table")
   })
 }
+
+test "moving the whole image matches the model" (seed: u64, address: u32) with scenarios {
+  sample = samples.generated(seed)
+  with_sample(sample, () => {
+    expect run_command("move image table --to {address} -o moved") == CommandResult {}
+    expect read_file_bytes("moved") == sample.moved_by(u64(address) -% 0x1000)
+    expect read_file_bytes("image") == sample.image
+  })
+}
+
+test "pages that are moved by separate runs, in any order, match the model" with scenarios {
+  sample = small_sample()
+  expected = sample.moved_by(0x7fff_ffff)
+  order = each([0, 1, 2], [0, 2, 1], [1, 0, 2], [1, 2, 0], [2, 0, 1], [2, 1, 0])
+  with_sample(sample, () => {
+    var image = copy sample.image
+    for page in order {
+      expect run_command("move image table --to 0x80000fff --pages {page},{page} -o moved")
+        == CommandResult {}
+
+      // Only that page's bytes have changed.
+      for at in page * 16..min(page * 16 + 16, image.size) { image[at] = expected[at] }
+      expect read_file_bytes("moved") == image
+      write_file("image", image)
+    }
+
+    expect image == expected
+  })
+}
+
+test "--extract writes just the chosen pages, in order" with scenarios {
+  sample = small_sample()
+  expected = sample.moved_by(0x7fff_ffff)
+  with_sample(sample, () => {
+    command = "move image table --to 0x80000fff --extract -o part"
+    expect run_command("{command} --pages 1") == CommandResult {}
+    expect read_file_bytes("part") == expected[16..32].list()
+    expect run_command("{command} --pages 2,0") == CommandResult {}
+    expect read_file_bytes("part") == expected[..16] + expected[32..]
+  })
+}
+
+test "move refuses what doesn't match the table, and writes nothing" with scenarios {
+  sample = Sample(Geometry { image_size: 45, page_size: 16, pointer_size: 4 }, [14])
+  with_sample(sample, () => {
+    expect run_command("move image table --to 0 --pages 1-3 -o moved")
+      == refusal(2, "the image has no page 3")
+    expect run_command("move image table --to 0x100000000 -o moved")
+      == refusal(2, "the address doesn't fit in a 4-byte pointer")
+    expect run_command("move image table --to 0 -o table")
+      == refusal(2, "--out would overwrite an input")
+    expect run_command("move pointers table --to 0 -o moved")
+      == refusal(1, "the image has 3 bytes, but the table is for one of 45")
+
+    table = read_file_bytes("table") else panic("pack wrote it")
+    write_file("table", table[..table.size - 1])
+    expect run_command("move image table --to 0 -o moved") == refusal(1, "the table is damaged")
+    expect read_file_bytes("moved") is none
+  })
+}

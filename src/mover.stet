@@ -1,17 +1,32 @@
 // Moves an image's pages to a new address, each on its own.
-must not panic
-
 import ./layout { Layout }
+import ./pages { Pages }
 import ./table_file { Table }
 
-pub type Mover { table: Table, distance: u64, layout: Layout }
+pub type Mover { table: Table, chosen: Pages, distance: u64, layout: Layout }
 
-pub fn Mover.new(table: Table, address: u64) -> Mover {
-  Mover { table, distance: address -% table.base, layout: Layout(table.geometry.pointer_size) }
+pub fn Mover.new(table: Table, address: u64, take chosen: Pages) -> Mover {
+  Mover {
+    table,
+    chosen,
+    distance: address -% table.base,
+    layout: Layout(table.geometry.pointer_size),
+  }
+}
+
+// Adjusts the chosen pages among some whole ones, which begin at an offset in the image.
+pub fn Mover.move_chunk(edit self, offset: Size, edit chunk: [u8]) {
+  page_size = @table.geometry.page_size
+  for at in 0..chunk.size by page_size {
+    page = (offset + at) / page_size
+    if @chosen.has(page) {
+      @move_page(page, edit chunk[at..min(at + page_size, chunk.size)])
+    }
+  }
 }
 
 // Adjusts the bytes of one page. If it fails, they're as they were.
-pub fn Mover.move_page(edit self, page: Size, edit bytes: [u8]) {
+fn Mover.move_page(edit self, page: Size, edit bytes: [u8]) {
   require page < @table.geometry.page_count()
   require bytes.size == @table.geometry.page_length(page)
 

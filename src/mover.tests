@@ -11,9 +11,9 @@ fn expect_every_page_moves(sample: Sample, base: u64, address: u64, seed: u64) {
   var rng = random.new(seed)
   rng.shuffle(edit pages)
   for page in pages {
-    var mover = Mover(table, address)
+    var mover = Mover(table, address, Pages.all(table.geometry.page_count()))
     start = page * table.geometry.page_size
-    mover.move_page(page, edit image[start..min(start + table.geometry.page_size, image.size)])
+    mover.move_chunk(start, edit image[start..min(start + table.geometry.page_size, image.size)])
   }
 
   expect image == expected

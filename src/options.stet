@@ -2,11 +2,13 @@
 import cli
 import ./geometry { PageSize, PointerSize }
 import ./numbers { Address }
+import ./pages { Pages }
 
 // Describes where an image's pointers lie in a compact table, and uses that to move the image.
 pub type Command =
   | pack(image: cli.File, pointers: cli.FileOrDash, Pack)  // make a table from a list of offsets
-  | list(table: cli.File)                                  // print the offsets in a table
+  | move(image: cli.File, table: cli.File, Move)  // adjust the image's pointers for a new address
+  | list(table: cli.File)  // print the offsets in a table
 
 pub data Pack {
   out: cli.File,                         // where to write the table
@@ -15,5 +17,16 @@ pub data Pack {
   page_size: PageSize = 4096,            // a power of two from 8 to 65536
 }
 
+pub data Move {
+  to: Address,    // the address that the image will be loaded at
+  out: cli.File,  // where to write the result
+  pages: Pages?,  // move only these pages, such as 0,4-7
+  extract: Bool,  // read and write only the pages that are moved
+}
+
 pub Command is cli.Cli
 Pack is cli.Cli { out as "-o --out TABLE", base as "--base ADDRESS" }
+
+Move is cli.Cli {
+  to as "--to ADDRESS", out as "-o --out FILE", pages as "--pages LIST"
+}
