@@ -9,9 +9,11 @@ Numbers are little-endian. A *varint* is an unsigned LEB128 number.
 | 1 | the pointer size, 4 or 8 |
 | 1 | the page size's logarithm, from 3 to 16 |
 | 1 | the size of an entry point, from 1 to 8 |
+| 1 | 1 if there are page checksums, or else 0 |
 | varint | the image's size |
 | varint | the address that the image was built for |
 | an entry point for each page | where the page's program begins, counted from the first program |
+| 4 for each page, or nothing | the CRC-32C of the page's bytes before any move |
 | the rest | the programs. Pages that have the same layout share one |
 | 4 | the CRC-32C of all the bytes above |
 

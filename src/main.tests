@@ -123,3 +123,23 @@ test "move refuses what doesn't match the table, and writes nothing" with scenar
     expect read_file_bytes("moved") is none
   })
 }
+
+test "a page can't be moved twice, unless the table has no checksums" with scenarios {
+  sample = small_sample()
+  with_sample(sample, () => {
+    expect run_command("move image table --to 0x2000 --pages 1 -o once") == CommandResult {}
+    expect run_command("move once table --to 0x2000 -o twice") == refusal(
+      1,
+      "page 1 has been moved already, or isn't from the image that the table was made for",
+    )
+    expect read_file_bytes("twice") is none
+
+    expect run_command("pack image pointers --page-size 16 --no-checksums -o bare")
+      == CommandResult {}
+    write_file("patched", sample.image[..8] + [0] + sample.image[9..])
+    expect run_command("move patched table --to 0x2000 -o moved").exit_code == 1
+    expect run_command("move patched bare --to 0x2000 -o moved") == CommandResult {}
+    expected = sample.moved_by(0x2000)
+    expect read_file_bytes("moved") == expected[..8] + [0] + expected[9..]
+  })
+}

@@ -5,6 +5,14 @@ import ./table_file { Table }
 
 pub type Mover { table: Table, chosen: Pages, distance: u64, layout: Layout }
 
+pub data PageChanged { page: Size }
+
+PageChanged is Shown {
+  fn text(self) -> LogLine {
+    "page {@page} has been moved already, or isn't from the image that the table was made for"
+  }
+}
+
 pub fn Mover.new(table: Table, address: u64, take chosen: Pages) -> Mover {
   Mover {
     table,
@@ -30,6 +38,7 @@ fn Mover.move_page(edit self, page: Size, edit bytes: [u8]) {
   require page < @table.geometry.page_count()
   require bytes.size == @table.geometry.page_length(page)
 
+  if @table.has_changed(page, bytes) { fail PageChanged { page } }
   @table.decode_page(page, edit @layout)
   @layout.relocate(edit bytes, @distance)
 }

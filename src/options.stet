@@ -11,10 +11,11 @@ pub type Command =
   | list(table: cli.File)  // print the offsets in a table
 
 pub data Pack {
-  out: cli.File,                         // where to write the table
+  out: cli.File,  // where to write the table
   base: Address = Address { value: 0 },  // the address that the image was built for
-  pointer_size: PointerSize = 8,         // 4 or 8
-  page_size: PageSize = 4096,            // a power of two from 8 to 65536
+  pointer_size: PointerSize = 8,  // 4 or 8
+  page_size: PageSize = 4096,  // a power of two from 8 to 65536
+  no_checksums: Bool,  // save 4 bytes a page, and trust that no page is moved twice
 }
 
 pub data Move {

@@ -13,16 +13,20 @@ pub type Packer {
   // A long array of records repeats a few layouts, and each is planned and stored only once.
   layout_numbers: Map<Layout, Size> = Map(),
   page_layouts: List<Size> = [],
+  checksums: List<u32>?,
 }
 
-pub fn Packer.new(take pointers: Pointers) -> Packer {
-  Packer { layout: Layout(pointers.geometry.pointer_size), pointers }
+pub fn Packer.new(take pointers: Pointers, has_checksums: Bool) -> Packer {
+  checksums: List<u32>? = if has_checksums { [] } else { none }
+  Packer { layout: Layout(pointers.geometry.pointer_size), pointers, checksums }
 }
 
 // Takes the bytes of the next page.
 pub fn Packer.add_page(edit self, bytes: [u8]) {
   require @page_layouts.size < @pointers.geometry.page_count()
   require bytes.size == @pointers.geometry.page_length(@page_layouts.size)
+
+  if edit @checksums is some(checksums) { checksums.push(table_file.page_checksum(bytes)) }
 
   page_start = @page_layouts.size * @pointers.geometry.page_size
   for offset in @pointers.offsets[@next_pointer..] {
@@ -53,6 +57,7 @@ pub fn Packer.finish(take self, base: u64) -> List<u8> {
     geometry: @pointers.geometry,
     base,
     entry_points,
+    checksums: @checksums,
     programs,
   })
 }

@@ -4,7 +4,7 @@ import ./samples { Sample }
 test "pages with the same layout share a program" {
   size_with = [16, 32].map(page_count => {
     geometry = Geometry { image_size: page_count * 64, page_size: 64, pointer_size: 8 }
-    Sample(geometry, List.filled_by(page_count * 2, i => i * 32)).pack().size
+    Sample(geometry, List.filled_by(page_count * 2, i => i * 32)).pack(has_checksums: false).size
   })
 
   expect size_with[1] - size_with[0] == 16  // Each page adds only its entry point.

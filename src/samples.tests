@@ -40,11 +40,11 @@ pub fn generated(seed: u64) -> Sample {
   Sample(Geometry { image_size, page_size, pointer_size }, offsets)
 }
 
-pub fn Sample.pack(self, base: u64 = 0) -> List<u8> {
+pub fn Sample.pack(self, base: u64 = 0, has_checksums: Bool = true) -> List<u8> {
   var collector = pointers.Collector(@geometry)
   for offset in @offsets { collector.add(u64(offset)) }
 
-  var packer = Packer(collector.finish())
+  var packer = Packer(collector.finish(), has_checksums)
   for page in @image.chunks(@geometry.page_size) { packer.add_page(page) }
   packer.finish(base)
 }

@@ -27,7 +27,13 @@ Unreadable is Shown {
 }
 
 // All that goes into a table. Each entry point is an offset in `programs`.
-pub data Contents { geometry: Geometry, base: u64, entry_points: List<Size>, programs: List<u8> }
+pub data Contents {
+  geometry: Geometry,
+  base: u64,
+  entry_points: List<Size>,
+  checksums: List<u32>? = none,
+  programs: List<u8>,
+}
 
 pub fn write(contents: Contents) -> List<u8> {
   geometry = contents.geometry
@@ -39,11 +45,16 @@ pub fn write(contents: Contents) -> List<u8> {
     u8(geometry.pointer_size),
     u8(geometry.page_size.trailing_zeros()),
     u8(entry_size),
+    u8(Int(contents.checksums is not none)),
   ])
 
   leb128.put(edit out, u64(geometry.image_size))
   leb128.put(edit out, contents.base)
   for entry_point in contents.entry_points { out.extend(u64(entry_point).le_bytes()[..entry_size]) }
+  if contents.checksums is some(checksums) {
+    for checksum in checksums { out.put_le32(checksum) }
+  }
+
   out.extend(contents.programs)
   out.put_le32(crc.crc32c(0, out))
   out
@@ -55,6 +66,7 @@ pub type Table {
   pub readonly base: u64,
   entry_size: EntrySize,
   index: [u8],
+  checksums: [u8],  // This is empty if the table has none.
   programs: [u8],
 }
 
@@ -75,10 +87,21 @@ fn read_fields(bytes: [u8]) -> Table {
   if page_shift > 16 { fail Unreadable.damaged }
   page_size = PageSize.of(1 << Int(page_shift)) else fail Unreadable.damaged
   entry_size = EntrySize.of(input.u8()) else fail Unreadable.damaged
+  has_checksums = input.u8()
+  if has_checksums > 1 { fail Unreadable.damaged }
   geometry = Geometry { image_size: input.varint_size(), page_size, pointer_size }
   base = input.varint()
   index = input.bytes(geometry.page_count() * entry_size)
-  Table { geometry, base, entry_size, index, programs: input.rest }
+  checksums = input.bytes(geometry.page_count() * 4 * has_checksums)
+  Table { geometry, base, entry_size, index, checksums, programs: input.rest }
+}
+
+pub fn page_checksum(bytes: [u8]) -> u32 { crc.crc32c(0, bytes) }
+
+// Returns true if the table's checksum shows that these aren't the bytes that the page was packed
+// with.
+pub fn Table.has_changed(self, page: Size, bytes: [u8]) -> Bool {
+  @checksums.le32(page * 4) is some(original) and original != page_checksum(bytes)
 }
 
 // Replaces the layout with a page's. Each of its pointers lies inside the image.
