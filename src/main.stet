@@ -9,7 +9,7 @@ import ./options { Command }
 import ./packer { Packer }
 import ./pages { Pages }
 import ./pointers
-import ./table_file { Table }
+import ./table_file
 
 // A whole number of pages of any size, which is small enough to stay in the processor's cache.
 const chunk_size = 4 * geometry.max_page_size
@@ -84,19 +84,24 @@ fn pack(image_path: Path, list_path: Path?, settings: options.Pack) {
 }
 
 fn move(image_path: Path, table_path: Path, settings: options.Move) {
-  check_not_input(settings.out.path(), image_path)
-  check_not_input(settings.out.path(), table_path)
   bytes = io.read(table_path)
   table = table_file.read(bytes)
-  shape = table.geometry
-  check_address(settings.to, shape.pointer_size)
-  chosen = chosen_pages(settings.pages, shape)
+  check_address(settings.to, table.geometry.pointer_size)
+  chosen = chosen_pages(settings.pages, table.geometry)
   var mover = Mover(table, settings.to.value, chosen)
 
-  written = if settings.extract { chosen } else { Pages.all(shape.page_count()) }
+  out = settings.out else return move_in_place(image_path, table.geometry, edit mover)
+  check_not_input(out.path(), image_path)
+  check_not_input(out.path(), table_path)
+  written = if settings.extract { chosen } else { Pages.all(table.geometry.page_count()) }
+  move_to_file(image_path, table.geometry, written, out.path(), edit mover)
+}
+
+// Streams the written pages, and reads no others.
+fn move_to_file(image_path: Path, shape: Geometry, written: Pages, out: Path, edit mover: Mover) {
   image = io.open(image_path)
-  io.save_or_print(settings.out.path(), add => image.fail_if_changed(() => {
-    check_size(image.size(), table)
+  io.save_or_print(out, add => image.fail_if_changed(() => {
+    check_size(image.size(), shape)
     for range in written.ranges {
       end = min((range.last + 1) * shape.page_size, shape.image_size)
       each_chunk(image, range.first * shape.page_size, end, (offset, edit chunk) => {
@@ -105,6 +110,17 @@ fn move(image_path: Path, table_path: Path, settings: options.Move) {
       })
     }
   }))
+}
+
+// This replaces the whole file, since a crash in a write to the file itself could leave a page half
+// moved, which nothing could repair. Runs on the same image take turns.
+fn move_in_place(image_path: Path, shape: Geometry, edit mover: Mover) {
+  io.update(image_path, found => {
+    var image = copy (found else fail io.error(image_path, :missing))
+    check_size(image.size, shape)
+    mover.move_chunk(0, edit image)
+    image
+  })
 }
 
 fn list_pointers(table_path: Path) {
@@ -130,9 +146,9 @@ fn chosen_pages(named: Pages?, shape: Geometry) -> Pages {
   chosen
 }
 
-fn check_size(image_size: Size, table: Table) {
-  if image_size != table.geometry.image_size {
-    fail WrongSize { expected: table.geometry.image_size, actual: image_size }
+fn check_size(image_size: Size, shape: Geometry) {
+  if image_size != shape.image_size {
+    fail WrongSize { expected: shape.image_size, actual: image_size }
   }
 }
 

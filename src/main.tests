@@ -1,5 +1,7 @@
 // These tests run the real main on a simulated machine.
-import server/scenarios { CommandResult, read_file_bytes, run_command, write_file }
+import server/scenarios {
+  CommandResult, check_all_or_nothing, check_concurrent, read_file_bytes, run_command, write_file,
+}
 import ./samples { Sample }
 
 // With 16-byte pages, the pointer at 13 crosses from page 0 to page 1.
@@ -142,4 +144,37 @@ test "a page can't be moved twice, unless the table has no checksums" with scena
     expected = sample.moved_by(0x2000)
     expect read_file_bytes("moved") == expected[..8] + [0] + expected[9..]
   })
+}
+
+test "--in-place moves the image's own pages" with scenarios {
+  sample = small_sample()
+  with_sample(sample, () => {
+    command = "move image table --to 0x80000fff --in-place"
+    expect run_command("{command} --pages 1") == CommandResult {}
+    expect run_command(command).exit_code == 1  // That would move page 1 again, so it moves none.
+    expect run_command("{command} --pages 0,2") == CommandResult {}
+    expect read_file_bytes("image") == sample.moved_by(0x7fff_ffff)
+
+    expect run_command("{command} --extract").exit_code == 2
+    expect run_command("{command} -o moved").exit_code == 2
+    expect run_command("move image table --to 0").exit_code == 2
+    expect run_command("move nothing table --to 0 --in-place")
+      == refusal(3, "\"nothing\": no such file or folder")
+  })
+}
+
+test "two moves at once act as if one ran after the other" with scenarios {
+  command = "move image table --to 0x80000fff --in-place --pages"
+  other_page = each(0, 1)
+  with_sample(small_sample(), () => check_concurrent("{command} 0", "{command} {other_page}"))
+}
+
+test "whatever fails, a file is the old one or the new one" with scenarios {
+  command = each(
+    "pack image pointers -o table",
+    "move image table --to 0x2000 -o moved",
+    "move image table --to 0x2000 --in-place",
+  )
+
+  with_sample(small_sample(), () => check_all_or_nothing(command))
 }
