@@ -12,6 +12,8 @@ Numbers are little-endian. A *varint* is an unsigned LEB128 number.
 | 1 | 1 if there are page checksums, or else 0 |
 | varint | the image's size |
 | varint | the address that the image was built for |
+| 2 | the number of patterns |
+| for each pattern | a byte with its number of steps less one, and then each step's gap, as a varint |
 | an entry point for each page | where the page's program begins, counted from the first program |
 | 4 for each page, or nothing | the CRC-32C of the page's bytes before any move |
 | the rest | the programs. Pages that have the same layout share one |
@@ -37,6 +39,11 @@ the varint `(count - 1) << 2 | kind` follows:
 | 0, a run | nothing | `count` pointers with no gaps |
 | 1, a stride | a gap, as a varint | `count` pointers with that gap before each |
 | 2, a bitmap | `count` bytes | a pointer for each bit that's set. Bit 0 is the pointer-sized slot just after the first pointer |
+| 3, a pattern | a step's number, in 2 bytes | `count` pointers, with the gaps of that step and the ones after it |
+
+A pattern is a cycle of 2 to 256 gaps in bytes, with a step for each pointer in a record. After its
+last step comes its first. The steps of all the patterns are numbered in one series from 0, and
+there are at most 65,536.
 
 ## A pointer that crosses a boundary
 

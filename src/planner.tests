@@ -82,7 +82,7 @@ fn operations_size(planned: [u8]) -> Int {
 
 fn expect_round_trip(layout: Layout, planned: [u8]) {
   var decoded = Layout(layout.pointer_size)
-  program.decode(planned, 65536, edit decoded)
+  program.decode(planned, [], 65536, edit decoded)
   expect decoded == layout
 }
 

@@ -5,6 +5,7 @@
 must not panic
 
 import leb128
+import ./dictionary { Step }
 import ./geometry { max_page_size }
 import ./layout { Layout }
 
@@ -23,6 +24,7 @@ pub type Tail =
   | run(count: Count)                  // pointers with no gaps between them
   | stride(count: Count, gap: Amount)  // pointers with the same gap before each
   | bitmap(bits: [u8])                 // a bit for each pointer-sized slot that follows
+  | pattern(count: Count, step: u16)   // pointers whose gaps come from the dictionary
 
 pub type Malformed {}
 
@@ -58,6 +60,10 @@ pub fn Operation.write(self, unit_shift: UnitShift, edit out: List<u8>) {
     :bitmap(bits) => {
       write_tag(2, bits.size, edit out)
       out.extend(bits)
+    }
+    :pattern(count, step) => {
+      write_tag(3, count, edit out)
+      out.put_le16(step)
     }
   }
 }
@@ -106,7 +112,7 @@ pub inline fn Reader.next(edit self) -> Operation? {
     0 => :run(count)
     1 => :stride(count, gap_of(@number(), @unit_shift))
     2 => :bitmap(take_bytes(@operations, edit @at, count))
-    else => fail Malformed {}
+    else => :pattern(count, take_bytes(@operations, edit @at, 2).load_le16(0))
   }
 
   Operation { gap, tail }
@@ -129,7 +135,7 @@ fn take_bytes(bytes: [u8], edit at: Int, size: Int) -> [u8] {
 
 // Replaces the layout with the one that a program describes. Fails unless each of its pointers
 // starts before `limit`.
-pub fn decode(bytes: [u8], limit: Amount, edit layout: Layout) {
+pub fn decode(bytes: [u8], steps: [Step], limit: Amount, edit layout: Layout) {
   var reader = Reader(bytes)
   if reader.low_bytes.size >= layout.pointer_size { fail Malformed {} }
   layout.restart(reader.low_bytes)
@@ -140,6 +146,7 @@ pub fn decode(bytes: [u8], limit: Amount, edit layout: Layout) {
       :run(count) => for _ in 0..count { place(0, limit, edit layout) }
       :stride(count, gap) => for _ in 0..count { place(gap, limit, edit layout) }
       :bitmap(bits) => place_bitmap(bits, limit, edit layout)
+      :pattern(count, step) => place_pattern(steps, step, count, limit, edit layout)
     }
   }
 }
@@ -160,5 +167,14 @@ fn place_bitmap(bits: [u8], limit: Amount, edit layout: Layout) {
       next_slot = slot + 1
       word &= word - 1
     }
+  }
+}
+
+fn place_pattern(steps: [Step], first_step: u16, count: Count, limit: Amount, edit layout: Layout) {
+  var number = first_step
+  for _ in 0..count {
+    step = steps.get(number) else fail Malformed {}
+    place(step.gap, limit, edit layout)
+    number = step.next
   }
 }

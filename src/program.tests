@@ -1,6 +1,6 @@
 fn starts_of(program: [u8], limit: Amount = 4096) -> List<u16> {
   var layout = Layout(8)
-  decode(program, limit, edit layout)
+  decode(program, [Step { gap: 0, next: 1 }, Step { gap: 24, next: 0 }], limit, edit layout)
   layout.starts
 }
 
@@ -18,12 +18,22 @@ test "each kind of operation, worked by hand" {
   expect starts_of(sample()) == [16, 32, 40, 48, 56, 88, 120, 640, 648, 664, 712]
 }
 
+test "a pattern can start and stop in the middle of a record" {
+  var operations = List<u8>()
+  Operation { gap: 8, tail: :pattern(3, 1) }.write(3, edit operations)
+  expect operations == [3, 2 * 4 + 3, 1, 0]
+  expect starts_of(assemble([], 3, operations)) == [8, 40, 48, 80]
+
+  operations[2] = 2  // There's no such step.
+  expect starts_of(assemble([], 3, operations)) fails Malformed {}
+}
+
 test "the first gap counts from the end of a crossing pointer" {
   program = assemble([0xaa, 0xbb, 0xcc], 0, [2 * 2])
   expect program == [1 * 8 + 4, 3, 0xaa, 0xbb, 0xcc, 4]
 
   var layout = Layout(8)
-  decode(program, 16, edit layout)
+  decode(program, [], 16, edit layout)
   expect layout.low_bytes == [0xaa, 0xbb, 0xcc] and layout.starts == [7]
 }
 

@@ -1,10 +1,11 @@
-// The table as a file: a header, an entry point for each page, and the pages' programs. FORMAT.md
-// describes the bytes.
+// The table as a file: a header, the patterns, an entry point for each page, and the pages'
+// programs. FORMAT.md describes the bytes.
 must not panic
 
 import crc
 import cursor
 import leb128
+import ./dictionary { Dictionary }
 import ./geometry { Geometry, PageSize, PointerSize }
 import ./layout { Layout }
 import ./program
@@ -30,6 +31,7 @@ Unreadable is Shown {
 pub data Contents {
   geometry: Geometry,
   base: u64,
+  dictionary: Dictionary = Dictionary(),
   entry_points: List<Size>,
   checksums: List<u32>? = none,
   programs: List<u8>,
@@ -50,6 +52,7 @@ pub fn write(contents: Contents) -> List<u8> {
 
   leb128.put(edit out, u64(geometry.image_size))
   leb128.put(edit out, contents.base)
+  contents.dictionary.write(edit out)
   for entry_point in contents.entry_points { out.extend(u64(entry_point).le_bytes()[..entry_size]) }
   if contents.checksums is some(checksums) {
     for checksum in checksums { out.put_le32(checksum) }
@@ -64,6 +67,7 @@ pub fn write(contents: Contents) -> List<u8> {
 pub type Table {
   pub readonly geometry: Geometry,
   pub readonly base: u64,
+  pub readonly dictionary: Dictionary,
   entry_size: EntrySize,
   index: [u8],
   checksums: [u8],  // This is empty if the table has none.
@@ -91,9 +95,10 @@ fn read_fields(bytes: [u8]) -> Table {
   if has_checksums > 1 { fail Unreadable.damaged }
   geometry = Geometry { image_size: input.varint_size(), page_size, pointer_size }
   base = input.varint()
+  patterns = dictionary.read(edit input)
   index = input.bytes(geometry.page_count() * entry_size)
   checksums = input.bytes(geometry.page_count() * 4 * has_checksums)
-  Table { geometry, base, entry_size, index, checksums, programs: input.rest }
+  Table { geometry, base, dictionary: patterns, entry_size, index, checksums, programs: input.rest }
 }
 
 pub fn page_checksum(bytes: [u8]) -> u32 { crc.crc32c(0, bytes) }
@@ -109,7 +114,7 @@ pub fn Table.decode_page(self, page: Size, edit layout: Layout) fails Unreadable
   length = @geometry.page_length(page)
   room = @geometry.image_size - page * @geometry.page_size
   limit = max(0, min(length, room - layout.pointer_size + 1))
-  program.decode(@program_of(page), limit, edit layout) catch _ { fail :damaged }
+  program.decode(@program_of(page), @dictionary.steps, limit, edit layout) catch _ { fail :damaged }
 
   if layout.crossing_size() > length or (page == 0 and layout.crossing_size() > 0) { fail :damaged }
 }

@@ -18,7 +18,8 @@ fn starts_by_page(bytes: [u8]) -> List<List<u16>> {
 test "the format, worked by hand" {
   bytes = sample()
   expect bytes.starts_with("RELO")
-  expect bytes[4..bytes.size - 4] == [1, 8, 4, 1, 0, 36, 0x80, 0x20, 0, 0, 2, 11, 2, 0, 4, 1, 0xaa]
+  expect bytes[4..14] == [1, 8, 4, 1, 0, 36, 0x80, 0x20, 0, 0]
+  expect bytes[14..bytes.size - 4] == [0, 0, 2, 11, 2, 0, 4, 1, 0xaa]
   expect read(bytes).base == 0x1000
   expect starts_by_page(bytes) == [[8], [8], []]
 }
