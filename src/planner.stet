@@ -8,7 +8,15 @@
 import ./layout { Layout }
 import ./program { Operation, UnitShift }
 
-type Kind = single | run | stride | bitmap
+// The gaps before the page's pointers from `start` to `end` follow a pattern. Its steps are
+// numbered from `first_step`, and the first of those gaps is its step `phase`.
+pub data Match { start: Size, end: Size, first_step: u16, length: Size, phase: Size }
+
+// A step's number takes two bytes. The third is a fee, so that a pattern never wins on a tie: any
+// program that uses patterns fewer times than the chosen one is longer.
+const pattern_charge = 3
+
+type Kind = single | run | stride | bitmap | pattern
 
 // What's known about the pointers from one index to the end of the page.
 data Suffix {
@@ -20,11 +28,11 @@ data Suffix {
   lower_key: i32,   // the next index with a lower key
 }
 
-// Returns the page's program.
-pub fn plan(layout: Layout) -> List<u8> {
+// Returns the page's program. The matches are in order, and don't overlap.
+pub fn plan(layout: Layout, matches: [Match] = []) -> List<u8> {
   gaps = gaps_of(layout)
   unit_shift = largest_unit(gaps)
-  suffixes = solve(layout, gaps, unit_shift)
+  suffixes = solve(layout, gaps, unit_shift, matches)
 
   var operations = List<u8>(), bits = List<u8>(), at = 0
   while at < gaps.size {
@@ -37,6 +45,7 @@ pub fn plan(layout: Layout) -> List<u8> {
         fill_bitmap(layout.starts[at..end], layout.pointer_size, edit bits)
         :bitmap(bits)
       }
+      :pattern => :pattern(end - at - 1, step_before(at + 1, matches))
     }
 
     Operation { gap: gaps[at], tail }.write(unit_shift, edit operations)
@@ -53,6 +62,12 @@ fn gaps_of(layout: Layout) -> List<u16> {
   })
 }
 
+// Returns the number of the step that gives the gap before a pointer.
+fn step_before(pointer: Size, matches: [Match]) -> u16 {
+  found = matches[matches.partition_point(each => each.end <= pointer)]
+  u16(found.first_step + (found.phase + pointer - found.start) % found.length)
+}
+
 fn largest_unit(gaps: [u16]) -> UnitShift {
   var all_bits = u16(8)
   for gap in gaps { all_bits |= gap }
@@ -60,7 +75,7 @@ fn largest_unit(gaps: [u16]) -> UnitShift {
 }
 
 // Returns a suffix for each pointer, and an empty one after them.
-fn solve(layout: Layout, gaps: [u16], unit_shift: UnitShift) -> List<Suffix> {
+fn solve(layout: Layout, gaps: [u16], unit_shift: UnitShift, matches: [Match]) -> List<Suffix> {
   count = gaps.size
   starts = layout.starts[..count]
   pointer_size = layout.pointer_size
@@ -77,6 +92,7 @@ fn solve(layout: Layout, gaps: [u16], unit_shift: UnitShift) -> List<Suffix> {
 
   // How far a stride and a bitmap can reach from the current pointer.
   var stride_reach = count, bitmap_reach = count
+  var matches_left = matches.size
   for at in reverse 0..count {
     next = at + 1
     key = i32(starts[at]) + (suffixes[next].cost << span_shift)
@@ -88,7 +104,14 @@ fn solve(layout: Layout, gaps: [u16], unit_shift: UnitShift) -> List<Suffix> {
     suffixes[next].bitmap_key = key
     suffixes[next].lower_key = i32(lower_key)
 
-    var best = Choice { cost: suffixes[next].cost, kind: :single, end: next }
+    // A pattern goes first. If it ties even with its fee, it saves a byte.
+    var best = Choice { cost: i32.max_value(), kind: :single, end: next }
+    while matches_left > 0 and matches[matches_left - 1].start > next { matches_left -= 1 }
+    if matches_left > 0 {
+      best.try_repeats(suffixes, at, matches[matches_left - 1].end, :pattern, pattern_charge)
+    }
+
+    best.consider(suffixes[next].cost, :single, next)
     if next < count {
       gap = Int(gaps[next])
       if next + 1 < count and gaps[next + 1] != gap { stride_reach = next + 1 }

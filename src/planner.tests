@@ -1,5 +1,6 @@
 import leb128
 import random
+import ./dictionary { Dictionary }
 import ./geometry { PointerSize }
 
 fn layout_with(pointer_size: PointerSize, gaps: [Int], low_bytes: [u8] = []) -> Layout {
@@ -37,8 +38,8 @@ fn written_size(n: Int) -> Int {
 }
 
 // Tries every operation on every range of pointers, in every unit, and returns the fewest bytes
-// that the operations can take.
-fn fewest_bytes(layout: Layout) -> Int {
+// that the operations can take, if each use of a pattern is charged a byte more.
+fn fewest_bytes(layout: Layout, matches: [Match] = []) -> Int {
   size = layout.pointer_size
   starts = layout.starts.map(start => Int(start))
   gaps = List.filled_by(starts.size, i => {
@@ -62,6 +63,10 @@ fn fewest_bytes(layout: Layout) -> Int {
           best[last + 1] = min(best[last + 1], head + written_size((last - first - 1) * 4) + stride)
         }
 
+        if matches.any(each => each.start <= first + 1 and last < each.end) {
+          best[last + 1] = min(best[last + 1], head + written_size((last - first - 1) * 4) + 3)
+        }
+
         if is_aligned {
           bytes = ((starts[last] - starts[first]) / size).ceil_div(8)
           best[last + 1] = min(best[last + 1], head + written_size((bytes - 1) * 4) + bytes)
@@ -80,9 +85,9 @@ fn operations_size(planned: [u8]) -> Int {
   Int((leb128.read(planned, edit at) else panic("a program has a header")) / 8)
 }
 
-fn expect_round_trip(layout: Layout, planned: [u8]) {
+fn expect_round_trip(layout: Layout, planned: [u8], steps: [dictionary.Step] = []) {
   var decoded = Layout(layout.pointer_size)
-  program.decode(planned, [], 65536, edit decoded)
+  program.decode(planned, steps, 65536, edit decoded)
   expect decoded == layout
 }
 
@@ -114,4 +119,38 @@ test "the largest page, when it's full or nearly empty" {
   lonely = layout_with(8, [65535])
   expect operations_size(plan(lonely)) == 3
   expect_round_trip(lonely, plan(lonely))
+}
+
+fn pattern_uses(planned: [u8]) -> Int {
+  var reader = program.Reader(planned), uses_so_far = 0
+  while reader.next() is some(operation) { uses_so_far += Int(operation.tail is :pattern(_, _)) }
+  uses_so_far
+}
+
+test "a pattern is used where it's shorter than a bitmap, and not on a tie" {
+  for (records, expected_uses) in [(4, 0), (6, 1), (50, 1)] {
+    layout = layout_with(8, [0, 8].repeat(records))
+    matches = [Match { start: 0, end: records * 2, first_step: 0, length: 2, phase: 0 }]
+    expect pattern_uses(plan(layout, matches)) == expected_uses
+  }
+}
+
+test "with patterns, a plan is still the cheapest, and each use saves a byte" (seed: u64) {
+  var rng = random.new(seed), gaps = List<Int>(), matches = List<Match>()
+  var patterns = Dictionary()
+  for _ in 0..1 + rng.below(4) {
+    for _ in 0..rng.below(4) { gaps.push(rng.below(4) * 8) }
+    unit = [1, 8, 8][rng.below(3)]
+    cycle = List.filled_by(2 + rng.below(4), _ => u16(rng.below(4) * unit))
+    (start, phase) = (gaps.size, rng.below(cycle.size))
+    for i in 0..1 + rng.below(45) { gaps.push(cycle[(phase + i) % cycle.size]) }
+    first_step = patterns.add(cycle)
+    matches.push(Match { start, end: gaps.size, first_step, length: cycle.size, phase })
+  }
+
+  layout = layout_with(8, gaps)
+  planned = plan(layout, matches)
+  expect_round_trip(layout, planned, patterns.steps)
+  expect operations_size(planned) + pattern_uses(planned) == fewest_bytes(layout, matches)
+  expect operations_size(planned) + pattern_uses(planned) <= fewest_bytes(layout)
 }
