@@ -1,8 +1,8 @@
 // Builds the table for an image, which it's shown a page at a time.
-import parallel
+import ./chooser
 import ./layout { Layout }
-import ./planner
 import ./pointers { Pointers }
+import ./repeats
 import ./table_file
 
 pub type Packer {
@@ -12,6 +12,7 @@ pub type Packer {
   layout: Layout,
   // A long array of records repeats a few layouts, and each is planned and stored only once.
   layout_numbers: Map<Layout, Size> = Map(),
+  first_pointers: List<Size> = [],  // For each layout, where it was first seen.
   page_layouts: List<Size> = [],
   checksums: List<u32>?,
 }
@@ -34,9 +35,10 @@ pub fn Packer.add_page(edit self, bytes: [u8]) {
     @layout.add(offset - page_start)
   }
 
-  @next_pointer += @layout.starts.size
   new_number = @layout_numbers.size
   @page_layouts.push(@layout_numbers.get_or_insert(@layout, new_number))
+  if @layout_numbers.size > new_number { @first_pointers.push(@next_pointer) }
+  @next_pointer += @layout.starts.size
 
   crosses_out = @layout.end > bytes.size
   @layout.restart(if crosses_out { bytes[@layout.end - @layout.pointer_size..] } else { [] })
@@ -46,8 +48,14 @@ pub fn Packer.add_page(edit self, bytes: [u8]) {
 pub fn Packer.finish(take self, base: u64) -> List<u8> {
   require @page_layouts.size == @pointers.geometry.page_count()
 
+  var pages = List<chooser.Page>()
+  for layout, number in @layout_numbers {
+    pages.push(chooser.Page { layout, first_pointer: @first_pointers[number] })
+  }
+
+  choice = chooser.choose(pages, repeats.find(@pointers.gaps()))
   var programs = List<u8>(), program_offsets = List<Size>()
-  for program in parallel.map(@layout_numbers.keys(), layout => planner.plan(layout)) {
+  for program in choice.programs {
     program_offsets.push(programs.size)
     programs.extend(program)
   }
@@ -56,6 +64,7 @@ pub fn Packer.finish(take self, base: u64) -> List<u8> {
   table_file.write(table_file.Contents {
     geometry: @pointers.geometry,
     base,
+    dictionary: choice.dictionary,
     entry_points,
     checksums: @checksums,
     programs,

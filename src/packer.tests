@@ -14,3 +14,11 @@ test "an empty image has a table" {
   bytes = Sample(Geometry { image_size: 0, page_size: 64, pointer_size: 8 }, []).pack()
   expect table_file.read(bytes).geometry.page_count() == 0
 }
+
+test "an array of packed records gets one pattern for all of its pages" {
+  geometry = Geometry { image_size: 41 * 200, page_size: 1024, pointer_size: 8 }
+  offsets = List.filled_by(200, i => [i * 41 + 1, i * 41 + 9, i * 41 + 30].list()).flatten()
+  bytes = Sample(geometry, offsets).pack(has_checksums: false)
+  expect table_file.read(bytes).dictionary.patterns == [[0, 13, 4]]
+  expect bytes.size < offsets.size / 5
+}

@@ -5,6 +5,15 @@ import ./numbers
 // Each pointer is listed once, lies inside the image and shares no byte with another.
 pub type Pointers { pub readonly geometry: Geometry, pub readonly offsets: List<Size> }
 
+// Returns the gap before each pointer. Gaps that are too large to fall inside any page are all
+// alike to a pattern, which is never used across them, so they're given as the largest u16.
+pub fn Pointers.gaps(self) -> List<u16> {
+  List.filled_by(@offsets.size, i => {
+    free = if i == 0 { 0 } else { @offsets[i - 1] + @geometry.pointer_size }
+    u16(min(@offsets[i] - free, u16.max_value()))
+  })
+}
+
 pub type Invalid =
   | not_a_number(line: Int)
   | outside(offset: u64)

@@ -1,0 +1,81 @@
+import random
+import ./program
+
+// Each list of gaps fills a page of its own.
+fn pages_of(gaps_by_page: [List<u16>]) -> List<Page> {
+  var pages = List<Page>(), first_pointer = 0
+  for gaps in gaps_by_page {
+    var layout = Layout(8)
+    for gap in gaps { layout.add(layout.end + gap) }
+    pages.push(Page { layout, first_pointer })
+    first_pointer += gaps.size
+  }
+
+  pages
+}
+
+fn total_size(choice: Choice) -> Int {
+  var bytes = List<u8>()
+  choice.dictionary.write(edit bytes)
+  bytes.size + choice.programs.flatten().size
+}
+
+// Returns the size with exactly these patterns, whether they pay or not.
+fn size_with(pages: [Page], found: Repeats, patterns: [List<u16>]) -> Int {
+  var chooser = Chooser(pages, found)
+  numbers: List<Size> = patterns.map(gaps => found.patterns.find(gaps) else panic("it was found"))
+  total_size(chooser.finish(numbers))
+}
+
+test "a pattern has to save more than its definition takes" {
+  // A bitmap of n of these records takes 3n/8 bytes. The pattern takes 2, and 3 to define.
+  record: List<u16> = [0, 8]
+  for (records, pattern_count) in [(13, 0), (14, 1)] {
+    gaps = record.repeat(records)
+    found = repeats.find(gaps)
+    expect found.patterns == [record]
+    expect choose(pages_of([gaps]), found).dictionary.patterns.size == pattern_count
+  }
+}
+
+test "small savings on several pages add up" {
+  record: List<u16> = [0, 8]
+  gaps_by_page = [record.repeat(8)].repeat(4)
+  choice = choose(pages_of(gaps_by_page), repeats.find(gaps_by_page.flatten()))
+  expect choice.dictionary.patterns == [record]
+}
+
+test "a pattern is dropped once a later one has taken its saving" {
+  // The first pays only by also shrinking the program's header, and the second does that without
+  // it.
+  first: List<u16> = [0, 8]
+  second: List<u16> = [1, 2]
+  gaps = first.repeat(13) + second.repeat(5)
+  pages = pages_of([gaps])
+  found = repeats.find(gaps)
+  expect size_with(pages, found, [first]) < size_with(pages, found, [])
+  expect choose(pages, found).dictionary.patterns == [second]
+}
+
+test "the table would be larger without any one of its patterns, or without all" (seed: u64) {
+  var rng = random.new(seed)
+  records = List.filled_by(4, _ => List.filled_by(2 + rng.below(3), _ => u16(rng.below(3) * 8)))
+  gaps_by_page = List.filled_by(1 + rng.below(3), _ => {
+    List.filled_by(rng.below(5), _ => records[rng.below(4)].repeat(1 + rng.below(16))).flatten()
+  })
+
+  pages = pages_of(gaps_by_page)
+  found = repeats.find(gaps_by_page.flatten())
+  choice = choose(pages, found)
+  chosen = choice.dictionary.patterns
+  for pattern in chosen {
+    expect size_with(pages, found, chosen.filter(other => other != pattern)) > total_size(choice)
+    expect size_with(pages, found, []) > total_size(choice)
+  }
+
+  for number, page in pages {
+    var decoded = Layout(8)
+    program.decode(choice.programs[number], choice.dictionary.steps, 65536, edit decoded)
+    expect decoded == page.layout
+  }
+}
