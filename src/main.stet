@@ -9,6 +9,7 @@ import ./options { Command }
 import ./packer { Packer }
 import ./pages { Pages }
 import ./pointers
+import ./report
 import ./table_file
 
 // A whole number of pages of any size, which is small enough to stay in the processor's cache.
@@ -52,6 +53,7 @@ fn run(command: Command) {
     :pack(image, list, settings) => pack(image.path(), list.path(), settings)
     :move(image, table, settings) => move(image.path(), table.path(), settings)
     :list(table) => list_pointers(table.path())
+    :show(table, settings) => show(table.path(), settings.pages)
   }
 }
 
@@ -133,6 +135,18 @@ fn list_pointers(table_path: Path) {
       lines.clear()
       for start in layout.starts { lines.add("{page * table.geometry.page_size + start}\n") }
       add(lines)
+    }
+  })
+}
+
+fn show(table_path: Path, named: Pages?) {
+  bytes = io.read(table_path)
+  table = table_file.read(bytes)
+  chosen = if named is none { Pages.all(0) } else { chosen_pages(named, table.geometry) }
+  io.with_stdout(add => {
+    add(report.summary(table))
+    for range in chosen.ranges {
+      for page in range.first..=range.last { add(report.page_program(table, page)) }
     }
   })
 }

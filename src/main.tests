@@ -178,3 +178,30 @@ test "whatever fails, a file is the old one or the new one" with scenarios {
 
   with_sample(small_sample(), () => check_all_or_nothing(command))
 }
+
+test "show explains a table" with scenarios {
+  run = List.filled_by(5, i => i * 8)
+  stride = List.filled_by(8, i => 200 + i * 48)
+  bitmap: List<Int> = [800, 808, 824, 848, 856, 1021]
+  records = List.filled_by(20, i => [1029 + i * 40, 1045 + i * 40].list()).flatten()
+  geometry = Geometry { image_size: 2048, page_size: 1024, pointer_size: 8 }
+  with_sample(Sample(geometry, run + stride + bitmap + records), () => {
+    expect run_command("show table --pages 0-1").stdout == """
+      image     2048 bytes at 0x1000, in 2 pages of 1024
+      pointers  59 of 8 bytes, with 1 across a page boundary
+      table     55 bytes: 2 of entry points, 8 of checksums and 23 of programs
+      pattern   steps 0-1: a record of 40 bytes, with the gaps [8, 16]
+      page 0
+        gap 0: a run of 5
+        gap 160: a stride of 8, with gaps of 40
+        gap 256: a bitmap of 5
+        gap 157: one pointer
+      page 1
+        the end of a pointer, which has 3 of its bytes on the page before
+        gap 0: a pattern of 40, from step 0
+
+      """
+
+    expect run_command("show table --pages 2") == refusal(2, "the image has no page 2")
+  })
+}

@@ -9,6 +9,7 @@ pub type Command =
   | pack(image: cli.File, pointers: cli.FileOrDash, Pack)  // make a table from a list of offsets
   | move(image: cli.File, table: cli.File, Move)  // adjust the image's pointers for a new address
   | list(table: cli.File)  // print the offsets in a table
+  | show(table: cli.File, Show)  // print what a table is made of
 
 pub data Pack {
   out: cli.File,  // where to write the table
@@ -28,8 +29,14 @@ pub data Move {
   where in_place != (out is not none), "give either --out or --in-place",
     not (in_place and extract), "--extract needs --out"
 
+pub data Show {
+  pages: Pages?,  // also print the programs of these pages
+}
+
 pub Command is cli.Cli
 Pack is cli.Cli { out as "-o --out TABLE", base as "--base ADDRESS" }
+
+Show is cli.Cli { pages as "--pages LIST" }
 
 Move is cli.Cli {
   to as "--to ADDRESS", out as "-o --out FILE", pages as "--pages LIST"

@@ -68,6 +68,7 @@ pub type Table {
   pub readonly geometry: Geometry,
   pub readonly base: u64,
   pub readonly dictionary: Dictionary,
+  file_size: Size,
   entry_size: EntrySize,
   index: [u8],
   checksums: [u8],  // This is empty if the table has none.
@@ -81,10 +82,10 @@ pub fn read(bytes: [u8]) -> Table fails Unreadable {
   body = bytes[..bytes.size - 4]
   if crc.crc32c(0, body) != bytes.load_le32(body.size) { fail :damaged }
 
-  read_fields(body[magic.size + 1..]) catch _ { fail :damaged }
+  read_fields(body[magic.size + 1..], bytes.size) catch _ { fail :damaged }
 }
 
-fn read_fields(bytes: [u8]) -> Table {
+fn read_fields(bytes: [u8], file_size: Size) -> Table {
   var input = cursor.new(bytes)
   pointer_size = PointerSize.of(input.u8()) else fail Unreadable.damaged
   page_shift = input.u8()
@@ -98,7 +99,27 @@ fn read_fields(bytes: [u8]) -> Table {
   patterns = dictionary.read(edit input)
   index = input.bytes(geometry.page_count() * entry_size)
   checksums = input.bytes(geometry.page_count() * 4 * has_checksums)
-  Table { geometry, base, dictionary: patterns, entry_size, index, checksums, programs: input.rest }
+  Table {
+    geometry,
+    base,
+    dictionary: patterns,
+    file_size,
+    entry_size,
+    index,
+    checksums,
+    programs: input.rest,
+  }
+}
+
+pub data Sizes { total: Size, index: Size, checksums: Size, programs: Size }
+
+pub fn Table.sizes(self) -> Sizes {
+  Sizes {
+    total: @file_size,
+    index: @index.size,
+    checksums: @checksums.size,
+    programs: @programs.size,
+  }
 }
 
 pub fn page_checksum(bytes: [u8]) -> u32 { crc.crc32c(0, bytes) }
@@ -120,7 +141,7 @@ pub fn Table.decode_page(self, page: Size, edit layout: Layout) fails Unreadable
 }
 
 // Returns the bytes from a page's entry point on.
-fn Table.program_of(self, page: Size) -> [u8] fails Unreadable {
+pub fn Table.program_of(self, page: Size) -> [u8] fails Unreadable {
   entry_point = @index[page * @entry_size..(page + 1) * @entry_size].load_le64_padded()
   if entry_point >= @programs.size { fail :damaged }
   @programs[Int(entry_point)..]
