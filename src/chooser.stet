@@ -26,6 +26,8 @@ pub fn choose(pages: [Page], found: Repeats) -> Choice {
 type Chooser {
   pages: [Page],
   found: read Repeats,
+  // For each page, the stretches that it has a part of.
+  stretches: List<[Stretch]>,
   // For each pattern, the pages that could use it.
   users: List<List<Size>>,
   // For each pattern that's in use, its first step. That has a fixed size in a program, so 0 stands
@@ -36,14 +38,16 @@ type Chooser {
 
 fn Chooser.new(pages: [Page], found: Repeats) -> Chooser {
   var users = List.filled(found.patterns.size, List<Size>())
+  var stretches = List<[Stretch]>()
   for number, page in pages {
-    for stretch in stretches_in(page, found.stretches) {
+    stretches.push(stretches_in(page, found.stretches))
+    for stretch in stretches[number] {
       if users[stretch.pattern].last() != number { users[stretch.pattern].push(number) }
     }
   }
 
   programs = parallel.map(pages, page => planner.plan(page.layout))
-  Chooser { pages, found, first_steps: List.filled(users.size, none), users, programs }
+  Chooser { pages, found, stretches, first_steps: List.filled(users.size, none), users, programs }
 }
 
 // Tries the patterns that cover the most pointers first, since the dictionary may fill up.
@@ -116,11 +120,12 @@ fn Chooser.finish(edit self, chosen: [Size]) -> Choice {
 
 // Plans some pages with the patterns that are in use.
 fn Chooser.replan(self, numbers: [Size]) -> List<List<u8>> {
-  parallel.map(numbers, number => planner.plan(@pages[number].layout, @matches_in(@pages[number])))
+  parallel.map(numbers, number => planner.plan(@pages[number].layout, @matches_in(number)))
 }
 
-fn Chooser.matches_in(self, page: Page) -> List<Match> {
-  stretches_in(page, @found.stretches).filter_map(stretch => {
+fn Chooser.matches_in(self, number: Size) -> List<Match> {
+  page = @pages[number]
+  @stretches[number].filter_map(stretch => {
     first_step = try @first_steps[stretch.pattern]
     length = @found.patterns[stretch.pattern].size
     start = max(stretch.start, page.first_pointer)

@@ -1,4 +1,5 @@
 // Finds arrays of records, as stretches in which the gaps between pointers repeat.
+import parallel
 import ./dictionary { max_pattern_length }
 
 // The search stops at every `probe_spacing`th gap, and looks for the next `probe_size` gaps again.
@@ -16,29 +17,51 @@ pub data Repeats { patterns: List<List<u16>>, stretches: List<Stretch> }
 
 data Period { start: Size, end: Size, length: Size }
 
-pub fn find(gaps: [u16]) -> Repeats {
+// Blocks of gaps are searched on all cores. Where one ends inside an array, that costs an
+// operation.
+pub fn find(gaps: [u16], block_size: Size = 1 << 20) -> Repeats {
+  require block_size > 0
+
+  blocks = parallel.filled_by(gaps.size.ceil_div(block_size), number => {
+    periods_from(number * block_size, gaps.first_items((number + 1) * block_size))
+  })
+
   var numbers = Map<List<u16>, Size>(), stretches = List<Stretch>()
-  var covered = 0, probe = 0
+  for period in blocks.flatten() {
+    (pattern, phase) = smallest_rotation(gaps[period.start..period.start + period.length])
+    new_number = numbers.size
+    number = numbers.get_or_insert(pattern, new_number)
+    stretches.push(Stretch { start: period.start, end: period.end, pattern: number, phase })
+  }
+
+  Repeats { patterns: numbers.keys(), stretches }
+}
+
+fn periods_from(start: Size, gaps: [u16]) -> List<Period> {
+  var periods = List<Period>(), covered = start, probe = start
   while probe + probe_size < gaps.size {
     period = longest_period(gaps, probe, covered) else {
       probe += probe_spacing
       continue
     }
 
-    // A period of one is a run or a stride, which needs no pattern. It doesn't count as covered,
-    // since it may be the beginning of a record.
-    if period.length > 1 {
-      (pattern, phase) = smallest_rotation(gaps[period.start..period.start + period.length])
-      new_number = numbers.size
-      number = numbers.get_or_insert(pattern, new_number)
-      stretches.push(Stretch { start: period.start, end: period.end, pattern: number, phase })
+    // What's passed over doesn't count as covered, since it may be the beginning of a record.
+    if is_promising(gaps[period.start..period.end], period.length) {
+      periods.push(period)
       covered = period.end
     }
 
     probe = period.end
   }
 
-  Repeats { patterns: numbers.keys(), stretches }
+  periods
+}
+
+// A period of one is a run or a stride. And pointers that are packed closely, at random, are full
+// of brief repeats, which a few bytes of bitmap describe as well as a pattern would.
+fn is_promising(stretch: [u16], length: Size) -> Bool {
+  if length == 1 { return false }
+  stretch.size >= 64 or stretch.count(gap => gap != 0) >= 8
 }
 
 // Of the periods that repeat around the probe, returns the shortest one that reaches furthest. So a

@@ -29,13 +29,13 @@ test "the longest record is found" {
   expect find(record.repeat(2)).patterns == [record]
 }
 
-test "every stretch follows its pattern" (seed: u64) {
+test "every stretch follows its pattern" (seed: u64, block_size: u8) {
   var rng = random.new(seed), gaps = List<u16>()
   for _ in 0..rng.below(8) {
     gaps.extend(List.filled_by(1 + rng.below(12), _ => u16(rng.below(3))).repeat(1 + rng.below(9)))
   }
 
-  repeats = find(gaps)
+  repeats = find(gaps, block_size: Int(block_size) + 1)
   var covered = 0
   for stretch in repeats.stretches {
     expect covered <= stretch.start < stretch.end
