@@ -17,6 +17,8 @@ pub type Dictionary {
   pub readonly patterns: List<List<u16>> = [],
   pub readonly steps: List<Step> = [],
 }
+  claim 2 * @patterns.size <= @steps.size <= max_steps
+  claim every gaps in @patterns { 2 <= gaps.size <= max_pattern_length }
 
 pub type Invalid {}
 

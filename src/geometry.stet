@@ -17,7 +17,19 @@ pub fn Geometry.page_count(self) -> Size { @image_size.ceil_div(@page_size) }
 pub fn Geometry.page_length(self, page: Size) -> Size {
   require page < @page_count()
 
-  min(@page_size, @image_size - page * @page_size)
+  min(@page_size, @bytes_from(page))
+}
+
+// Returns the number of bytes from the start of a page to the end of the image.
+pub fn Geometry.bytes_from(self, page: Size) -> Size {
+  require page < @page_count()
+
+  @image_size - page * @page_size
+}
+
+// Returns true if a page begins or ends at the offset.
+pub fn Geometry.is_page_edge(self, offset: Int) -> Bool {
+  offset == @image_size or (0 <= offset < @image_size and offset % @page_size == 0)
 }
 
 pub fn can_hold(pointer_size: PointerSize, address: u64) -> Bool {

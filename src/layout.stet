@@ -17,6 +17,11 @@ pub type Layout {
   // The first offset that's past all the pointers so far.
   pub readonly end: Size = 0,
 }
+  claim @low_bytes.size < @pointer_size
+  // No two pointers share a byte.
+  claim every start in @starts { @crossing_size() <= start and start + @pointer_size <= @end }
+  claim every i in 0..@starts.size, j in 0..i { @starts[j] + @pointer_size <= @starts[i] }
+  claim @crossing_size() <= @end
 
 pub fn Layout.new(pointer_size: PointerSize) -> Layout { Layout { pointer_size } }
 
@@ -27,7 +32,7 @@ pub fn Layout.restart(edit self, low_bytes: [u8]) {
   @low_bytes.clear()
   @low_bytes.extend(low_bytes)
   @starts.clear()
-  @end = @crossing_size()
+  @end = if low_bytes.is_empty() { 0 } else { @pointer_size - low_bytes.size }
 }
 
 // Adds a pointer after all the others.
@@ -43,10 +48,15 @@ pub fn Layout.crossing_size(self) -> Int {
   if @low_bytes.is_empty() { 0 } else { @pointer_size - @low_bytes.size }
 }
 
+// Returns true if the crossing pointer ends in a page of this length, and the others start in it.
+pub fn Layout.fits(self, length: Size) -> Bool {
+  @crossing_size() <= length and @end < length + @pointer_size
+}
+
 // Adds the distance to each pointer of the page. Addresses wrap, so a move down is a large
 // distance.
 pub fn Layout.relocate(self, edit page: [u8], distance: u64) {
-  require @crossing_size() <= page.size, @end < page.size + @pointer_size
+  require @fits(page.size)
 
   add_to_part(@low_bytes, edit page[..@crossing_size()], distance)
   for start in @starts {

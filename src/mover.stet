@@ -1,4 +1,6 @@
 // Moves an image's pages to a new address, each on its own.
+must not panic
+
 import ./layout { Layout }
 import ./pages { Pages }
 import ./table_file { Table }
@@ -24,6 +26,8 @@ pub fn Mover.new(table: Table, address: u64, take chosen: Pages) -> Mover {
 
 // Adjusts the chosen pages among some whole ones, which begin at an offset in the image.
 pub fn Mover.move_chunk(edit self, offset: Size, edit chunk: [u8]) {
+  require @table.geometry.is_page_edge(offset), @table.geometry.is_page_edge(offset + chunk.size)
+
   page_size = @table.geometry.page_size
   for at in 0..chunk.size by page_size {
     page = (offset + at) / page_size

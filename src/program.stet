@@ -136,6 +136,9 @@ fn take_bytes(bytes: [u8], edit at: Int, size: Int) -> [u8] {
 // Replaces the layout with the one that a program describes. Fails unless each of its pointers
 // starts before `limit`.
 pub fn decode(bytes: [u8], steps: [Step], limit: Amount, edit layout: Layout) {
+  claim layout.pointer_size == old layout.pointer_size
+  claim if succeeds { stays_before(layout, limit) }
+
   var reader = Reader(bytes)
   if reader.low_bytes.size >= layout.pointer_size { fail Malformed {} }
   layout.restart(reader.low_bytes)
@@ -151,6 +154,11 @@ pub fn decode(bytes: [u8], steps: [Step], limit: Amount, edit layout: Layout) {
   }
 }
 
+// Whether all the pointers that start in the page do so before the limit.
+pub spec fn stays_before(layout: Layout, limit: Int) -> Bool {
+  layout.end == layout.crossing_size() or layout.end - layout.pointer_size < limit
+}
+
 inline fn place(gap: Size, limit: Amount, edit layout: Layout) {
   start = layout.end + gap
   if start >= limit { fail Malformed {} }
@@ -158,6 +166,9 @@ inline fn place(gap: Size, limit: Amount, edit layout: Layout) {
 }
 
 fn place_bitmap(bits: [u8], limit: Amount, edit layout: Layout) {
+  claim layout.pointer_size == old layout.pointer_size
+  claim if stays_before(old layout, limit) { stays_before(layout, limit) }
+
   var next_slot = 0
   for at in 0..bits.size by 8 {
     var word = bits[at..].load_le64_padded()
@@ -171,6 +182,9 @@ fn place_bitmap(bits: [u8], limit: Amount, edit layout: Layout) {
 }
 
 fn place_pattern(steps: [Step], first_step: u16, count: Count, limit: Amount, edit layout: Layout) {
+  claim layout.pointer_size == old layout.pointer_size
+  claim if stays_before(old layout, limit) { stays_before(layout, limit) }
+
   var number = first_step
   for _ in 0..count {
     step = steps.get(number) else fail Malformed {}

@@ -74,6 +74,7 @@ pub type Table {
   checksums: [u8],  // This is empty if the table has none.
   programs: [u8],
 }
+  claim @index.size == @geometry.page_count() * @entry_size
 
 pub fn read(bytes: [u8]) -> Table fails Unreadable {
   if not bytes.starts_with(magic) { fail :not_a_table }
@@ -132,8 +133,13 @@ pub fn Table.has_changed(self, page: Size, bytes: [u8]) -> Bool {
 
 // Replaces the layout with a page's. Each of its pointers lies inside the image.
 pub fn Table.decode_page(self, page: Size, edit layout: Layout) fails Unreadable {
+  require page < @geometry.page_count()
+  claim layout.pointer_size == old layout.pointer_size
+  claim if succeeds { layout.fits(@geometry.page_length(page)) }
+  claim if succeeds { layout.end <= @geometry.bytes_from(page) }
+
   length = @geometry.page_length(page)
-  room = @geometry.image_size - page * @geometry.page_size
+  room = @geometry.bytes_from(page)
   limit = max(0, min(length, room - layout.pointer_size + 1))
   program.decode(@program_of(page), @dictionary.steps, limit, edit layout) catch _ { fail :damaged }
 
@@ -142,6 +148,8 @@ pub fn Table.decode_page(self, page: Size, edit layout: Layout) fails Unreadable
 
 // Returns the bytes from a page's entry point on.
 pub fn Table.program_of(self, page: Size) -> [u8] fails Unreadable {
+  require page < @geometry.page_count()
+
   entry_point = @index[page * @entry_size..(page + 1) * @entry_size].load_le64_padded()
   if entry_point >= @programs.size { fail :damaged }
   @programs[Int(entry_point)..]

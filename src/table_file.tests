@@ -1,3 +1,6 @@
+import random
+import ./samples
+
 // Pages 0 and 1 share a program, which has one pointer at offset 8.
 fn sample(image_size: Size = 36, entry_points: List<Size> = [0, 0, 2]) -> List<u8> {
   geometry = Geometry { image_size, page_size: 16, pointer_size: 8 }
@@ -51,4 +54,22 @@ test "a table with a good checksum still can't reach outside the image" {
   expect starts_by_page(sample(36, [3, 2, 2])) fails :damaged  // Nothing can cross into page 0.
   expect starts_by_page(sample(36, [0, 0, 6])) fails :damaged
   expect read(sample(1 << 50)) fails :damaged
+}
+
+// The checksum would refuse nearly all damage before the rest of the reader saw it.
+test "with its checksum mended, a damaged table is refused or stays inside its image" (seed: u64) {
+  var rng = random.new(seed)
+  packed = samples.generated(seed).pack(has_checksums: false)
+  for _ in 0..20 {
+    var bytes = copy packed[..packed.size - 4]
+    bytes[rng.below(bytes.size)] = u8(rng.below(256))
+    bytes.put_le32(crc.crc32c(0, bytes))
+
+    shape = (read(bytes) catch _ { continue }).geometry
+    pages = starts_by_page(bytes) catch _ { continue }
+    for page, starts in pages {
+      last_start = shape.image_size - shape.pointer_size - page * shape.page_size
+      expect starts.all(start => start < shape.page_size and start <= last_start)
+    }
+  }
 }
