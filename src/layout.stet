@@ -58,24 +58,118 @@ pub fn Layout.fits(self, length: Size) -> Bool {
 pub fn Layout.relocate(self, edit page: [u8], distance: u64) {
   require @fits(page.size)
 
-  add_to_part(@low_bytes, edit page[..@crossing_size()], distance)
-  for start in @starts {
-    at = Int(start)
-    if at + @pointer_size > page.size {
-      add_to_part([], edit page[at..], distance)
-    } else if @pointer_size == 8 {
-      page.store_le64(at, page.load_le64(at) +% distance)
-    } else {
-      page.store_le32(at, page.load_le32(at) +% u32.wrap(distance))
+  // Each pointer ends up with the bytes of its whole value plus the distance, whatever that value
+  // has on other pages. So the two pages of a crossing pointer agree, in either order.
+  claim every start in @starts {
+    is_adjusted([], old page, page, start, min(start + @pointer_size, page.size), distance)
+  }
+
+  claim is_adjusted(@low_bytes, old page, page, 0, @crossing_size(), distance)
+
+  // No other byte changes.
+  claim every at in @crossing_size()..page.size {
+    page[at] == (old page)[at] or any start in @starts { start <= at < start + @pointer_size }
+  }
+
+  add_to_part(@low_bytes, edit page, 0, @crossing_size(), distance)
+  for i, start in @starts {
+    invariant is_adjusted(@low_bytes, old page, page, 0, @crossing_size(), distance)
+    invariant every j in 0..i {
+      is_adjusted(
+        [],
+        old page,
+        page,
+        @starts[j],
+        min(@starts[j] + @pointer_size, page.size),
+        distance,
+      )
     }
+
+    invariant every at in @crossing_size()..page.size {
+      page[at] == (old page)[at] or any j in 0..i { @starts[j] <= at < @starts[j] + @pointer_size }
+    }
+
+    add_to_pointer(edit page, start, @pointer_size, distance)
+  }
+}
+
+inline fn add_to_pointer(edit page: [u8], start: Size, pointer_size: PointerSize, distance: u64) {
+  require start < page.size
+  claim is_adjusted([], old page, page, start, min(start + pointer_size, page.size), distance)
+  claim every at in 0..page.size {
+    start <= at < start + pointer_size or page[at] == (old page)[at]
+  }
+
+  if start + pointer_size > page.size {
+    add_to_part([], edit page, start, page.size, distance)
+  } else if pointer_size == 8 {
+    page.store_le64(start, page.load_le64(start) +% distance)
+  } else {
+    page.store_le32(start, page.load_le32(start) +% u32.wrap(distance))
   }
 }
 
 // Adjusts some neighboring bytes of a pointer, given the original value of all the bytes below
 // them.
-fn add_to_part(below: [u8], edit part: [u8], distance: u64) {
-  require below.size < 8, below.size + part.size <= 8
+fn add_to_part(below: [u8], edit page: [u8], start: Size, end: Size, distance: u64) {
+  require start <= end <= page.size, below.size < 8, below.size + end - start <= 8
+  claim is_adjusted(below, old page, page, start, end, distance)
+  claim every at in 0..page.size { start <= at < end or page[at] == (old page)[at] }
 
-  sum = (below.load_le64_padded() | (part.load_le64_padded() <<% (8 * below.size))) +% distance
-  for i in 0..part.size { part[i] = u8.wrap(sum >> (8 * (below.size + i))) }
+  known = below.load_le64_padded() | (page[start..end].load_le64_padded() <<% (8 * below.size))
+  sum = known +% distance
+  prove is_part_of(known, 0, below, 0, below.size) by { cases below.size }
+  prove is_part_of(known, below.size, page, start, end) by { cases below.size }
+  for at in start..end {
+    invariant is_part_of(sum, below.size, page, start, at)
+    invariant every other in 0..page.size {
+      start <= other < at or page[other] == (old page)[other]
+    }
+
+    page[at] = u8.wrap(sum >> (8 * (below.size + at - start)))
+  }
+
+  prove every pointer: u64 {
+    if agree(pointer, known, below.size + end - start) {
+      agree(pointer +% distance, sum, below.size + end - start)
+    }
+  } by {
+    carries_only_go_up(pointer, known, distance, below.size + end - start)
+  }
+}
+
+// Whether two numbers have the same lowest bytes.
+spec fn agree(a: u64, b: u64, count: Int) -> Bool {
+  every k in 0..8 { k >= count or byte_of(a, k) == byte_of(b, k) }
+}
+
+proof fn carries_only_go_up(a: u64, b: u64, distance: u64, count: Int) {
+  require 0 <= count <= 8
+  claim if agree(a, b, count) { agree(a +% distance, b +% distance, count) } by bits
+}
+
+// Takes any pointer whose lowest bytes are `below` and then those of `before` from start to end.
+// The same part of `after` has to have the matching bytes of that pointer plus the distance.
+spec fn is_adjusted(
+  below: [u8],
+  before: [u8],
+  after: [u8],
+  start: Int,
+  end: Int,
+  distance: u64,
+) -> Bool {
+  every pointer: u64 {
+    if is_part_of(pointer, 0, below, 0, below.size)
+        and is_part_of(pointer, below.size, before, start, end) {
+      is_part_of(pointer +% distance, below.size, after, start, end)
+    }
+  }
+}
+
+// Whether the bytes from start to end are the pointer's, from its byte number `first` on.
+spec fn is_part_of(pointer: u64, first: Int, bytes: [u8], start: Int, end: Int) -> Bool {
+  0 <= start <= end <= bytes.size
+    and 0 <= first
+    and first + end - start <= 8
+    and every at in start..end { bytes[at] == byte_of(pointer, first + at - start) }
 }
