@@ -61,7 +61,7 @@ pub fn Packer.finish(take self, base: u64) -> List<u8> {
   }
 
   entry_points = @page_layouts.map(number => program_offsets[number])
-  table_file.write(table_file.Contents {
+  bytes = table_file.write(table_file.Contents {
     geometry: @pointers.geometry,
     base,
     dictionary: choice.dictionary,
@@ -69,4 +69,26 @@ pub fn Packer.finish(take self, base: u64) -> List<u8> {
     checksums: @checksums,
     programs,
   })
+
+  if not lists_exactly(bytes, @pointers.offsets) { panic("the table doesn't match the list") }
+  bytes
+}
+
+// The planner and the search for patterns aren't proved, so each table is read back before it's
+// used.
+fn lists_exactly(bytes: [u8], offsets: [Size]) -> Bool {
+  table = table_file.read(bytes) catch _ { return false }
+  var layout = Layout(table.geometry.pointer_size), rest = offsets
+  for page in 0..table.geometry.page_count() {
+    table.decode_page(page, edit layout) catch _ { return false }
+    if layout.starts.size > rest.size { return false }
+    page_start = page * table.geometry.page_size
+    for i, start in layout.starts {
+      if rest[i] != page_start + start { return false }
+    }
+
+    rest = rest[layout.starts.size..]
+  }
+
+  rest.is_empty()
 }

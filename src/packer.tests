@@ -22,3 +22,19 @@ test "an array of packed records gets one pattern for all of its pages" {
   expect table_file.read(bytes).dictionary.patterns == [[0, 13, 4]]
   expect bytes.size < offsets.size / 5
 }
+
+test "reading a table back notices a missing, extra or misplaced pointer" {
+  bytes = Sample(Geometry { image_size: 64, page_size: 16, pointer_size: 8 }, [3, 40]).pack()
+  expect lists_exactly(bytes, [3, 40])
+  expect not lists_exactly(bytes, [3])
+  expect not lists_exactly(bytes, [3, 40, 56])
+  expect not lists_exactly(bytes, [3, 41])
+}
+
+test "the largest pages, with gaps that are too large for a pattern" {
+  geometry = Geometry { image_size: 1 << 20, page_size: 65536, pointer_size: 8 }
+  record: List<Int> = [0, 200, 900, 1003, 2000]
+  offsets = List.filled_by(14, i => record.map(field => i * 70_001 + field)).flatten()
+  sample = Sample { geometry, image: List.filled(1 << 20, u8(0)), offsets }
+  expect table_file.read(sample.pack()).dictionary.patterns == [[95, 989, 65535, 192, 692]]
+}
