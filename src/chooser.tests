@@ -79,3 +79,17 @@ test "the table would be larger without any one of its patterns, or without all"
     expect decoded == page.layout
   }
 }
+
+test "when the dictionary is full, other records do without a pattern" {
+  set_time_limit(120s)
+  var rng = random.new(1)
+  gaps_by_page = List.filled_by(258, _ => List.filled_by(256, _ => u16(rng.below(32))).repeat(3))
+  pages = pages_of(gaps_by_page)
+  choice = choose(pages, repeats.find(gaps_by_page.flatten()))
+  expect choice.dictionary.steps.size == dictionary.max_steps
+  for number, page in pages {
+    var decoded = Layout(8)
+    program.decode(choice.programs[number], choice.dictionary.steps, 65536, edit decoded)
+    expect decoded == page.layout
+  }
+}
