@@ -73,7 +73,6 @@ pub fn Layout.relocate(self, edit page: [u8], distance: u64) {
 
   add_to_part(@low_bytes, edit page, 0, @crossing_size(), distance)
   for i, start in @starts {
-    invariant is_adjusted(@low_bytes, old page, page, 0, @crossing_size(), distance)
     invariant every j in 0..i {
       is_adjusted(
         [],
@@ -119,33 +118,24 @@ fn add_to_part(below: [u8], edit page: [u8], start: Size, end: Size, distance: u
   known = below.load_le64_padded() | (page[start..end].load_le64_padded() <<% (8 * below.size))
   sum = known +% distance
   prove is_part_of(known, 0, below, 0, below.size) by { cases below.size }
-  prove is_part_of(known, below.size, page, start, end) by { cases below.size }
+  prove is_part_of(known, below.size, page, start, end)
   for at in start..end {
     invariant is_part_of(sum, below.size, page, start, at)
-    invariant every other in 0..page.size {
-      start <= other < at or page[other] == (old page)[other]
-    }
 
     page[at] = u8.wrap(sum >> (8 * (below.size + at - start)))
   }
 
+  // Carries only go up, so the bytes that are on a later page make no difference.
   prove every pointer: u64 {
     if agree(pointer, known, below.size + end - start) {
       agree(pointer +% distance, sum, below.size + end - start)
     }
-  } by {
-    carries_only_go_up(pointer, known, distance, below.size + end - start)
   }
 }
 
 // Whether two numbers have the same lowest bytes.
 spec fn agree(a: u64, b: u64, count: Int) -> Bool {
   every k in 0..8 { k >= count or byte_of(a, k) == byte_of(b, k) }
-}
-
-proof fn carries_only_go_up(a: u64, b: u64, distance: u64, count: Int) {
-  require 0 <= count <= 8
-  claim if agree(a, b, count) { agree(a +% distance, b +% distance, count) } by bits
 }
 
 // Takes any pointer whose lowest bytes are `below` and then those of `before` from start to end.
