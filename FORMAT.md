@@ -14,10 +14,15 @@ Numbers are little-endian. A *varint* is an unsigned LEB128 number.
 | varint | the address that the image was built for |
 | 2 | the number of patterns |
 | for each pattern | a byte with its number of steps less one, and then each step's gap, as a varint |
-| an entry point for each page | where the page's program begins, counted from the first program |
-| 4 for each page, or nothing | the CRC-32C of the page's bytes before any move |
+| varint | the number of pages that have any part of a pointer |
+| 16 for each 64 pages | a 64-bit word with a bit set for each such page, and then one that counts those in earlier groups |
+| an entry point for each such page | where the page's program begins, counted from the first program |
+| 4 for each such page, or nothing | the CRC-32C of the page's bytes before any move |
 | the rest | the programs. Pages that have the same layout share one |
 | 4 | the CRC-32C of all the bytes above |
+
+A page's entry is found in constant time: its number is its group's count, plus the bits that are
+set below the page's own.
 
 ## A program
 

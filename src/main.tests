@@ -189,7 +189,7 @@ test "show explains a table" with scenarios {
     expect run_command("show table --pages 0-1").stdout == """
       image     2048 bytes at 0x1000, in 2 pages of 1024
       pointers  59 of 8 bytes, with 1 across a page boundary
-      table     55 bytes: 2 of entry points, 8 of checksums and 23 of programs
+      table     72 bytes: 18 of entry points, 8 of checksums and 23 of programs
       pattern   steps 0-1: a record of 40 bytes, with the gaps [8, 16]
       page 0
         gap 0: a run of 5

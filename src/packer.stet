@@ -13,7 +13,7 @@ pub type Packer {
   // A long array of records repeats a few layouts, and each is planned and stored only once.
   layout_numbers: Map<Layout, Size> = Map(),
   first_pointers: List<Size> = [],  // For each layout, where it was first seen.
-  page_layouts: List<Size> = [],
+  page_layouts: List<Size?> = [],   // A page with no pointers has none.
   checksums: List<u32>?,
 }
 
@@ -27,14 +27,15 @@ pub fn Packer.add_page(edit self, bytes: [u8]) {
   require @page_layouts.size < @pointers.geometry.page_count()
   require bytes.size == @pointers.geometry.page_length(@page_layouts.size)
 
-  if edit @checksums is some(checksums) { checksums.push(table_file.page_checksum(bytes)) }
-
   page_start = @page_layouts.size * @pointers.geometry.page_size
   for offset in @pointers.offsets[@next_pointer..] {
     if offset >= page_start + bytes.size { break }
     @layout.add(offset - page_start)
   }
 
+  if @layout.end == 0 { return @page_layouts.push(none) }
+
+  if edit @checksums is some(checksums) { checksums.push(table_file.page_checksum(bytes)) }
   new_number = @layout_numbers.size
   @page_layouts.push(@layout_numbers.get_or_insert(@layout, new_number))
   if @layout_numbers.size > new_number { @first_pointers.push(@next_pointer) }
@@ -60,7 +61,7 @@ pub fn Packer.finish(take self, base: u64) -> List<u8> {
     programs.extend(program)
   }
 
-  entry_points = @page_layouts.map(number => program_offsets[number])
+  entry_points = @page_layouts.map(layout => layout.map(number => program_offsets[number]))
   bytes = table_file.write(table_file.Contents {
     geometry: @pointers.geometry,
     base,

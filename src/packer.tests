@@ -10,6 +10,15 @@ test "pages with the same layout share a program" {
   expect size_with[1] - size_with[0] == 16  // Each page adds only its entry point.
 }
 
+test "a page with no pointers takes two bits" {
+  size_with = [256, 512].map(page_count => {
+    Sample(Geometry { image_size: page_count * 64, page_size: 64, pointer_size: 8 }, [0])
+      .pack().size
+  })
+
+  expect size_with[1] - size_with[0] == 256 * 2 / 8
+}
+
 test "an empty image has a table" {
   bytes = Sample(Geometry { image_size: 0, page_size: 64, pointer_size: 8 }, []).pack()
   expect table_file.read(bytes).geometry.page_count() == 0
@@ -20,7 +29,7 @@ test "an array of packed records gets one pattern for all of its pages" {
   offsets = List.filled_by(200, i => [i * 41 + 1, i * 41 + 9, i * 41 + 30].list()).flatten()
   bytes = Sample(geometry, offsets).pack(has_checksums: false)
   expect table_file.read(bytes).dictionary.patterns == [[0, 13, 4]]
-  expect bytes.size < offsets.size / 5
+  expect bytes.size == 127  // That describes 600 pointers.
 }
 
 test "reading a table back notices a missing, extra or misplaced pointer" {

@@ -13,6 +13,14 @@ import ./program
 const magic = "RELO"
 const version: u8 = 1
 
+// A group has a word with a bit for each of its pages that has an entry, and then a word that
+// counts the entries of all the groups before it. So a page with no pointers takes two bits.
+const group_pages = 64
+const group_size = 16
+
+// This is the program of a page that has no entry.
+const empty_program: [u8] = [0]
+
 type EntrySize = Int where 1 <= it <= 8
 
 pub type Unreadable = not_a_table | unknown_version(u8) | damaged
@@ -27,12 +35,13 @@ Unreadable is Shown {
   }
 }
 
-// All that goes into a table. Each entry point is an offset in `programs`.
+// All that goes into a table. Each page has an offset in `programs`, or none if it has no pointers.
+// There's a checksum for each page that has some.
 pub data Contents {
   geometry: Geometry,
   base: u64,
   dictionary: Dictionary = Dictionary(),
-  entry_points: List<Size>,
+  entry_points: List<Size?>,
   checksums: List<u32>? = none,
   programs: List<u8>,
 }
@@ -53,7 +62,7 @@ pub fn write(contents: Contents) -> List<u8> {
   leb128.put(edit out, u64(geometry.image_size))
   leb128.put(edit out, contents.base)
   contents.dictionary.write(edit out)
-  for entry_point in contents.entry_points { out.extend(u64(entry_point).le_bytes()[..entry_size]) }
+  write_index(contents.entry_points, entry_size, edit out)
   if contents.checksums is some(checksums) {
     for checksum in checksums { out.put_le32(checksum) }
   }
@@ -63,6 +72,25 @@ pub fn write(contents: Contents) -> List<u8> {
   out
 }
 
+fn write_index(entry_points: [Size?], entry_size: EntrySize, edit out: List<u8>) {
+  present = entry_points.filter_map(entry_point => entry_point)
+  leb128.put(edit out, u64(present.size))
+
+  var earlier_count = 0
+  for first in 0..entry_points.size by group_pages {
+    var has_entry = u64(0)
+    for page in first..min(first + group_pages, entry_points.size) {
+      if entry_points[page] is not none { has_entry |= u64(1) << (page - first) }
+    }
+
+    out.put_le64(has_entry)
+    out.put_le64(u64(earlier_count))
+    earlier_count += has_entry.count_ones()
+  }
+
+  for entry_point in present { out.extend(u64(entry_point).le_bytes()[..entry_size]) }
+}
+
 // A table that's ready to use. A page's program is only decoded when that page is asked for.
 pub type Table {
   pub readonly geometry: Geometry,
@@ -70,11 +98,14 @@ pub type Table {
   pub readonly dictionary: Dictionary,
   file_size: Size,
   entry_size: EntrySize,
-  index: [u8],
+  entry_count: Size,
+  groups: [u8],
+  entries: [u8],
   checksums: [u8],  // This is empty if the table has none.
   programs: [u8],
 }
-  claim @index.size == @geometry.page_count() * @entry_size
+  claim @groups.size == @geometry.page_count().ceil_div(group_pages) * group_size
+  claim @entries.size == @entry_count * @entry_size
 
 pub fn read(bytes: [u8]) -> Table fails Unreadable {
   if not bytes.starts_with(magic) { fail :not_a_table }
@@ -98,15 +129,19 @@ fn read_fields(bytes: [u8], file_size: Size) -> Table {
   geometry = Geometry { image_size: input.varint_size(), page_size, pointer_size }
   base = input.varint()
   patterns = dictionary.read(edit input)
-  index = input.bytes(geometry.page_count() * entry_size)
-  checksums = input.bytes(geometry.page_count() * 4 * has_checksums)
+  entry_count = input.varint_size()
+  groups = input.bytes(geometry.page_count().ceil_div(group_pages) * group_size)
+  entries = input.bytes(entry_count * entry_size)
+  checksums = input.bytes(entry_count * 4 * has_checksums)
   Table {
     geometry,
     base,
     dictionary: patterns,
     file_size,
     entry_size,
-    index,
+    entry_count,
+    groups,
+    entries,
     checksums,
     programs: input.rest,
   }
@@ -117,7 +152,7 @@ pub data Sizes { total: Size, index: Size, checksums: Size, programs: Size }
 pub fn Table.sizes(self) -> Sizes {
   Sizes {
     total: @file_size,
-    index: @index.size,
+    index: @groups.size + @entries.size,
     checksums: @checksums.size,
     programs: @programs.size,
   }
@@ -127,8 +162,11 @@ pub fn page_checksum(bytes: [u8]) -> u32 { crc.crc32c(0, bytes) }
 
 // Returns true if the table's checksum shows that these aren't the bytes that the page was packed
 // with.
-pub fn Table.has_changed(self, page: Size, bytes: [u8]) -> Bool {
-  @checksums.le32(page * 4) is some(original) and original != page_checksum(bytes)
+pub fn Table.has_changed(self, page: Size, bytes: [u8]) -> Bool fails Unreadable {
+  require page < @geometry.page_count()
+
+  number = @entry_number(page) else return false
+  @checksums.le32(number * 4) is some(original) and original != page_checksum(bytes)
 }
 
 // Replaces the layout with a page's. Each of its pointers lies inside the image.
@@ -150,7 +188,24 @@ pub fn Table.decode_page(self, page: Size, edit layout: Layout) fails Unreadable
 pub fn Table.program_of(self, page: Size) -> [u8] fails Unreadable {
   require page < @geometry.page_count()
 
-  entry_point = @index[page * @entry_size..(page + 1) * @entry_size].load_le64_padded()
+  number = @entry_number(page) else return empty_program
+  entry_point = @entries[number * @entry_size..(number + 1) * @entry_size].load_le64_padded()
   if entry_point >= @programs.size { fail :damaged }
   @programs[Int(entry_point)..]
+}
+
+// Returns none if the page has no pointers.
+fn Table.entry_number(self, page: Size) -> Size? fails Unreadable {
+  require page < @geometry.page_count()
+  claim if succeeds and result is some(number) { number < @entry_count }
+
+  at = page / group_pages * group_size
+  has_entry = @groups.load_le64(at)
+  bit = u64(1) << (page % group_pages)
+  if has_entry & bit == 0 { return none }
+
+  earlier_count = Size.of(@groups.load_le64(at + 8)) else fail :damaged
+  number = earlier_count + (has_entry & (bit - 1)).count_ones()
+  if number >= @entry_count { fail :damaged }
+  number
 }

@@ -2,7 +2,7 @@ import random
 import ./samples
 
 // Pages 0 and 1 share a program, which has one pointer at offset 8.
-fn sample(image_size: Size = 36, entry_points: List<Size> = [0, 0, 2]) -> List<u8> {
+fn sample(image_size: Size = 36, entry_points: List<Size?> = [0, 0, none]) -> List<u8> {
   geometry = Geometry { image_size, page_size: 16, pointer_size: 8 }
   write(Contents { geometry, base: 0x1000, entry_points, programs: [11, 2, 0, 4, 1, 0xaa] })
 }
@@ -22,7 +22,8 @@ test "the format, worked by hand" {
   bytes = sample()
   expect bytes.starts_with("RELO")
   expect bytes[4..14] == [1, 8, 4, 1, 0, 36, 0x80, 0x20, 0, 0]
-  expect bytes[14..bytes.size - 4] == [0, 0, 2, 11, 2, 0, 4, 1, 0xaa]
+  expect bytes[14..31] == [2, 0b011, 0, 0, 0, 0, 0, 0, 0, 0, 0, 0, 0, 0, 0, 0, 0]
+  expect bytes[31..bytes.size - 4] == [0, 0, 11, 2, 0, 4, 1, 0xaa]
   expect read(bytes).base == 0x1000
   expect starts_by_page(bytes) == [[8], [8], []]
 }
@@ -33,6 +34,17 @@ test "entry points grow with the programs" {
   bytes = write(Contents { geometry, base: 0, entry_points: [70_000, 0], programs })
   expect read(bytes).entry_size == 3
   expect starts_by_page(bytes) == [[8], []]
+}
+
+test "a page finds its entry among the groups" (seed: u64) {
+  var rng = random.new(seed)
+  entry_points: List<Size?> = List.filled_by(rng.below(200), _ => [none, 0, 2][rng.below(3)])
+  geometry = Geometry { image_size: 16 * entry_points.size, page_size: 16, pointer_size: 8 }
+  pages =
+    starts_by_page(write(Contents { geometry, base: 0, entry_points, programs: [11, 0, 11, 2] }))
+  for page, entry_point in entry_points {
+    expect pages[page] == if entry_point is some(at) { [u16(at * 4)].list() } else { [] }
+  }
 }
 
 test "a flipped bit or a missing end is noticed" {
