@@ -14,3 +14,17 @@
 5. A damaged table or an impossible list of pointers is refused, and my files stay as they were.
 
 ## Other rules
+- An offset that's listed twice is one pointer, and a page that's named twice is moved once.
+- Pointers that overlap, or that don't fit inside the image, are refused.
+- The list may have blank lines, and comments that begin with `#`.
+- A listed pointer is adjusted whatever it holds, even zero, and the sum wraps at the pointer's size.
+- With 4-byte pointers, `--base` and `--to` have to fit in 32 bits.
+- A page size is a power of two from 8 to 65,536. The last page may be short.
+- A table moves the image that it was made from. To move a moved image again, pack it again with
+  its new `--base`.
+- Checksums don't notice pages of one image being moved to different addresses.
+- If one chosen page is refused, no file is written. A pipe may already have had the pages before it.
+- `--extract` writes pages in ascending order, however they were named.
+- `--out` may not name one of the command's inputs.
+- A record is detected if it has 2 to 256 pointers and repeats at least twice in a row, unless the
+  array is very short. A record with one pointer is a stride.
