@@ -4,14 +4,27 @@ import ./numbers
 // Both ends are included.
 pub data Range { first: Size, last: Size } where first <= last
 
-// The ranges are in order and don't overlap, so a page that was named twice is here once.
 pub type Pages { pub readonly ranges: List<Range> }
+  // A page that was named twice is here once.
+  claim are_in_order(@ranges)
+
+spec fn are_in_order(ranges: [Range]) -> Bool {
+  every i in 0..ranges.size, j in 0..i { ranges[j].last < ranges[i].first }
+}
+
+pub spec fn covers(ranges: [Range], page: Int) -> Bool {
+  any range in ranges { range.first <= page <= range.last }
+}
 
 pub fn Pages.all(page_count: Size) -> Pages {
+  claim every page: Size { covers(result.ranges, page) == (page < page_count) }
+
   Pages { ranges: if page_count == 0 { [] } else { [Range { first: 0, last: page_count - 1 }] } }
 }
 
 pub fn Pages.has(self, page: Size) -> Bool {
+  claim result == covers(@ranges, page)
+
   at = @ranges.partition_point(range => range.last < page)
   at < @ranges.size and @ranges[at].first <= page
 }
@@ -38,8 +51,16 @@ fn parse_range(text: Str) -> Range? {
 }
 
 fn merged(named: [Range]) -> List<Range> {
+  claim are_in_order(result)
+  claim every page: Size { covers(result, page) == covers(named, page) }
+
   var ranges = List<Range>()
-  for range in named.sorted_by(each => each.first) {
+  sorted = named.sorted_by(each => each.first)
+  for i, range in sorted {
+    invariant are_in_order(ranges)
+    invariant every kept in ranges, j in i..sorted.size { kept.first <= sorted[j].first }
+    invariant every page: Size { covers(ranges, page) == covers(sorted[..i], page) }
+
     if edit ranges.last() is some(previous) and range.first <= previous.last + 1 {
       previous = Range { first: previous.first, last: max(previous.last, range.last) }
     } else {

@@ -2,8 +2,16 @@
 import ./geometry { Geometry }
 import ./numbers
 
-// Each pointer is listed once, lies inside the image and shares no byte with another.
 pub type Pointers { pub readonly geometry: Geometry, pub readonly offsets: List<Size> }
+  claim are_inside(@offsets, @geometry)
+  // They're in order, and no two share a byte.
+  claim every i in 0..@offsets.size, j in 0..i {
+    @offsets[j] + @geometry.pointer_size <= @offsets[i]
+  }
+
+spec fn are_inside(offsets: [Size], geometry: Geometry) -> Bool {
+  every offset in offsets { offset + geometry.pointer_size <= geometry.image_size }
+}
 
 // Returns the gap before each pointer. Gaps that are too large to fall inside any page are all
 // alike to a pattern, which is never used across them, so they're given as the largest u16.
@@ -31,6 +39,7 @@ Invalid is Shown {
 
 // Collects the offsets of a list as they arrive.
 pub type Collector { geometry: Geometry, offsets: List<Size> = [], line_count: Size = 0 }
+  claim are_inside(@offsets, @geometry)
 
 pub fn Collector.new(geometry: Geometry) -> Collector { Collector { geometry } }
 
@@ -45,20 +54,36 @@ pub fn Collector.add_line(edit self, line: [u8]) {
 }
 
 pub fn Collector.add(edit self, offset: u64) {
+  claim succeeds == (offset + @geometry.pointer_size <= @geometry.image_size)
+  claim if succeeds { @offsets == old @offsets + [Int(offset)] }
+
   if offset > @geometry.image_size - @geometry.pointer_size { fail Invalid.outside(offset) }
   @offsets.push(Int(offset))
 }
 
 // An offset that's listed twice is one pointer.
 pub fn Collector.finish(take self) -> Pointers {
+  // Only a list with an overlap is refused, and no offset is lost or made up.
+  claim succeeds
+    == every a in old @offsets, b in old @offsets { a >= b or a + old @geometry.pointer_size <= b }
+
+  claim if succeeds { result.geometry == old @geometry }
+  claim if succeeds {
+    every offset: Size { result.offsets.has(offset) == (old @offsets).has(offset) }
+  }
+
+  geometry = @geometry
   var offsets = take @offsets
   if not offsets.is_sorted() { offsets.sort_by_int(offset => offset) }
   offsets.dedup()
   for i in 1..offsets.size {
-    if offsets[i] - offsets[i - 1] < @geometry.pointer_size {
+    if offsets[i] - offsets[i - 1] < geometry.pointer_size {
       fail Invalid.overlap(offsets[i - 1], offsets[i])
     }
   }
 
-  Pointers { geometry: @geometry, offsets }
+  prove every i in 0..offsets.size, j in 0..i { offsets[j] + geometry.pointer_size <= offsets[i] }
+  prove every a in offsets, b in offsets { a >= b or a + geometry.pointer_size <= b }
+  prove every offset in old @offsets { offsets.has(offset) }
+  Pointers { geometry, offsets }
 }
