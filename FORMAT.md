@@ -22,7 +22,8 @@ Numbers are little-endian. A *varint* is an unsigned LEB128 number.
 | 4 | the CRC-32C of all the bytes above |
 
 A page's entry is found in constant time: its number is its group's count, plus the bits that are
-set below the page's own.
+set below the page's own. A table is damaged unless the counts agree with the bits, and no bit is
+set past the last page.
 
 ## A program
 

@@ -1,4 +1,5 @@
 // Images for the tests, and a plain way to move one.
+import crc
 import random
 import ./geometry { Geometry }
 import ./packer { Packer }
@@ -47,6 +48,14 @@ pub fn Sample.pack(self, base: u64 = 0, has_checksums: Bool = true) -> List<u8> 
   var packer = Packer(collector.finish(), has_checksums)
   for page in @image.chunks(@geometry.page_size) { packer.add_page(page) }
   packer.finish(base)
+}
+
+// Damages a table, and mends its checksum so that the rest of the reader sees the damage.
+pub fn with_bits_flipped(table: [u8], bits: [Int]) -> List<u8> {
+  var bytes = copy table[..table.size - 4]
+  for bit in bits { bytes[bit / 8] ^= u8(1) << (bit % 8) }
+  bytes.put_le32(crc.crc32c(0, bytes))
+  bytes
 }
 
 // The model: long addition on each listed pointer, which knows nothing of pages or tables.

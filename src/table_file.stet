@@ -131,6 +131,7 @@ fn read_fields(bytes: [u8], file_size: Size) -> Table {
   patterns = dictionary.read(edit input)
   entry_count = input.varint_size()
   groups = input.bytes(geometry.page_count().ceil_div(group_pages) * group_size)
+  if not is_index_whole(groups, geometry.page_count(), entry_count) { fail Unreadable.damaged }
   entries = input.bytes(entry_count * entry_size)
   checksums = input.bytes(entry_count * 4 * has_checksums)
   Table {
@@ -145,6 +146,22 @@ fn read_fields(bytes: [u8], file_size: Size) -> Table {
     checksums,
     programs: input.rest,
   }
+}
+
+// Returns true if the bits and the counts agree, so that each entry belongs to exactly one page.
+// Otherwise a page would lose its pointers, or take another's.
+fn is_index_whole(groups: [u8], page_count: Size, entry_count: Size) -> Bool {
+  require groups.size == page_count.ceil_div(group_pages) * group_size
+
+  var earlier_count = u64(0)
+  for group in 0..page_count.ceil_div(group_pages) {
+    has_entry = groups.load_le64(group * group_size)
+    if has_entry.bit_width() > page_count - group * group_pages { return false }
+    if groups.load_le64(group * group_size + 8) != earlier_count { return false }
+    earlier_count += u64(has_entry.count_ones())
+  }
+
+  earlier_count == entry_count
 }
 
 pub data Sizes { total: Size, index: Size, checksums: Size, programs: Size }

@@ -68,6 +68,21 @@ test "a table with a good checksum still can't reach outside the image" {
   expect read(sample(1 << 50)) fails :damaged
 }
 
+test "an index that disagrees with itself is refused, even with a good checksum" {
+  // There are three groups, and the last has two pages.
+  entry_points: List<Size?> = List.filled_by(130, page => if page % 3 == 0 { 0 } else { none })
+  bytes = sample(130 * 16, entry_points)
+  (start, end) = (16, 16 + 3 * group_size)
+  expect bytes[start..].starts_with(read(bytes).groups)
+  for bit in start * 8..end * 8 {
+    expect read(samples.with_bits_flipped(bytes, [bit])) fails :damaged
+  }
+
+  // Page 129's entry goes to page 130, which doesn't exist.
+  last_group = (end - group_size) * 8
+  expect read(samples.with_bits_flipped(bytes, [last_group + 1, last_group + 2])) fails :damaged
+}
+
 // The checksum would refuse nearly all damage before the rest of the reader saw it.
 test "with its checksum mended, a damaged table is refused or stays inside its image" (seed: u64) {
   var rng = random.new(seed)
