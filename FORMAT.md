@@ -56,3 +56,6 @@ there are at most 65,536.
 Its first page adds the distance to the low bytes, and drops the carry. Its second page puts the
 saved low bytes under its own high bytes, adds the distance, and writes back only the high bytes. So
 neither page reads the other, and their order doesn't matter.
+
+A table is damaged unless the two agree: a page saves as many low bytes as the page before has of
+that pointer, and none if no pointer crosses.

@@ -48,6 +48,12 @@ pub fn Layout.crossing_size(self) -> Int {
   if @low_bytes.is_empty() { 0 } else { @pointer_size - @low_bytes.size }
 }
 
+// Returns how many bytes of the last pointer are in a page of this length, or 0 if it doesn't cross
+// out of that page.
+pub fn Layout.low_size_before(self, length: Size) -> Int {
+  if @end > length { length - (@end - @pointer_size) } else { 0 }
+}
+
 // Returns true if the crossing pointer ends in a page of this length, and the others start in it.
 pub fn Layout.fits(self, length: Size) -> Bool {
   @crossing_size() <= length and @end < length + @pointer_size

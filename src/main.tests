@@ -126,6 +126,38 @@ test "move refuses what doesn't match the table, and writes nothing" with scenar
   })
 }
 
+// Expects every way of using the table to be refused, and no file to change.
+fn expect_damaged(table: [u8], image: [u8]) {
+  write_file("table", table)
+  write_file("moved", "earlier")
+  damaged = refusal(1, "the table is damaged")
+  expect run_command("list table") == damaged
+  expect run_command("show table") == damaged
+  for pages in ["", " --pages 0", " --pages 1"] {
+    for output in ["-o moved", "--extract -o moved", "--in-place"] {
+      expect run_command("move image table --to 0x1111111111111111 {output}{pages}") == damaged
+    }
+  }
+
+  expect read_file_bytes("image") == image.list()
+  expect read_file_bytes("moved") == copy "earlier".bytes
+}
+
+test "a table whose pages disagree about a crossing pointer is refused" with scenarios {
+  geometry = Geometry { image_size: 32, page_size: 16, pointer_size: 8 }
+  sample = Sample { geometry, image: List.filled(32, u8(0)), offsets: [13] }
+  with_sample(sample, () => {
+    expect_damaged(samples.two_page_table(geometry, 13, []), sample.image)
+    expect_damaged(samples.two_page_table(geometry, 13, [0, 0]), sample.image)
+    expect_damaged(samples.two_page_table(geometry, none, [0, 0, 0]), sample.image)
+
+    // Here page 1's bit is cleared in the index, which begins at byte 14.
+    packed = sample.pack(has_checksums: false)
+    expect packed[14] == 0b11
+    expect_damaged(samples.with_bits_flipped(packed, [14 * 8 + 1]), sample.image)
+  })
+}
+
 test "a page can't be moved twice, unless the table has no checksums" with scenarios {
   sample = small_sample()
   with_sample(sample, () => {

@@ -16,12 +16,16 @@ PageChanged is Shown {
 }
 
 pub fn Mover.new(table: Table, address: u64, take chosen: Pages) -> Mover {
-  Mover {
-    table,
-    chosen,
-    distance: address -% table.base,
-    layout: Layout(table.geometry.pointer_size),
+  // Decoding a page checks it against the next. This checks the first of each range against the
+  // page before, which isn't going to be moved.
+  var layout = Layout(table.geometry.pointer_size)
+  for range in chosen.ranges {
+    if 0 < range.first < table.geometry.page_count() {
+      table.decode_page(range.first - 1, edit layout)
+    }
   }
+
+  Mover { table, chosen, distance: address -% table.base, layout }
 }
 
 // Adjusts the chosen pages among some whole ones, which begin at an offset in the image.

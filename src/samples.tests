@@ -4,6 +4,8 @@ import random
 import ./geometry { Geometry }
 import ./packer { Packer }
 import ./pointers
+import ./program { Operation }
+import ./table_file
 
 pub data Sample { geometry: Geometry, image: List<u8>, offsets: List<Int> }
 
@@ -48,6 +50,20 @@ pub fn Sample.pack(self, base: u64 = 0, has_checksums: Bool = true) -> List<u8> 
   var packer = Packer(collector.finish(), has_checksums)
   for page in @image.chunks(@geometry.page_size) { packer.add_page(page) }
   packer.finish(base)
+}
+
+// Returns a table that may contradict itself. Page 0 has a pointer if there's a start, and page 1
+// has the end of one if there are low bytes.
+pub fn two_page_table(geometry: Geometry, start: Int?, low_bytes: [u8]) -> List<u8> {
+  var operations = List<u8>()
+  if start is some(gap) { Operation { gap, tail: :single }.write(0, edit operations) }
+  first = program.assemble([], 0, operations)
+  table_file.write(table_file.Contents {
+    geometry,
+    base: 0,
+    entry_points: [start.map(_ => 0), if low_bytes.is_empty() { none } else { first.size }],
+    programs: first + program.assemble(low_bytes, 0, []),
+  })
 }
 
 // Damages a table, and mends its checksum so that the rest of the reader sees the damage.

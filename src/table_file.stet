@@ -186,7 +186,8 @@ pub fn Table.has_changed(self, page: Size, bytes: [u8]) -> Bool fails Unreadable
   @checksums.le32(number * 4) is some(original) and original != page_checksum(bytes)
 }
 
-// Replaces the layout with a page's. Each of its pointers lies inside the image.
+// Replaces the layout with a page's. Each of its pointers lies inside the image, and the next page
+// has the rest of a pointer just if one crosses out of this page.
 pub fn Table.decode_page(self, page: Size, edit layout: Layout) fails Unreadable {
   require page < @geometry.page_count()
   claim layout.pointer_size == old layout.pointer_size
@@ -199,6 +200,14 @@ pub fn Table.decode_page(self, page: Size, edit layout: Layout) fails Unreadable
   program.decode(@program_of(page), @dictionary.steps, limit, edit layout) catch _ { fail :damaged }
 
   if layout.crossing_size() > length or (page == 0 and layout.crossing_size() > 0) { fail :damaged }
+  if @low_bytes_of(page + 1).size != layout.low_size_before(length) { fail :damaged }
+}
+
+// Returns the original low bytes of the pointer that crosses into a page, without decoding the
+// rest of its program. There are none past the end of the image.
+pub fn Table.low_bytes_of(self, page: Size) -> [u8] fails Unreadable {
+  if page >= @geometry.page_count() { return [] }
+  (program.Reader(@program_of(page)) catch _ { fail :damaged }).low_bytes
 }
 
 // Returns the bytes from a page's entry point on.

@@ -68,6 +68,20 @@ test "a table with a good checksum still can't reach outside the image" {
   expect read(sample(1 << 50)) fails :damaged
 }
 
+test "two pages have to agree about the pointer that crosses between them" {
+  geometry = Geometry { image_size: 32, page_size: 16, pointer_size: each(4, 8) }
+  for start in 0..16 {
+    for low_size in 0..geometry.pointer_size {
+      bytes = samples.two_page_table(geometry, start, List.filled(low_size, u8(0)))
+      if low_size == if start + geometry.pointer_size > 16 { 16 - start } else { 0 } {
+        expect starts_by_page(bytes) == [[u16(start)], []]
+      } else {
+        expect starts_by_page(bytes) fails :damaged
+      }
+    }
+  }
+}
+
 test "an index that disagrees with itself is refused, even with a good checksum" {
   // There are three groups, and the last has two pages.
   entry_points: List<Size?> = List.filled_by(130, page => if page % 3 == 0 { 0 } else { none })
