@@ -2,6 +2,7 @@
 import ./chooser
 import ./layout { Layout }
 import ./pointers { Pointers }
+import ./read_back
 import ./repeats
 import ./table_file
 
@@ -15,6 +16,8 @@ pub type Packer {
   first_pointers: List<Size> = [],  // For each layout, where it was first seen.
   page_layouts: List<Size?> = [],   // A page with no pointers has none.
   checksums: List<u32>?,
+  // These are only for checking the table, so they're kept whatever the layouts say.
+  page_ends: List<read_back.PageEnd> = [],
 }
 
 pub fn Packer.new(take pointers: Pointers, has_checksums: Bool) -> Packer {
@@ -26,6 +29,8 @@ pub fn Packer.new(take pointers: Pointers, has_checksums: Bool) -> Packer {
 pub fn Packer.add_page(edit self, bytes: [u8]) {
   require @page_layouts.size < @pointers.geometry.page_count()
   require bytes.size == @pointers.geometry.page_length(@page_layouts.size)
+
+  if bytes.size == @pointers.geometry.page_size { @page_ends.push(read_back.end_of(bytes)) }
 
   page_start = @page_layouts.size * @pointers.geometry.page_size
   for offset in @pointers.offsets[@next_pointer..] {
@@ -71,25 +76,9 @@ pub fn Packer.finish(take self, base: u64) -> List<u8> {
     programs,
   })
 
-  if not lists_exactly(bytes, @pointers.offsets) { panic("the table doesn't match the list") }
-  bytes
-}
-
-// The planner and the search for patterns aren't proved, so each table is read back before it's
-// used.
-fn lists_exactly(bytes: [u8], offsets: [Size]) -> Bool {
-  table = table_file.read(bytes) catch _ { return false }
-  var layout = Layout(table.geometry.pointer_size), rest = offsets
-  for page in 0..table.geometry.page_count() {
-    table.decode_page(page, edit layout) catch _ { return false }
-    if layout.starts.size > rest.size { return false }
-    page_start = page * table.geometry.page_size
-    for i, start in layout.starts {
-      if rest[i] != page_start + start { return false }
-    }
-
-    rest = rest[layout.starts.size..]
+  if not read_back.matches(bytes, @pointers, base, @page_ends) {
+    panic("the table doesn't match the list and the image")
   }
 
-  rest.is_empty()
+  bytes
 }

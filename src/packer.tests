@@ -32,14 +32,6 @@ test "an array of packed records gets one pattern for all of its pages" {
   expect bytes.size == 127  // That describes 600 pointers.
 }
 
-test "reading a table back notices a missing, extra or misplaced pointer" {
-  bytes = Sample(Geometry { image_size: 64, page_size: 16, pointer_size: 8 }, [3, 40]).pack()
-  expect lists_exactly(bytes, [3, 40])
-  expect not lists_exactly(bytes, [3])
-  expect not lists_exactly(bytes, [3, 40, 56])
-  expect not lists_exactly(bytes, [3, 41])
-}
-
 test "the largest pages, with gaps that are too large for a pattern" {
   geometry = Geometry { image_size: 1 << 20, page_size: 65536, pointer_size: 8 }
   record: List<Int> = [0, 200, 900, 1003, 2000]

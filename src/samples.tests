@@ -43,11 +43,14 @@ pub fn generated(seed: u64) -> Sample {
   Sample(Geometry { image_size, page_size, pointer_size }, offsets)
 }
 
-pub fn Sample.pack(self, base: u64 = 0, has_checksums: Bool = true) -> List<u8> {
+pub fn Sample.listed(self) -> pointers.Pointers {
   var collector = pointers.Collector(@geometry)
   for offset in @offsets { collector.add(u64(offset)) }
+  collector.finish()
+}
 
-  var packer = Packer(collector.finish(), has_checksums)
+pub fn Sample.pack(self, base: u64 = 0, has_checksums: Bool = true) -> List<u8> {
+  var packer = Packer(@listed(), has_checksums)
   for page in @image.chunks(@geometry.page_size) { packer.add_page(page) }
   packer.finish(base)
 }

@@ -1,0 +1,39 @@
+import ./geometry { Geometry }
+import ./samples { Sample }
+
+const shape = Geometry { image_size: 64, page_size: 16, pointer_size: 8 }
+
+fn is_table_of(bytes: [u8], sample: Sample, base: u64 = 0) -> Bool {
+  page_ends = sample.image.chunks(sample.geometry.page_size).map(page => end_of(page))
+  matches(bytes, sample.listed(), base, page_ends)
+}
+
+test "reading a table back notices a missing, extra or misplaced pointer" {
+  bytes = Sample(shape, [3, 40]).pack()
+  expect is_table_of(bytes, Sample(shape, [3, 40]))
+  expect not is_table_of(bytes, Sample(shape, [3]))
+  expect not is_table_of(bytes, Sample(shape, [3, 40, 56]))
+  expect not is_table_of(bytes, Sample(shape, [3, 41]))
+}
+
+test "it notices each wrong low byte of a crossing pointer, and no other byte" {
+  sample = Sample(shape, [13, 25, 47])
+  bytes = sample.pack()
+  for at in 0..shape.image_size {
+    var other = copy sample
+    other.image[at] ^= 1
+    expect is_table_of(bytes, other) == (at is not 13..=15 | 25..=31 | 47)
+  }
+}
+
+test "it notices the wrong base or sizes, and a table that can't be used" {
+  sample = Sample(shape, [3, 40])
+  bytes = sample.pack(base: 0x1000)
+  expect is_table_of(bytes, sample, base: 0x1000)
+  expect not is_table_of(bytes, sample, base: 0)
+  expect not is_table_of(bytes, Sample(Geometry { ..shape, pointer_size: 4 }, [3, 40]), 0x1000)
+  expect not is_table_of(bytes[..bytes.size - 1], sample, base: 0x1000)
+
+  two_pages = Geometry { ..shape, image_size: 32 }
+  expect not is_table_of(samples.two_page_table(two_pages, 13, []), Sample(two_pages, [13]))
+}
