@@ -22,6 +22,8 @@
 - A page size is a power of two from 8 to 65,536. The last page may be short.
 - A table moves the image that it was made from. To move a moved image again, pack it again with
   its new `--base`.
+- Even without checksums, a page is refused if the low bytes of a pointer that crosses out of it
+  aren't the ones that it was packed with.
 - Checksums don't notice pages of one image being moved to different addresses.
 - If one chosen page is refused, no file is written. A pipe may already have had the pages before it.
 - `--extract` writes pages in ascending order, however they were named.

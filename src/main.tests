@@ -158,6 +158,22 @@ test "a table whose pages disagree about a crossing pointer is refused" with sce
   })
 }
 
+test "a move is refused if the saved low bytes would give the wrong carry" with scenarios {
+  geometry = Geometry { image_size: 32, page_size: 16, pointer_size: 8 }
+  sample = Sample { geometry, image: List.filled(32, u8(0xff)), offsets: [13] }
+  with_sample(sample, () => {
+    write_file("table", samples.two_page_table(geometry, 13, [0xff, 0xfe, 0xff]))
+    expect run_command("move image table --to 1 --in-place") == refusal(
+      1,
+      "page 0 has been moved already, or isn't from the image that the table was made for",
+    )
+
+    write_file("table", samples.two_page_table(geometry, 13, [0xff, 0xff, 0xff]))
+    expect run_command("move image table --to 1 --in-place") == CommandResult {}
+    expect read_file_bytes("image") == sample.moved_by(1)
+  })
+}
+
 test "a page can't be moved twice, unless the table has no checksums" with scenarios {
   sample = small_sample()
   with_sample(sample, () => {

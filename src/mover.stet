@@ -48,5 +48,11 @@ fn Mover.move_page(edit self, page: Size, edit bytes: [u8]) {
 
   if @table.has_changed(page, bytes) { fail PageChanged { page } }
   @table.decode_page(page, edit @layout)
+
+  // The next page takes its carry from the saved low bytes, so they have to be the ones here.
+  if @layout.end > bytes.size and not bytes.ends_with(@table.low_bytes_of(page + 1)) {
+    fail PageChanged { page }
+  }
+
   @layout.relocate(edit bytes, @distance)
 }
