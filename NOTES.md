@@ -4,6 +4,10 @@
 - **What does a pointer look like?** The spec doesn't say. Here it's little-endian, has 8 or 4 bytes
   (one size for the image), and may start at any byte. Big-endian images aren't handled.
 - **How are the locations given?** Here they're a text file of offsets into the image.
+- **May a rare move be refused, so that no page can be moved twice?** A move can change a page and
+  keep its 4-byte checksum, and a second move would then go unnoticed. Here the first is refused. By
+  chance that's one page in 2^32, or one move in 16,000 for 1 GiB of 4 KiB pages. To accept every
+  move, the table would need at least 4 more bytes a page, in a new version of its format.
 
 ## Rules that must always hold
 1. Every pointer that I list is adjusted exactly once, by the distance that the image moves.
@@ -12,6 +16,7 @@
    where a pointer crosses from one page into the next.
 4. A pattern is used only where it saves bytes, counting the bytes that define it.
 5. A damaged table or an impossible list of pointers is refused, and my files stay as they were.
+6. Unless I pack with `--no-checksums`, a page that one move has changed is refused by the next.
 
 ## Other rules
 - An offset that's listed twice is one pointer, and a page that's named twice is moved once.

@@ -194,6 +194,44 @@ test "a page can't be moved twice, unless the table has no checksums" with scena
   })
 }
 
+test "a move that would keep a page's checksum is refused" with scenarios {
+  geometry = Geometry { image_size: 4096, page_size: 4096, pointer_size: 8 }
+  sample = Sample { geometry, image: [u8(0x40)] + List.filled(4095, u8(0)), offsets: [0] }
+  with_sample(sample, () => {
+    expect run_command("pack image pointers -o table") == CommandResult {}
+
+    // This distance flips the bits of the checksum's polynomial.
+    for output in ["--in-place", "-o moved"] {
+      expect run_command("move image table --to 0x105ec76f1000 {output}") == refusal(
+        1,
+        "page 0 would keep its checksum, so use another address, or pack with --no-checksums",
+      )
+    }
+
+    expect read_file_bytes("image") == sample.image
+    expect read_file_bytes("moved") is none
+
+    // Both remedies work.
+    expect run_command("move image table --to 0x105ec76f2000 -o moved") == CommandResult {}
+    expect read_file_bytes("moved") == sample.moved_by(0x105e_c76f_2000)
+    expect run_command("pack image pointers -o table --no-checksums") == CommandResult {}
+    expect run_command("move image table --to 0x105ec76f1000 -o moved") == CommandResult {}
+    expect read_file_bytes("moved") == sample.moved_by(0x105e_c76f_1000)
+  })
+}
+
+test "a move that leaves a page as it was may keep its checksum" with scenarios {
+  // Page 0 has only the pointer's lowest byte, which neither distance changes.
+  sample = Sample(Geometry { image_size: 32, page_size: 16, pointer_size: 8 }, [15])
+  distance: u64 = each(0, 0x100)
+  with_sample(sample, () => {
+    command = "move image table --to {0x1000 + distance} --in-place"
+    expect run_command("{command} --pages 0") == CommandResult {}
+    expect run_command(command) == CommandResult {}
+    expect read_file_bytes("image") == sample.moved_by(distance)
+  })
+}
+
 test "--in-place moves the image's own pages" with scenarios {
   sample = small_sample()
   with_sample(sample, () => {

@@ -3,15 +3,30 @@ must not panic
 
 import ./layout { Layout }
 import ./pages { Pages }
-import ./table_file { Table }
+import ./table_file { Table, page_checksum }
 
-pub type Mover { table: Table, chosen: Pages, distance: u64, layout: Layout }
+pub type Mover {
+  table: Table,
+  chosen: Pages,
+  distance: u64,
+  // These are for the page that's being moved, and are only kept to save allocating.
+  layout: Layout,
+  unmoved: List<u8> = [],
+}
 
 pub data PageChanged { page: Size }
 
 PageChanged is Shown {
   fn text(self) -> LogLine {
     "page {@page} has been moved already, or isn't from the image that the table was made for"
+  }
+}
+
+pub data ChecksumKept { page: Size }
+
+ChecksumKept is Shown {
+  fn text(self) -> LogLine {
+    "page {@page} would keep its checksum, so use another address, or pack with --no-checksums"
   }
 }
 
@@ -46,7 +61,8 @@ fn Mover.move_page(edit self, page: Size, edit bytes: [u8]) {
   require page < @table.geometry.page_count()
   require bytes.size == @table.geometry.page_length(page)
 
-  if @table.has_changed(page, bytes) { fail PageChanged { page } }
+  checksum = @table.checksum_of(page)
+  if checksum is some(original) and page_checksum(bytes) != original { fail PageChanged { page } }
   @table.decode_page(page, edit @layout)
 
   // The next page takes its carry from the saved low bytes, so they have to be the ones here.
@@ -54,5 +70,15 @@ fn Mover.move_page(edit self, page: Size, edit bytes: [u8]) {
     fail PageChanged { page }
   }
 
+  original = checksum else return @layout.relocate(edit bytes, @distance)
+  @unmoved.clear()
+  @unmoved.extend(bytes)
   @layout.relocate(edit bytes, @distance)
+
+  // No 32-bit checksum can change for every distance. A page that kept its own would look unmoved,
+  // and could be moved again.
+  if page_checksum(bytes) == original and bytes != @unmoved {
+    bytes.copy_from(@unmoved)
+    fail ChecksumKept { page }
+  }
 }

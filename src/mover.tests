@@ -31,3 +31,12 @@ test "every pair of pointers in a small image" (pointer_size: PointerSize, addre
     }
   }
 }
+
+test "a page that's refused for keeping its checksum is put back" {
+  geometry = Geometry { image_size: 16, page_size: 16, pointer_size: 8 }
+  sample = Sample { geometry, image: List.filled(16, u8(0)), offsets: [3] }
+  bytes = sample.pack()
+  var mover = Mover(table_file.read(bytes), 0x1_05ec_76f1, Pages.all(1)), image = copy sample.image
+  expect mover.move_chunk(0, edit image) fails ChecksumKept { page: 0 }
+  expect image == sample.image
+}

@@ -177,13 +177,12 @@ pub fn Table.sizes(self) -> Sizes {
 
 pub fn page_checksum(bytes: [u8]) -> u32 { crc.crc32c(0, bytes) }
 
-// Returns true if the table's checksum shows that these aren't the bytes that the page was packed
-// with.
-pub fn Table.has_changed(self, page: Size, bytes: [u8]) -> Bool fails Unreadable {
+// Returns the checksum of the bytes that a page was packed with, if the table has one.
+pub fn Table.checksum_of(self, page: Size) -> u32? fails Unreadable {
   require page < @geometry.page_count()
 
-  number = @entry_number(page) else return false
-  @checksums.le32(number * 4) is some(original) and original != page_checksum(bytes)
+  number = try @entry_number(page)
+  @checksums.le32(number * 4)
 }
 
 // Replaces the layout with a page's. Each of its pointers lies inside the image, and the next page
