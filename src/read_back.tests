@@ -4,8 +4,7 @@ import ./samples { Sample }
 const shape = Geometry { image_size: 64, page_size: 16, pointer_size: 8 }
 
 fn is_table_of(bytes: [u8], sample: Sample, base: u64 = 0) -> Bool {
-  page_ends = sample.image.chunks(sample.geometry.page_size).map(page => end_of(page))
-  matches(bytes, sample.listed(), base, page_ends)
+  matches(bytes, sample.listed(), base, sample.page_ends())
 }
 
 test "reading a table back notices a missing, extra or misplaced pointer" {

@@ -5,6 +5,7 @@ import ./geometry { Geometry }
 import ./packer { Packer }
 import ./pointers
 import ./program { Operation }
+import ./read_back
 import ./table_file
 
 pub data Sample { geometry: Geometry, image: List<u8>, offsets: List<Int> }
@@ -47,6 +48,11 @@ pub fn Sample.listed(self) -> pointers.Pointers {
   var collector = pointers.Collector(@geometry)
   for offset in @offsets { collector.add(u64(offset)) }
   collector.finish()
+}
+
+pub fn Sample.page_ends(self) -> List<read_back.PageEnd> {
+  whole_pages = @image.chunks(@geometry.page_size).filter(page => page.size == @geometry.page_size)
+  whole_pages.map(page => read_back.end_of(page))
 }
 
 pub fn Sample.pack(self, base: u64 = 0, has_checksums: Bool = true) -> List<u8> {

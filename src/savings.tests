@@ -1,0 +1,148 @@
+// Tests that a pattern is used only where it saves bytes. They know nothing of the chooser: they
+// read the table that was written, write it again with less use of patterns, and compare sizes.
+import leb128
+import random
+import ./dictionary { Dictionary }
+import ./geometry { Geometry }
+import ./layout { Layout }
+import ./planner { Match }
+import ./program
+import ./read_back
+import ./samples { Sample }
+import ./table_file { Table }
+
+// The gaps before a page's pointers from `start` to `end` come from a pattern.
+data Use { start: Size, end: Size, pattern: List<u16>, phase: Size }
+
+data Page { layout: Layout, pattern_uses: List<Use> }
+
+fn pages_of(table: Table) -> List<Page> {
+  steps = table.dictionary.patterns.flat_map(gaps => List.filled_by(gaps.size, i => (gaps, i)))
+  List.filled_by(table.geometry.page_count(), page => {
+    var layout = Layout(table.geometry.pointer_size), pattern_uses = List<Use>()
+    table.decode_page(page, edit layout)
+
+    var reader = program.Reader(table.program_of(page)), end = 0
+    while reader.next() is some(operation) {
+      start = end + 1
+      end = start + match operation.tail {
+        :single => 0
+        :run(count) | :stride(count, _) | :pattern(count, _) => count
+        :bitmap(bits) => bits.sum(byte => byte.count_ones())
+      }
+
+      if operation.tail is :pattern(_, step) {
+        (pattern, phase) = steps[step]
+        pattern_uses.push(Use { start, end, pattern, phase })
+      }
+    }
+
+    Page { layout, pattern_uses }
+  })
+}
+
+// Plans a page again. It may use each of the patterns where it did before.
+fn replanned(page: Page, patterns: [List<u16>]) -> List<u8> {
+  matches = page.pattern_uses.filter_map(use => {
+    first_step = u16(patterns[..try patterns.find(use.pattern)].sum(gaps => gaps.size))
+    Match { start: use.start, end: use.end, first_step, length: use.pattern.size, phase: use.phase }
+  })
+
+  planner.plan(page.layout, matches)
+}
+
+// Writes the sample's table again with only these patterns, and returns the file's size.
+fn size_with(sample: Sample, pages: [Page], patterns: [List<u16>]) -> Size {
+  var kept = Dictionary(), programs = List<u8>(), offsets = Map<List<u8>, Size>()
+  for gaps in patterns { _ = kept.add(gaps) }
+
+  var entry_points = List<Size?>()
+  for page in pages {
+    planned = replanned(page, patterns)
+    if page.layout.end > 0 and not offsets.has(planned) {
+      offsets[planned] = programs.size
+      programs.extend(planned)
+    }
+
+    entry_points.push(offsets.get(planned))
+  }
+
+  geometry = sample.geometry
+  bytes = table_file.write(table_file.Contents {
+    geometry,
+    base: 0,
+    dictionary: kept,
+    entry_points,
+    programs,
+  })
+
+  expect read_back.matches(bytes, sample.listed(), 0, sample.page_ends())
+  bytes.size
+}
+
+// Returns the pages of the sample's table.
+fn expect_patterns_save(sample: Sample) -> List<Page> {
+  bytes = sample.pack(has_checksums: false)
+  table = table_file.read(bytes)
+  (pages, patterns) = (pages_of(table), table.dictionary.patterns)
+  if patterns.is_empty() {
+    expect size_with(sample, pages, []) == bytes.size
+    return pages
+  }
+
+  expect size_with(sample, pages, []) > bytes.size
+  for pattern in patterns {
+    expect size_with(sample, pages, patterns.filter(other => other != pattern)) > bytes.size
+  }
+
+  for number, page in pages {
+    for use in page.pattern_uses {
+      without = Page { ..page, pattern_uses: page.pattern_uses.filter(other => other != use) }
+      expect operations_size(replanned(without, patterns))
+        > operations_size(table.program_of(number))
+    }
+  }
+
+  pages
+}
+
+// Returns the size of the operations in the program at the start of the bytes.
+fn operations_size(bytes: [u8]) -> Int {
+  var at = 0
+  Int((leb128.read(bytes, edit at) else panic("a program has a header")) / 8)
+}
+
+// Returns short arrays of a few record types, so that many patterns only just pay, or just don't.
+fn marginal(seed: u64) -> Sample {
+  var rng = random.new(seed), offsets = List<Int>(), end = rng.below(8)
+  pointer_size = [4, 8][rng.below(2)]
+  records = List.filled_by(4, _ => {
+    unit = [1, pointer_size, pointer_size, 40][rng.below(4)]
+    List.filled_by(2 + rng.below(3), _ => rng.below(4) * unit)
+  })
+
+  for _ in 0..1 + rng.below(8) {
+    for gap in records[rng.below(4)].repeat(1 + rng.below(16)) {
+      offsets.push(end + gap)
+      end += gap + pointer_size
+    }
+  }
+
+  Sample(Geometry { image_size: end, page_size: 32 << rng.below(8), pointer_size }, offsets)
+}
+
+test "the file is larger without any one pattern or use of one, and without all" (seed: u64) {
+  _ = expect_patterns_save(samples.generated(seed))
+  _ = expect_patterns_save(marginal(seed))
+}
+
+test "the samples use patterns after a crossing pointer, with pointers of both sizes" {
+  pages = List.filled_by(30, seed => expect_patterns_save(marginal(u64(seed)))).flatten()
+  for pointer_size in [4, 8] {
+    expect pages.any(page => {
+      page.layout.pointer_size == pointer_size
+        and page.layout.crossing_size() > 0
+        and page.pattern_uses.any(use => use.pattern.any(gap => gap % pointer_size != 0))
+    })
+  }
+}
