@@ -117,7 +117,7 @@ fn marginal(seed: u64) -> Sample {
   var rng = random.new(seed), offsets = List<Int>(), end = rng.below(8)
   pointer_size = [4, 8][rng.below(2)]
   records = List.filled_by(4, _ => {
-    unit = [1, pointer_size, pointer_size, 40][rng.below(4)]
+    unit = [1, pointer_size, pointer_size, 64][rng.below(4)]
     List.filled_by(2 + rng.below(3), _ => rng.below(4) * unit)
   })
 
@@ -133,7 +133,7 @@ fn marginal(seed: u64) -> Sample {
 
 test "the file is larger without any one pattern or use of one, and without all" (seed: u64) {
   _ = expect_patterns_save(samples.generated(seed))
-  _ = expect_patterns_save(marginal(seed))
+  for i in 0..20 { _ = expect_patterns_save(marginal(seed *% 20 +% u64(i))) }
 }
 
 test "the samples use patterns after a crossing pointer, with pointers of both sizes" {
@@ -144,5 +144,23 @@ test "the samples use patterns after a crossing pointer, with pointers of both s
         and page.layout.crossing_size() > 0
         and page.pattern_uses.any(use => use.pattern.any(gap => gap % pointer_size != 0))
     })
+  }
+}
+
+test "two arrays in one page, at each length near where their patterns begin to pay" {
+  records: List<List<Int>> = [[0, 8], [1, 2], [0, 128], [4, 0, 200]]
+  (first, second) = (records[each(0..4)], records[each(0..4)])
+  pointer_size = each(4, 8)
+  for first_count in 4..20 {
+    for second_count in 4..20 {
+      var offsets = List<Int>(), end = 0
+      for gap in first.repeat(first_count) + second.repeat(second_count) {
+        offsets.push(end + gap)
+        end += gap + pointer_size
+      }
+
+      geometry = Geometry { image_size: end, page_size: 16384, pointer_size }
+      _ = expect_patterns_save(Sample { geometry, image: List.filled(end, u8(0)), offsets })
+    }
   }
 }
