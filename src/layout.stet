@@ -22,6 +22,7 @@ pub type Layout {
   claim every start in @starts { @crossing_size() <= start and start + @pointer_size <= @end }
   claim every i in 0..@starts.size, j in 0..i { @starts[j] + @pointer_size <= @starts[i] }
   claim @crossing_size() <= @end
+  claim @starts.size <= @end < max_page_size + @pointer_size
 
 pub fn Layout.new(pointer_size: PointerSize) -> Layout { Layout { pointer_size } }
 
@@ -96,6 +97,14 @@ pub fn Layout.relocate(self, edit page: [u8], distance: u64) {
 
     add_to_pointer(edit page, start, @pointer_size, distance)
   }
+}
+
+// Returns what `relocate` makes of a page, for claims to use.
+pub fn Layout.relocated(self, page: [u8], distance: u64) -> List<u8>? {
+  if not @fits(page.size) { return none }
+  var moved = copy page
+  @relocate(edit moved, distance)
+  moved
 }
 
 inline fn add_to_pointer(edit page: [u8], start: Size, pointer_size: PointerSize, distance: u64) {

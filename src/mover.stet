@@ -13,6 +13,7 @@ pub type Mover {
   layout: Layout,
   unmoved: List<u8> = [],
 }
+  claim @layout.pointer_size == @table.geometry.pointer_size
 
 pub data PageChanged { page: Size }
 
@@ -56,17 +57,41 @@ pub fn Mover.move_chunk(edit self, offset: Size, edit chunk: [u8]) {
   }
 }
 
+// What a page becomes when it's moved, or none if it's refused. That depends on no other page's
+// bytes, and on no earlier move.
+pub spec fn moved_page(table: Table, page: Int, before: [u8], distance: u64) -> [u8]? {
+  opaque
+
+  layout = try table.layout_of(page)
+  after = try layout.relocated(before, distance)
+  if layout.end > before.size {
+    if table.low_bytes_of(page + 1) != before[layout.end - layout.pointer_size..] { return none }
+  }
+
+  if table.checksum_of(page) returns some(checksum) {
+    if page_checksum(before) != checksum { return none }
+    if page_checksum(after) == checksum and after != before { return none }
+  }
+
+  after
+}
+
 // Adjusts the bytes of one page. If it fails, they're as they were.
 fn Mover.move_page(edit self, page: Size, edit bytes: [u8]) {
   require page < @table.geometry.page_count()
   require bytes.size == @table.geometry.page_length(page)
+  claim identical(@table, old @table), @chosen == old @chosen, @distance == old @distance
+  claim succeeds == (moved_page(@table, page, old bytes, @distance) is not none)
+  claim if succeeds { moved_page(@table, page, old bytes, @distance) == bytes }
+  claim if fails { bytes == old bytes }
 
   checksum = @table.checksum_of(page)
   if checksum is some(original) and page_checksum(bytes) != original { fail PageChanged { page } }
   @table.decode_page(page, edit @layout)
 
   // The next page takes its carry from the saved low bytes, so they have to be the ones here.
-  if @layout.end > bytes.size and not bytes.ends_with(@table.low_bytes_of(page + 1)) {
+  if @layout.end > bytes.size
+      and @table.low_bytes_of(page + 1) != bytes[@layout.end - @layout.pointer_size..] {
     fail PageChanged { page }
   }
 

@@ -138,6 +138,7 @@ fn take_bytes(bytes: [u8], edit at: Int, size: Int) -> [u8] {
 pub fn decode(bytes: [u8], steps: [Step], limit: Amount, edit layout: Layout) {
   claim layout.pointer_size == old layout.pointer_size
   claim if succeeds { stays_before(layout, limit) }
+  claim if succeeds { layout.low_bytes == Reader(bytes).low_bytes }
 
   var reader = Reader(bytes)
   if reader.low_bytes.size >= layout.pointer_size { fail Malformed {} }
@@ -166,7 +167,7 @@ inline fn place(gap: Size, limit: Amount, edit layout: Layout) {
 }
 
 fn place_bitmap(bits: [u8], limit: Amount, edit layout: Layout) {
-  claim layout.pointer_size == old layout.pointer_size
+  claim layout.pointer_size == old layout.pointer_size, layout.low_bytes == old layout.low_bytes
   claim if stays_before(old layout, limit) { stays_before(layout, limit) }
 
   var next_slot = 0
@@ -182,7 +183,7 @@ fn place_bitmap(bits: [u8], limit: Amount, edit layout: Layout) {
 }
 
 fn place_pattern(steps: [Step], first_step: u16, count: Count, limit: Amount, edit layout: Layout) {
-  claim layout.pointer_size == old layout.pointer_size
+  claim layout.pointer_size == old layout.pointer_size, layout.low_bytes == old layout.low_bytes
   claim if stays_before(old layout, limit) { stays_before(layout, limit) }
 
   var number = first_step

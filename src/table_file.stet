@@ -185,13 +185,52 @@ pub fn Table.checksum_of(self, page: Size) -> u32? fails Unreadable {
   @checksums.le32(number * 4)
 }
 
-// Replaces the layout with a page's. Each of its pointers lies inside the image, and the next page
-// has the rest of a pointer just if one crosses out of this page.
+// Returns a page's layout, or none if it's damaged or there's no such page. Claims use this to say
+// what a table holds. Code uses `decode_page`, which needn't allocate.
+pub fn Table.layout_of(self, page: Int) -> Layout? {
+  claim if result is some(layout) { @is_sound(page, layout) }
+  claim never panics
+  claim terminates
+
+  if not (0 <= page < @geometry.page_count()) { return none }
+  var layout = Layout(@geometry.pointer_size)
+  @fill_layout(page, edit layout) catch _ { return none }
+  layout
+}
+
+// Replaces the layout with a page's.
 pub fn Table.decode_page(self, page: Size, edit layout: Layout) fails Unreadable {
-  require page < @geometry.page_count()
+  require page < @geometry.page_count(), layout.pointer_size == @geometry.pointer_size
   claim layout.pointer_size == old layout.pointer_size
   claim if succeeds { layout.fits(@geometry.page_length(page)) }
   claim if succeeds { layout.end <= @geometry.bytes_from(page) }
+
+  // Nothing is left over from the page that was decoded before.
+  claim if succeeds { @layout_of(page) == layout } else { @layout_of(page) is none }
+
+  layout.restart([])
+  prove identical(layout, Layout(@geometry.pointer_size))
+  @fill_layout(page, edit layout)
+}
+
+// Each of the page's pointers lies inside the image, and the next page has the rest of a pointer
+// just if one crosses out of this page.
+pub spec fn Table.is_sound(self, page: Int, layout: Layout) -> Bool {
+  0 <= page < @geometry.page_count()
+    and layout.pointer_size == @geometry.pointer_size
+    and layout.fits(@geometry.page_length(page))
+    and layout.end <= @geometry.bytes_from(page)
+    and (page > 0 or layout.low_bytes.size == 0)
+    and @low_bytes_of(page) is some(own)
+    and own == layout.low_bytes
+    and @low_bytes_of(page + 1) is some(next)
+    and next.size == layout.low_size_before(@geometry.page_length(page))
+}
+
+fn Table.fill_layout(self, page: Size, edit layout: Layout) fails Unreadable {
+  require page < @geometry.page_count(), layout.pointer_size == @geometry.pointer_size
+  claim layout.pointer_size == old layout.pointer_size
+  claim if succeeds { @is_sound(page, layout) }
 
   length = @geometry.page_length(page)
   room = @geometry.bytes_from(page)
@@ -199,14 +238,14 @@ pub fn Table.decode_page(self, page: Size, edit layout: Layout) fails Unreadable
   program.decode(@program_of(page), @dictionary.steps, limit, edit layout) catch _ { fail :damaged }
 
   if layout.crossing_size() > length or (page == 0 and layout.crossing_size() > 0) { fail :damaged }
-  if @low_bytes_of(page + 1).size != layout.low_size_before(length) { fail :damaged }
+  if @low_bytes_of(page + 1)?.size != layout.low_size_before(length) { fail :damaged }
 }
 
 // Returns the original low bytes of the pointer that crosses into a page, without decoding the
-// rest of its program. There are none past the end of the image.
-pub fn Table.low_bytes_of(self, page: Size) -> [u8] fails Unreadable {
+// rest of its program. They're empty past the end of the image, and none if the page is damaged.
+pub fn Table.low_bytes_of(self, page: Size) -> [u8]? {
   if page >= @geometry.page_count() { return [] }
-  (program.Reader(@program_of(page)) catch _ { fail :damaged }).low_bytes
+  (program.Reader(@program_of(page)) catch _ { return none }).low_bytes
 }
 
 // Returns the bytes from a page's entry point on.
