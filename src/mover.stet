@@ -2,13 +2,13 @@
 must not panic
 
 import ./layout { Layout }
-import ./pages { Pages }
+import ./pages { Pages, covers }
 import ./table_file { Table, page_checksum }
 
 pub type Mover {
-  table: Table,
-  chosen: Pages,
-  distance: u64,
+  pub readonly table: Table,
+  pub readonly chosen: Pages,
+  pub readonly distance: u64,
   // These are for the page that's being moved, and are only kept to save allocating.
   layout: Layout,
   unmoved: List<u8> = [],
@@ -32,6 +32,13 @@ ChecksumKept is Shown {
 }
 
 pub fn Mover.new(table: Table, address: u64, take chosen: Pages) -> Mover {
+  claim succeeds == can_start(table, old chosen)
+  claim if succeeds {
+    identical(result.table, table) and result.chosen == old chosen
+  }
+
+  claim if succeeds { table.base +% result.distance == address }
+
   // Decoding a page checks it against the next. This checks the first of each range against the
   // page before, which isn't going to be moved.
   var layout = Layout(table.geometry.pointer_size)
@@ -44,17 +51,90 @@ pub fn Mover.new(table: Table, address: u64, take chosen: Pages) -> Mover {
   Mover { table, chosen, distance: address -% table.base, layout }
 }
 
+// Whether the page before each range of chosen pages can be decoded.
+pub spec fn can_start(table: Table, chosen: Pages) -> Bool {
+  every range in chosen.ranges {
+    if 0 < range.first < table.geometry.page_count() {
+      table.layout_of(range.first - 1) is not none
+    }
+  }
+}
+
 // Adjusts the chosen pages among some whole ones, which begin at an offset in the image.
 pub fn Mover.move_chunk(edit self, offset: Size, edit chunk: [u8]) {
   require @table.geometry.is_page_edge(offset), @table.geometry.is_page_edge(offset + chunk.size)
+  claim identical(@table, old @table), @chosen == old @chosen, @distance == old @distance
+  claim if succeeds {
+    is_move(@table, @chosen, @distance, offset, old chunk, chunk)
+  }
+
+  claim if fails { is_refused(@table, @chosen, @distance, offset, old chunk) }
 
   page_size = @table.geometry.page_size
-  for at in 0..chunk.size by page_size {
-    page = (offset + at) / page_size
-    if @chosen.has(page) {
-      @move_page(page, edit chunk[at..min(at + page_size, chunk.size)])
+  first_page = offset / page_size
+  for i in 0..chunk.size.ceil_div(page_size) {
+    invariant identical(@table, old @table), @chosen == old @chosen, @distance == old @distance
+    invariant every j in 0..i {
+      outcome(@table, @chosen, @distance, first_page + j, page_in(old chunk, j, @table))
+        == page_in(chunk, j, @table)
     }
+
+    invariant every at in i * page_size..chunk.size { chunk[at] == (old chunk)[at] }
+
+    spec before = chunk
+    prove page_in(chunk, i, @table) == page_in(old chunk, i, @table)
+    if @chosen.has(first_page + i) {
+      @move_page(first_page + i, edit chunk[i * page_size..min((i + 1) * page_size, chunk.size)])
+    }
+
+    prove every j in 0..i { page_in(chunk, j, @table) == page_in(before, j, @table) }
   }
+}
+
+// Whether each chosen page has been moved once, and the others left alone, among some pages that
+// begin at an offset in the image.
+pub spec fn is_move(
+  table: Table,
+  chosen: Pages,
+  distance: u64,
+  offset: Int,
+  before: [u8],
+  after: [u8],
+) -> Bool {
+  first_page = offset / table.geometry.page_size
+  after.size == before.size and every i in 0..before.size.ceil_div(table.geometry.page_size) {
+    outcome(table, chosen, distance, first_page + i, page_in(before, i, table))
+      == page_in(after, i, table)
+  }
+}
+
+// Whether one of the chosen pages among them can't be moved.
+pub spec fn is_refused(
+  table: Table,
+  chosen: Pages,
+  distance: u64,
+  offset: Int,
+  before: [u8],
+) -> Bool {
+  first_page = offset / table.geometry.page_size
+  any i in 0..before.size.ceil_div(table.geometry.page_size) {
+    outcome(table, chosen, distance, first_page + i, page_in(before, i, table)) is none
+  }
+}
+
+// The bytes of a page, counted from the start of some whole pages.
+pub spec fn page_in(bytes: [u8], number: Int, table: Table) -> [u8] {
+  start = number * table.geometry.page_size
+  if 0 <= start <= bytes.size {
+    bytes[start..min(start + table.geometry.page_size, bytes.size)]
+  } else {
+    []
+  }
+}
+
+// What a move makes of a page, whether it's chosen or not. It's none if the page is refused.
+pub spec fn outcome(table: Table, chosen: Pages, distance: u64, page: Int, before: [u8]) -> [u8]? {
+  if covers(chosen.ranges, page) { moved_page(table, page, before, distance) } else { before }
 }
 
 // What a page becomes when it's moved, or none if it's refused. That depends on no other page's
