@@ -22,6 +22,7 @@ pub type Layout {
   claim every start in @starts { @crossing_size() <= start and start + @pointer_size <= @end }
   claim every i in 0..@starts.size, j in 0..i { @starts[j] + @pointer_size <= @starts[i] }
   claim @crossing_size() <= @end
+  claim @end == if @starts.last() is some(start) { start + @pointer_size } else { @crossing_size() }
   claim @starts.size <= @end < max_page_size + @pointer_size
 
 pub fn Layout.new(pointer_size: PointerSize) -> Layout { Layout { pointer_size } }
@@ -155,7 +156,7 @@ spec fn agree(a: u64, b: u64, count: Int) -> Bool {
 
 // Takes any pointer whose lowest bytes are `below` and then those of `before` from start to end.
 // The same part of `after` has to have the matching bytes of that pointer plus the distance.
-spec fn is_adjusted(
+pub spec fn is_adjusted(
   below: [u8],
   before: [u8],
   after: [u8],
@@ -172,7 +173,7 @@ spec fn is_adjusted(
 }
 
 // Whether the bytes from start to end are the pointer's, from its byte number `first` on.
-spec fn is_part_of(pointer: u64, first: Int, bytes: [u8], start: Int, end: Int) -> Bool {
+pub spec fn is_part_of(pointer: u64, first: Int, bytes: [u8], start: Int, end: Int) -> Bool {
   0 <= start <= end <= bytes.size
     and 0 <= first
     and first + end - start <= 8

@@ -1,7 +1,9 @@
 // Moves an image's pages to a new address, each on its own.
 must not panic
 
-import ./layout { Layout }
+part mover_rules
+
+import ./layout { Layout, is_adjusted, is_part_of }
 import ./pages { Pages, covers }
 import ./table_file { Table, page_checksum }
 

@@ -198,6 +198,13 @@ pub fn Table.layout_of(self, page: Int) -> Layout? {
   layout
 }
 
+// Whether a pointer starts at this offset in the image.
+pub spec fn Table.has_pointer(self, offset: Int) -> Bool {
+  offset >= 0
+    and @layout_of(offset / @geometry.page_size) is some(layout)
+    and any start in layout.starts { start == offset % @geometry.page_size }
+}
+
 // Replaces the layout with a page's.
 pub fn Table.decode_page(self, page: Size, edit layout: Layout) fails Unreadable {
   require page < @geometry.page_count(), layout.pointer_size == @geometry.pointer_size

@@ -1,0 +1,202 @@
+// What a move does to a whole image. `Mover.move_chunk` is proved to meet `is_move`, and these
+// rules follow from that, for any table that can be read.
+part of mover
+
+// A pointer gets its old value plus the distance, once the one or two pages that it's on are moved.
+pub proof fn each_pointer_is_adjusted(
+  table: Table,
+  chosen: Pages,
+  distance: u64,
+  before: [u8],
+  after: [u8],
+  offset: Size,
+) {
+  spec size = table.geometry.pointer_size
+  spec page_size = table.geometry.page_size
+
+  require before.size == table.geometry.image_size
+  require is_move(table, chosen, distance, 0, before, after)
+  require table.has_pointer(offset)
+  require covers(chosen.ranges, offset / page_size)
+  require covers(chosen.ranges, (offset + size - 1) / page_size)
+
+  claim offset + size <= before.size
+  claim if size == 8 {
+    after.load_le64(offset) == before.load_le64(offset) +% distance
+  }
+
+  claim if size == 4 {
+    after.load_le32(offset) == before.load_le32(offset) +% u32.wrap(distance)
+  }
+
+  page = offset / page_size
+  start = offset % page_size
+  prove offset + size <= before.size
+  pointer = before[offset..offset + size].load_le64_padded()
+  prove is_part_of(pointer, 0, before, offset, offset + size)
+  page_is_moved(table, chosen, distance, before, after, page)
+  low_size = min(size, page_size - start)
+  low_part_is_adjusted(
+    table,
+    page,
+    page_in(before, page, table),
+    page_in(after, page, table),
+    distance,
+    start,
+    pointer,
+  )
+  prove is_part_of(pointer +% distance, 0, after, offset, offset + low_size)
+  if low_size < size {
+    prove (offset + size - 1) / page_size == page + 1
+    page_is_moved(table, chosen, distance, before, after, page + 1)
+    high_part_is_adjusted(
+      table,
+      page + 1,
+      page_in(before, page + 1, table),
+      page_in(after, page + 1, table),
+      distance,
+      low_size,
+      pointer,
+    )
+    prove is_part_of(pointer +% distance, low_size, after, offset + low_size, offset + size)
+  }
+
+  prove is_part_of(pointer +% distance, 0, after, offset, offset + size)
+  value_of_bytes(pointer, before, offset, size)
+  value_of_bytes(pointer +% distance, after, offset, size)
+}
+
+// A byte only changes if it's on a chosen page, and is part of a pointer.
+pub proof fn no_other_byte_changes(
+  table: Table,
+  chosen: Pages,
+  distance: u64,
+  before: [u8],
+  after: [u8],
+  at: Size,
+) {
+  require before.size == table.geometry.image_size
+  require can_start(table, chosen), is_move(table, chosen, distance, 0, before, after)
+  require at < before.size, after[at] != before[at]
+  claim covers(chosen.ranges, at / table.geometry.page_size)
+  claim any offset in at - table.geometry.pointer_size + 1..=at { table.has_pointer(offset) }
+
+  page_size = table.geometry.page_size
+  page = at / page_size
+  page_is_moved(table, chosen, distance, before, after, page)
+  prove page_in(before, page, table)[at % page_size] != page_in(after, page, table)[at % page_size]
+  prove covers(chosen.ranges, page)
+  changed_byte_is_in_layout(
+    table,
+    page,
+    page_in(before, page, table),
+    page_in(after, page, table),
+    distance,
+    at % page_size,
+  )
+  layout = table.layout_of(page) else return
+  if layout.starts.first_where(start => start <= at % page_size < start + layout.pointer_size)
+      is some(start) {
+    start_is_pointer(table, page, start)
+    return
+  }
+
+  // The byte is the end of a pointer, which the page before has to know of.
+  page_is_moved(table, chosen, distance, before, after, page - 1)
+  prove table.layout_of(page - 1) is not none by { cases covers(chosen.ranges, page - 1) }
+  previous = table.layout_of(page - 1) else return
+  prove table.geometry.page_length(page - 1) == page_size
+  prove previous.end == page_size + layout.crossing_size()
+  start_is_pointer(table, page - 1, previous.end - previous.pointer_size)
+}
+
+// Helpers
+
+proof fn page_is_moved(
+  table: Table,
+  chosen: Pages,
+  distance: u64,
+  before: [u8],
+  after: [u8],
+  page: Int,
+) {
+  spec page_start = page * table.geometry.page_size
+
+  require before.size == table.geometry.image_size
+  require is_move(table, chosen, distance, 0, before, after)
+  require 0 <= page_start < before.size
+
+  claim 0 <= page < table.geometry.page_count()
+  claim outcome(table, chosen, distance, page, page_in(before, page, table))
+    == page_in(after, page, table)
+}
+
+proof fn low_part_is_adjusted(
+  table: Table,
+  page: Int,
+  before: [u8],
+  after: [u8],
+  distance: u64,
+  start: Int,
+  pointer: u64,
+) {
+  spec end = min(start + table.geometry.pointer_size, before.size)
+
+  require moved_page(table, page, before, distance) == after
+  require table.layout_of(page) is some(layout) and any each in layout.starts { each == start }
+  require is_part_of(pointer, 0, before, start, end)
+
+  claim is_part_of(pointer +% distance, 0, after, start, end)
+  claim if start + table.geometry.pointer_size > before.size {
+    table.low_bytes_of(page + 1) is some(low) and low == before[start..]
+  }
+}
+
+proof fn high_part_is_adjusted(
+  table: Table,
+  page: Size,
+  before: [u8],
+  after: [u8],
+  distance: u64,
+  low_size: Int,
+  pointer: u64,
+) {
+  spec end = table.geometry.pointer_size - low_size
+
+  require moved_page(table, page, before, distance) == after
+  require table.low_bytes_of(page) is some(low)
+    and low.size == low_size > 0
+    and is_part_of(pointer, 0, low, 0, low_size)
+  require is_part_of(pointer, low_size, before, 0, end)
+
+  claim is_part_of(pointer +% distance, low_size, after, 0, end)
+}
+
+proof fn value_of_bytes(value: u64, bytes: [u8], offset: Size, size: Int) {
+  require is_part_of(value, 0, bytes, offset, offset + size)
+  claim if size == 8 { bytes.load_le64(offset) == value }
+  claim if size == 4 { bytes.load_le32(offset) == u32.wrap(value) }
+}
+
+proof fn changed_byte_is_in_layout(
+  table: Table,
+  page: Int,
+  before: [u8],
+  after: [u8],
+  distance: u64,
+  at: Int,
+) {
+  require moved_page(table, page, before, distance) == after
+  require 0 <= at < min(before.size, after.size), after[at] != before[at]
+  claim table.layout_of(page) is some(layout)
+    and (at < layout.crossing_size()
+      or any start in layout.starts { start <= at < start + layout.pointer_size })
+}
+
+proof fn start_is_pointer(table: Table, page: Int, start: Int) {
+  require table.layout_of(page) is some(layout) and any each in layout.starts { each == start }
+  claim table.has_pointer(page * table.geometry.page_size + start)
+
+  prove 0 <= start < table.geometry.page_size
+  prove (page * table.geometry.page_size + start) / table.geometry.page_size == page
+}
