@@ -110,6 +110,92 @@ pub proof fn no_other_byte_changes(
   start_is_pointer(table, page - 1, previous.end - previous.pointer_size)
 }
 
+// However the pages are shared out among separate moves, and in whatever order those run, the last
+// image is the one that moving them together gives.
+pub proof fn order_makes_no_difference(
+  table: Table,
+  chosen: Pages,
+  distance: u64,
+  steps: [Pages],
+  images: [List<u8>],
+  together: [u8],
+) {
+  require is_series(table, distance, steps, images)
+  require every page: Size {
+    times_chosen(steps, page) == Int(covers(chosen.ranges, page))
+  }
+
+  require is_move(table, chosen, distance, 0, images[0], together)
+  claim images[steps.size] == together
+
+  last = images[steps.size]
+  page_size = table.geometry.page_size
+  prove last.size == together.size by {
+    series_keeps_size(table, distance, steps, images, steps.size)
+  }
+
+  prove every at in 0..together.size { last[at] == together[at] } by {
+    page = at / page_size
+    prove 0 <= page < together.size.ceil_div(page_size)
+    page_after_steps(table, distance, steps, images, steps.size, page)
+    prove page_in(last, page, table) == page_in(together, page, table)
+    prove page_in(last, page, table)[at % page_size]
+      == page_in(together, page, table)[at % page_size]
+  }
+}
+
+// If pages can be moved together, none is refused because others were moved first.
+pub proof fn order_causes_no_refusal(
+  table: Table,
+  chosen: Pages,
+  distance: u64,
+  steps: [Pages],
+  images: [List<u8>],
+  next: Pages,
+) {
+  require is_series(table, distance, steps, images)
+  require every page: Size {
+    if covers(next.ranges, page) {
+      covers(chosen.ranges, page) and times_chosen(steps, page) == 0
+    }
+  }
+
+  require not is_refused(table, chosen, distance, 0, images[0])
+  claim not is_refused(table, next, distance, 0, images[steps.size])
+
+  last = images[steps.size]
+  series_keeps_size(table, distance, steps, images, steps.size)
+  prove every page in 0..last.size.ceil_div(table.geometry.page_size) {
+    outcome(table, next, distance, page, page_in(last, page, table)) is not none
+  } by {
+    page_after_steps(table, distance, steps, images, steps.size, page)
+    prove outcome(table, chosen, distance, page, page_in(images[0], page, table)) is not none
+  }
+}
+
+// Once a move has changed a page that has a checksum, every other move refuses it.
+pub proof fn no_page_is_moved_twice(
+  table: Table,
+  page: Size,
+  before: [u8],
+  after: [u8],
+  distance: u64,
+) {
+  require page < table.geometry.page_count(), table.checksum_of(page) returns some(_)
+  require moved_page(table, page, before, distance) == after, after != before
+  claim every other_distance: u64 { moved_page(table, page, after, other_distance) is none }
+}
+
+// Whether each step moves its pages of one image, and gives the next.
+pub spec fn is_series(table: Table, distance: u64, steps: [Pages], images: [List<u8>]) -> Bool {
+  images.size == steps.size + 1
+    and every i, step in steps { is_move(table, step, distance, 0, images[i], images[i + 1]) }
+}
+
+pub spec fn times_chosen(steps: [Pages], page: Int) -> Int {
+  steps.count(step => covers(step.ranges, page))
+}
+
 // Helpers
 
 proof fn page_is_moved(
@@ -199,4 +285,41 @@ proof fn start_is_pointer(table: Table, page: Int, start: Int) {
 
   prove 0 <= start < table.geometry.page_size
   prove (page * table.geometry.page_size + start) / table.geometry.page_size == page
+}
+
+proof fn series_keeps_size(
+  table: Table,
+  distance: u64,
+  steps: [Pages],
+  images: [List<u8>],
+  done: Int,
+) {
+  require is_series(table, distance, steps, images), 0 <= done <= steps.size
+  claim images[done].size == images[0].size
+
+  if done > 0 { series_keeps_size(table, distance, steps, images, done - 1) }
+}
+
+proof fn page_after_steps(
+  table: Table,
+  distance: u64,
+  steps: [Pages],
+  images: [List<u8>],
+  done: Int,
+  page: Int,
+) {
+  require is_series(table, distance, steps, images), 0 <= done <= steps.size
+  require 0 <= page < images[0].size.ceil_div(table.geometry.page_size)
+
+  spec times = times_chosen(steps[..done], page)
+  spec before = page_in(images[0], page, table)
+  spec after = page_in(images[done], page, table)
+  claim if times == 0 { after == before }
+  claim if times == 1 { moved_page(table, page, before, distance) == after }
+
+  if done == 0 { return }
+  series_keeps_size(table, distance, steps, images, done - 1)
+  page_after_steps(table, distance, steps, images, done - 1, page)
+  prove outcome(table, steps[done - 1], distance, page, page_in(images[done - 1], page, table))
+    == after
 }
