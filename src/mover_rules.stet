@@ -97,7 +97,7 @@ pub proof fn no_other_byte_changes(
   layout = table.layout_of(page) else return
   if layout.starts.first_where(start => start <= at % page_size < start + layout.pointer_size)
       is some(start) {
-    start_is_pointer(table, page, start)
+    table_file.start_is_pointer(table, page, start)
     return
   }
 
@@ -107,7 +107,7 @@ pub proof fn no_other_byte_changes(
   previous = table.layout_of(page - 1) else return
   prove table.geometry.page_length(page - 1) == page_size
   prove previous.end == page_size + layout.crossing_size()
-  start_is_pointer(table, page - 1, previous.end - previous.pointer_size)
+  table_file.start_is_pointer(table, page - 1, previous.end - previous.pointer_size)
 }
 
 // However the pages are shared out among separate moves, and in whatever order those run, the last
@@ -277,14 +277,6 @@ proof fn changed_byte_is_in_layout(
   claim table.layout_of(page) is some(layout)
     and (at < layout.crossing_size()
       or any start in layout.starts { start <= at < start + layout.pointer_size })
-}
-
-proof fn start_is_pointer(table: Table, page: Int, start: Int) {
-  require table.layout_of(page) is some(layout) and any each in layout.starts { each == start }
-  claim table.has_pointer(page * table.geometry.page_size + start)
-
-  prove 0 <= start < table.geometry.page_size
-  prove (page * table.geometry.page_size + start) / table.geometry.page_size == page
 }
 
 proof fn series_keeps_size(

@@ -54,6 +54,9 @@ pub fn Packer.add_page(edit self, bytes: [u8]) {
 pub fn Packer.finish(take self, base: u64) -> List<u8> {
   require @page_layouts.size == @pointers.geometry.page_count()
 
+  // This holds because of the check at the end.
+  claim read_back.describes(table_file.read(result), old @pointers, base, old @page_ends)
+
   var pages = List<chooser.Page>()
   for layout, number in @layout_numbers {
     pages.push(chooser.Page { layout, first_pointer: @first_pointers[number] })

@@ -205,6 +205,14 @@ pub spec fn Table.has_pointer(self, offset: Int) -> Bool {
     and any start in layout.starts { start == offset % @geometry.page_size }
 }
 
+pub proof fn start_is_pointer(table: Table, page: Int, start: Int) {
+  require table.layout_of(page) is some(layout) and any each in layout.starts { each == start }
+  claim table.has_pointer(page * table.geometry.page_size + start)
+
+  prove 0 <= start < table.geometry.page_size
+  prove (page * table.geometry.page_size + start) / table.geometry.page_size == page
+}
+
 // Replaces the layout with a page's.
 pub fn Table.decode_page(self, page: Size, edit layout: Layout) fails Unreadable {
   require page < @geometry.page_count(), layout.pointer_size == @geometry.pointer_size
