@@ -35,6 +35,9 @@ WrongSize is Shown {
   }
 }
 
+// A file is only written by one of these, which replace all of it or leave it as it was.
+claim never uses files except [files.read, io.save_or_print, io.update]
+
 fn main() -> u8 {
   command = cli.read<Command>("reloc") catch e { return cli.report(e) }
   run(command) catch failure {
@@ -59,6 +62,10 @@ fn run(command: Command) {
 
 // Reads the list from standard input if it has no path.
 fn pack(image_path: Path, list_path: Path?, settings: options.Pack) {
+  // Nothing is saved until the list has been accepted, and the table has been read back.
+  claim before io.save_or_print(_, _) { Packer.finish returned _ }
+  claim before Packer.finish(_, base) { base == settings.base.value }
+
   check_address(settings.base, settings.pointer_size)
   check_not_input(settings.out.path(), image_path)
   if list_path is some(path) { check_not_input(settings.out.path(), path) }
@@ -86,6 +93,11 @@ fn pack(image_path: Path, list_path: Path?, settings: options.Pack) {
 }
 
 fn move(image_path: Path, table_path: Path, settings: options.Move) {
+  claim before Mover.new(_, address, _) { address == settings.to.value }
+
+  // A page that's refused is never passed over.
+  claim if succeeds { Mover.move_chunk never failed }
+
   bytes = io.read(table_path)
   table = table_file.read(bytes)
   check_address(settings.to, table.geometry.pointer_size)

@@ -107,6 +107,48 @@ test "--extract writes just the chosen pages, in order" with scenarios {
   })
 }
 
+// The image is read in several chunks, and a pointer crosses each boundary between its pages.
+fn long_sample() -> Sample {
+  geometry = Geometry { image_size: 2 * chunk_size + 70_000, page_size: 65536, pointer_size: 8 }
+  Sample(geometry, List.filled_by(geometry.page_count() - 1, i => (i + 1) * 65536 - 1 - i % 7))
+}
+
+test "ranges of pages that are longer than a chunk match the model" with scenarios {
+  sample = long_sample()
+  moved = sample.moved_by(0x7fff_ffff)
+  (page, image) = (65536, sample.image)
+  with_sample(sample, () => {
+    command = "move image table --to 0x80000fff --pages 1-6,8-9"
+    expect run_command("{command} --extract -o part") == CommandResult {}
+    expect read_file_bytes("part") == moved[page..7 * page] + moved[8 * page..]
+
+    expected = image[..page] + moved[page..7 * page] + image[7 * page..8 * page] + moved[8 * page..]
+    expect run_command("{command} -o moved") == CommandResult {}
+    expect read_file_bytes("moved") == expected
+    expect run_command("{command} --in-place") == CommandResult {}
+    expect read_file_bytes("image") == expected
+  })
+}
+
+test "if the last page is refused, no file changes" with scenarios {
+  sample = long_sample()
+  with_sample(sample, () => {
+    var patched = copy sample.image
+    patched[patched.size - 1] ^= 1
+    write_file("image", patched)
+    write_file("moved", "earlier")
+    for output in ["-o moved", "--in-place"] {
+      expect run_command("move image table --to 0 {output}") == refusal(
+        1,
+        "page 9 has been moved already, or isn't from the image that the table was made for",
+      )
+    }
+
+    expect read_file_bytes("image") == patched
+    expect read_file_bytes("moved") == copy "earlier".bytes
+  })
+}
+
 test "move refuses what doesn't match the table, and writes nothing" with scenarios {
   sample = Sample(Geometry { image_size: 45, page_size: 16, pointer_size: 4 }, [14])
   with_sample(sample, () => {

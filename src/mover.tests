@@ -40,3 +40,17 @@ test "a page that's refused for keeping its checksum is put back" {
   expect mover.move_chunk(0, edit image) fails ChecksumKept { page: 0 }
   expect image == sample.image
 }
+
+test "each page with part of a pointer has a checksum, and no other does" (seed: u64) {
+  sample = samples.generated(seed)
+  bytes = sample.pack()
+  table = table_file.read(bytes)
+  for page, original in sample.image.chunks(sample.geometry.page_size) {
+    start = page * sample.geometry.page_size
+    is_touched = sample.offsets.any(offset => {
+      start - sample.geometry.pointer_size < offset < start + original.size
+    })
+
+    expect table.checksum_of(page) == if is_touched { page_checksum(original) } else { none }
+  }
+}
