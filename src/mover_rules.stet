@@ -33,7 +33,6 @@ pub proof fn each_pointer_is_adjusted(
   start = offset % page_size
   prove offset + size <= before.size
   pointer = before[offset..offset + size].load_le64_padded()
-  prove is_part_of(pointer, 0, before, offset, offset + size)
   page_is_moved(table, chosen, distance, before, after, page)
   low_size = min(size, page_size - start)
   low_part_is_adjusted(
@@ -45,7 +44,6 @@ pub proof fn each_pointer_is_adjusted(
     start,
     pointer,
   )
-  prove is_part_of(pointer +% distance, 0, after, offset, offset + low_size)
   if low_size < size {
     prove (offset + size - 1) / page_size == page + 1
     page_is_moved(table, chosen, distance, before, after, page + 1)
@@ -58,9 +56,9 @@ pub proof fn each_pointer_is_adjusted(
       low_size,
       pointer,
     )
-    prove is_part_of(pointer +% distance, low_size, after, offset + low_size, offset + size)
   }
 
+  // Each page has its own part of the same sum, so together they have all of it.
   prove is_part_of(pointer +% distance, 0, after, offset, offset + size)
   value_of_bytes(pointer, before, offset, size)
   value_of_bytes(pointer +% distance, after, offset, size)
@@ -84,8 +82,6 @@ pub proof fn no_other_byte_changes(
   page_size = table.geometry.page_size
   page = at / page_size
   page_is_moved(table, chosen, distance, before, after, page)
-  prove page_in(before, page, table)[at % page_size] != page_in(after, page, table)[at % page_size]
-  prove covers(chosen.ranges, page)
   changed_byte_is_in_layout(
     table,
     page,
@@ -103,10 +99,10 @@ pub proof fn no_other_byte_changes(
 
   // The byte is the end of a pointer, which the page before has to know of.
   page_is_moved(table, chosen, distance, before, after, page - 1)
-  prove table.layout_of(page - 1) is not none by { cases covers(chosen.ranges, page - 1) }
+
+  // Either it was moved too, or `Mover.new` decoded it.
+  prove table.layout_of(page - 1) is not none
   previous = table.layout_of(page - 1) else return
-  prove table.geometry.page_length(page - 1) == page_size
-  prove previous.end == page_size + layout.crossing_size()
   table_file.start_is_pointer(table, page - 1, previous.end - previous.pointer_size)
 }
 
@@ -136,11 +132,7 @@ pub proof fn order_makes_no_difference(
 
   prove every at in 0..together.size { last[at] == together[at] } by {
     page = at / page_size
-    prove 0 <= page < together.size.ceil_div(page_size)
     page_after_steps(table, distance, steps, images, steps.size, page)
-    prove page_in(last, page, table) == page_in(together, page, table)
-    prove page_in(last, page, table)[at % page_size]
-      == page_in(together, page, table)[at % page_size]
   }
 }
 
@@ -169,7 +161,6 @@ pub proof fn order_causes_no_refusal(
     outcome(table, next, distance, page, page_in(last, page, table)) is not none
   } by {
     page_after_steps(table, distance, steps, images, steps.size, page)
-    prove outcome(table, chosen, distance, page, page_in(images[0], page, table)) is not none
   }
 }
 

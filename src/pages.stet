@@ -57,7 +57,6 @@ fn merged(named: [Range]) -> List<Range> {
   var ranges = List<Range>()
   sorted = named.sorted_by(each => each.first)
   for i, range in sorted {
-    invariant are_in_order(ranges)
     invariant every kept in ranges, j in i..sorted.size { kept.first <= sorted[j].first }
     invariant every page: Size { covers(ranges, page) == covers(sorted[..i], page) }
 

@@ -83,7 +83,6 @@ pub fn Collector.finish(take self) -> Pointers {
   }
 
   prove every i in 0..offsets.size, j in 0..i { offsets[j] + geometry.pointer_size <= offsets[i] }
-  prove every a in offsets, b in offsets { a >= b or a + geometry.pointer_size <= b }
   prove every offset in old @offsets { offsets.has(offset) }
   Pointers { geometry, offsets }
 }

@@ -208,9 +208,6 @@ pub spec fn Table.has_pointer(self, offset: Int) -> Bool {
 pub proof fn start_is_pointer(table: Table, page: Int, start: Int) {
   require table.layout_of(page) is some(layout) and any each in layout.starts { each == start }
   claim table.has_pointer(page * table.geometry.page_size + start)
-
-  prove 0 <= start < table.geometry.page_size
-  prove (page * table.geometry.page_size + start) / table.geometry.page_size == page
 }
 
 // Replaces the layout with a page's.
@@ -223,8 +220,7 @@ pub fn Table.decode_page(self, page: Size, edit layout: Layout) fails Unreadable
   // Nothing is left over from the page that was decoded before.
   claim if succeeds { @layout_of(page) == layout } else { @layout_of(page) is none }
 
-  layout.restart([])
-  prove identical(layout, Layout(@geometry.pointer_size))
+  layout.restart([])  // So `fill_layout` gets the same arguments as in `layout_of`.
   @fill_layout(page, edit layout)
 }
 
