@@ -35,10 +35,10 @@ cmp image moved
 - **Moving** adds `--to` minus `--base` to each pointer. `--pages` moves only those pages, counted
   from 0, and copies the rest. With `--extract`, only those pages are read and written.
 - **A page is never moved twice.** The table has a checksum for each page with pointers, and `move`
-  refuses one that has changed. `pack --no-checksums` saves those 4 bytes a page, and leaves it to
-  you to keep track.
-- **Exit codes** are 1 for a list, table or image that's refused, 2 for a wrong command line, and 3
-  for a file that can't be read or written.
+  refuses one that has changed. It also refuses the rare move that would change a page and keep its
+  checksum. `pack --no-checksums` saves those 4 bytes a page, and leaves it to you to keep track.
+- **Exit codes** are 1 for a list, table, image or move that's refused, 2 for a wrong command line,
+  and 3 for a file that can't be read or written.
 
 ## Size and speed
 
@@ -56,23 +56,44 @@ pages. `move` streams the image, but `--in-place` holds about three times its si
 
 ## What's proved, checked and tested
 
-**Proved**
-- Given a page's decoded layout, moving it adds the distance to each of its pointers exactly once,
-  and changes no other byte of it.
-- Each side of a pointer that crosses a boundary gets its own bytes of the whole sum, whatever is on
-  the other page now, as long as the low bytes in the table are the original ones. That `pack` saves
-  the right ones is only tested.
+**Proved of a move,** for any table that can be read and an image in memory
+([src/mover_rules.stet](src/mover_rules.stet))
+- Each of the table's pointers gets its old value plus `--to` minus the table's base, when the one
+  or two pages that it's on are moved.
+- A byte only changes if it's on a chosen page and is part of one of those pointers.
+- Sharing the pages out among separate moves, in any order, gives the same image as moving them
+  together. No page is refused because others were moved first.
+- Once a move has changed a page that has a checksum, every move refuses those new bytes. This holds
+  because each move checks the page's checksum afterward too.
+- A page is only refused if the table is damaged there or beside it, if it doesn't match its
+  checksum or its saved low bytes, or if it would change and keep its checksum.
 - No table, however damaged, can crash the code that decodes it and moves pages, put a pointer
-  outside the image, or make two pointers of a page overlap.
+  outside the image, or make two pointers of a page overlap. Two neighboring pages can't both be
+  decoded unless they agree on how a pointer crosses between them.
 
-**Checked on every run.** `pack` reads its table back, and stops unless that has exactly the listed
-offsets. `move` checks the table's checksum, the image's size and each moved page's checksum.
+**Proved of the inputs and files,** once the text has been read as numbers
+- A list is refused just if a pointer is outside the image or overlaps another. Otherwise its
+  offsets are put in order, each once, and none is lost or added.
+- The chosen pages are the ones that were named, in order, each once.
+- `pack` saves nothing until the table has been read back, and `move` doesn't succeed if a page was
+  refused. Files are only written by the library's two calls that replace a whole file.
+
+**Checked on every run**
+- `pack` reads its table back. It's proved that a table only passes if it has the given base and
+  sizes, exactly the listed offsets, and low bytes that match the page ends that `pack` kept.
+- Every command that reads a table checks its checksum and its index. `move` checks the image's
+  size, and each chosen page as above. `--pages` decodes only those pages and the one before each
+  range, and a crossing pointer's saved low bytes are only compared when its first page is moved.
 
 **Only tested**
-- Whole images, and pages moved in any order, match plain addition. That covers reading the list,
-  choosing the pages and working out the distance.
+- Reading numbers, lists and options from text, and reading and writing the image in chunks. Whole
+  images, ranges of pages and `--extract` are compared with plain addition.
+- `pack` makes a table for every valid list, keeps the right page ends and gives each page with
+  pointers its checksum. The bytes of a table mean what FORMAT.md says.
 - Each page's program is as cheap as an exhaustive search finds, given the patterns that were
   detected, with a fee of one byte for each use of a pattern. Detecting them is a heuristic.
-- The table would be larger without any one of its patterns, and without all of them.
-- A crash or a failing disk leaves the old file or the new one, and runs that move one image in place
-  take turns.
+- The table's file would be larger without any one of its patterns, and without all of them, and a
+  page's program would be larger without any one use of a pattern. Other patterns are kept to the
+  places where they were detected or used.
+- A refusal leaves the files as they were. A crash or a failing disk leaves the old file or the new
+  one, and runs that move one image in place take turns.
