@@ -65,7 +65,7 @@ pages. `move` streams the image, but `--in-place` holds about three times its si
   together. No page is refused because others were moved first.
 - Once a move has changed a page that has a checksum, every move refuses those new bytes. This holds
   because each move checks the page's checksum afterward too.
-- A page is only refused if the table is damaged there or beside it, if it doesn't match its
+- A page is only refused if the decoder rejects it or the page before, if it doesn't match its
   checksum or its saved low bytes, or if it would change and keep its checksum.
 - No table, however damaged, can crash the code that decodes it and moves pages, put a pointer
   outside the image, or make two pointers of a page overlap. Two neighboring pages can't both be
