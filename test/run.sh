@@ -29,3 +29,8 @@ expect_text err 'no such file or folder'
 
 expect_exit 0 "$PROGRAM" --help
 expect_text out usage
+
+cp pointers list
+expect_exit 2 "$PROGRAM" pack image - -o list < list
+expect_text err 'would overwrite an input'
+cmp list pointers
