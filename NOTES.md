@@ -32,6 +32,6 @@
 - Checksums don't notice pages of one image being moved to different addresses.
 - If one chosen page is refused, no file is written. A pipe may already have had the pages before it.
 - `--extract` writes pages in ascending order, however they were named.
-- `--out` may not name one of the command's inputs.
+- `--out` may not be one of the command's input files, by any name, or as its standard input.
 - A record is detected if it has 2 to 256 pointers and repeats at least twice in a row, unless the
   array is very short. A record with one pointer is a stride.

@@ -68,7 +68,7 @@ fn pack(image_path: Path, list_path: Path?, settings: options.Pack) {
 
   check_address(settings.base, settings.pointer_size)
   check_not_input(settings.out.path(), image_path)
-  if list_path is some(path) { check_not_input(settings.out.path(), path) }
+  check_not_input(settings.out.path(), list_path else "/dev/stdin")
 
   image = io.open(image_path)
   table = image.fail_if_changed(() => {
@@ -182,7 +182,9 @@ fn check_address(address: Address, pointer_size: geometry.PointerSize) {
   if not geometry.can_hold(pointer_size, address.value) { fail Misuse.address_too_wide }
 }
 
+// A terminal or a socket may be both, since writing to one loses nothing.
 fn check_not_input(out: Path, input: Path) {
+  if io.stat(input)?.kind is some(:char_device | :socket) { return }
   if io.is_same_file(out, input) { fail Misuse.output_is_input }
 }
 
