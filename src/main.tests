@@ -107,6 +107,15 @@ test "--extract writes just the chosen pages, in order" with scenarios {
   })
 }
 
+test "--pages may be given more than once" with scenarios {
+  sample = small_sample()
+  with_sample(sample, () => {
+    expect run_command("move image table --to 0x80000fff --pages 0 --pages 1-2 -o moved")
+      == CommandResult {}
+    expect read_file_bytes("moved") == sample.moved_by(0x7fff_ffff)
+  })
+}
+
 // The image is read in several chunks, and a pointer crosses each boundary between its pages.
 fn long_sample() -> Sample {
   geometry = Geometry { image_size: 2 * chunk_size + 70_000, page_size: 65536, pointer_size: 8 }
