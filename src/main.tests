@@ -1,4 +1,5 @@
 // These tests run the real main on a simulated machine.
+import random
 import server/scenarios {
   CommandResult, check_all_or_nothing, check_concurrent, read_file_bytes, run_command, write_file,
 }
@@ -113,6 +114,33 @@ test "--pages may be given more than once" with scenarios {
     expect run_command("move image table --to 0x80000fff --pages 0 --pages 1-2 -o moved")
       == CommandResult {}
     expect read_file_bytes("moved") == sample.moved_by(0x7fff_ffff)
+  })
+}
+
+test "move and show take just the pages that are named, however they're grouped" (seed: u64)
+    with scenarios {
+  var rng = random.new(seed), arguments = "", is_named = [false; 12]
+  for i in 0..1 + rng.below(5) {
+    first = rng.below(12)
+    last = min(first + rng.below(3), 11)
+    arguments.add(if i == 0 or rng.below(2) == 0 { " --pages " } else { "," })
+    arguments.add("{first}-{last}")
+    for page in first..=last { is_named[page] = true }
+  }
+
+  geometry = Geometry { image_size: 12 * 16, page_size: 16, pointer_size: 8 }
+  sample = Sample(geometry, List.filled_by(12, page => page * 16))
+  moved = sample.moved_by(1)
+  expected = List.filled_by(moved.size, at => {
+    if is_named[at / 16] { moved[at] } else { sample.image[at] }
+  })
+
+  with_sample(sample, () => {
+    expect run_command("move image table --to 0x1001 -o moved{arguments}") == CommandResult {}
+    expect read_file_bytes("moved") == expected
+
+    shown = run_command("show table{arguments}").stdout
+    for page in 0..12 { expect shown.count("page {page}\n") == Int(is_named[page]) }
   })
 }
 
