@@ -20,6 +20,7 @@
 
 ## Other rules
 - An offset that's listed twice is one pointer, and a page that's named twice is moved once.
+- `--pages` may be repeated, and all of its lists count. Any other option keeps its last value.
 - Pointers that overlap, or that don't fit inside the image, are refused.
 - The list may have blank lines, and comments that begin with `#`.
 - A listed pointer is adjusted whatever it holds, even zero, and the sum wraps at the pointer's size.

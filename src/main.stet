@@ -7,7 +7,7 @@ import ./mover { Mover }
 import ./numbers { Address }
 import ./options { Command }
 import ./packer { Packer }
-import ./pages { Pages }
+import ./pages { Pages, covers, is_named }
 import ./pointers
 import ./report
 import ./table_file
@@ -95,13 +95,25 @@ fn pack(image_path: Path, list_path: Path?, settings: options.Pack) {
 fn move(image_path: Path, table_path: Path, settings: options.Move) {
   claim before Mover.new(_, address, _) { address == settings.to.value }
 
+  // It moves the pages that any --pages names, or all of them if there's none.
+  claim before Mover.new(used_table, _, moved) {
+    every page in 0..used_table.geometry.page_count() {
+      covers(moved.ranges, page) == (settings.pages.is_empty() or is_named(settings.pages, page))
+    }
+  }
+
   // A page that's refused is never passed over.
   claim if succeeds { Mover.move_chunk never failed }
 
   bytes = io.read(table_path)
   table = table_file.read(bytes)
   check_address(settings.to, table.geometry.pointer_size)
-  chosen = chosen_pages(settings.pages, table.geometry)
+  chosen = if settings.pages.is_empty() {
+    Pages.all(table.geometry.page_count())
+  } else {
+    named_pages(settings.pages, table.geometry)
+  }
+
   var mover = Mover(table, settings.to.value, chosen)
 
   out = settings.out else return move_in_place(image_path, table.geometry, edit mover)
@@ -151,10 +163,10 @@ fn list_pointers(table_path: Path) {
   })
 }
 
-fn show(table_path: Path, named: Pages?) {
+fn show(table_path: Path, named: [Pages]) {
   bytes = io.read(table_path)
   table = table_file.read(bytes)
-  chosen = if named is none { Pages.all(0) } else { chosen_pages(named, table.geometry) }
+  chosen = named_pages(named, table.geometry)
   io.with_stdout(add => {
     add(report.summary(table))
     for range in chosen.ranges {
@@ -163,8 +175,12 @@ fn show(table_path: Path, named: Pages?) {
   })
 }
 
-fn chosen_pages(named: Pages?, shape: Geometry) -> Pages {
-  chosen = named else Pages.all(shape.page_count())
+fn named_pages(named: [Pages], shape: Geometry) -> Pages {
+  claim if succeeds {
+    every page: Size { covers(result.ranges, page) == is_named(named, page) }
+  }
+
+  chosen = Pages.union(named)
   if chosen.ranges.last() is some(range) and range.last >= shape.page_count() {
     fail Misuse.no_such_page(range.last)
   }

@@ -20,17 +20,17 @@ pub data Pack {
 }
 
 pub data Move {
-  to: Address,     // the address that the image will be loaded at
-  out: cli.File?,  // where to write the result
-  in_place: Bool,  // replace the image with the result
-  pages: Pages?,   // move only these pages, such as 0,4-7
-  extract: Bool,   // read and write only the pages that are moved
+  to: Address,         // the address that the image will be loaded at
+  out: cli.File?,      // where to write the result
+  in_place: Bool,      // replace the image with the result
+  pages: List<Pages>,  // move only these pages, such as 0,4-7
+  extract: Bool,       // read and write only the pages that are moved
 }
   where in_place != (out is not none), "give either --out or --in-place",
     not (in_place and extract), "--extract needs --out"
 
 pub data Show {
-  pages: Pages?,  // also print the programs of these pages
+  pages: List<Pages>,  // also print the programs of these pages
 }
 
 pub Command is cli.Cli

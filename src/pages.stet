@@ -22,6 +22,23 @@ pub fn Pages.all(page_count: Size) -> Pages {
   Pages { ranges: if page_count == 0 { [] } else { [Range { first: 0, last: page_count - 1 }] } }
 }
 
+pub spec fn is_named(choices: [Pages], page: Int) -> Bool {
+  any choice in choices { covers(choice.ranges, page) }
+}
+
+pub fn Pages.union(choices: [Pages]) -> Pages {
+  claim every page: Size { covers(result.ranges, page) == is_named(choices, page) }
+
+  var named = List<Range>()
+  for i, choice in choices {
+    invariant every page: Size { covers(named, page) == is_named(choices[..i], page) }
+
+    named.extend(choice.ranges)
+  }
+
+  Pages { ranges: merged(named) }
+}
+
 pub fn Pages.has(self, page: Size) -> Bool {
   claim result == covers(@ranges, page)
 
