@@ -49,7 +49,7 @@ the varint `(count - 1) << 2 | kind` follows:
 
 A pattern is a cycle of 2 to 256 gaps in bytes, with a step for each pointer in a record. After its
 last step comes its first. The steps of all the patterns are numbered in one series from 0, and
-there are at most 65,536.
+there are at most 65,536. A gap of 65,535 stands for any larger one too, since no page can use it.
 
 ## A pointer that crosses a boundary
 

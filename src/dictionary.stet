@@ -11,6 +11,9 @@ import leb128
 pub const max_pattern_length = 256  // The length, less one, is written in a byte.
 pub const max_steps = 1 << 16       // A step's number is written in two.
 
+// No two pointers of a page are this far apart, so it stands for any larger gap too.
+pub const max_gap: u16 = 65535
+
 pub data Step { gap: u16, next: u16 }
 
 pub type Dictionary {

@@ -1,4 +1,5 @@
 // The list of an image's pointers, as a user writes it: one offset on each line, in any order.
+import ./dictionary { max_gap }
 import ./geometry { Geometry }
 import ./numbers
 
@@ -14,11 +15,11 @@ spec fn are_inside(offsets: [Size], geometry: Geometry) -> Bool {
 }
 
 // Returns the gap before each pointer. Gaps that are too large to fall inside any page are all
-// alike to a pattern, which is never used across them, so they're given as the largest u16.
+// alike to a pattern, which is never used across them, so they're given as `max_gap`.
 pub fn Pointers.gaps(self) -> List<u16> {
   List.filled_by(@offsets.size, i => {
     free = if i == 0 { 0 } else { @offsets[i - 1] + @geometry.pointer_size }
-    u16(min(@offsets[i] - free, u16.max_value()))
+    u16(min(@offsets[i] - free, max_gap))
   })
 }
 

@@ -1,4 +1,5 @@
 // What a table holds, for people to read.
+import ./dictionary { max_gap }
 import ./layout { Layout }
 import ./numbers { Address }
 import ./program { Operation }
@@ -24,13 +25,19 @@ pub fn summary(table: Table) -> Text {
 
   var first_step = 0
   for gaps in table.dictionary.patterns {
-    record_size = gaps.sum(gap => gap + shape.pointer_size)
     steps = "steps {first_step}-{first_step + gaps.size - 1}"
-    text.add("pattern   {steps}: a record of {record_size} bytes, with the gaps {gaps}\n")
+    text.add("pattern   {steps}: {describe_record(gaps, shape.pointer_size)}\n")
     first_step += gaps.size
   }
 
   text
+}
+
+fn describe_record(gaps: [u16], pointer_size: Int) -> Text {
+  size = gaps.sum(gap => gap + pointer_size)
+  or_more = if gaps.has(max_gap) { " or more" } else { "" }
+  shown_gaps = gaps.map(gap => if gap == max_gap { "{gap}+" } else { "{gap}" }).join(", ")
+  "a record of {size} bytes{or_more}, with the gaps [{shown_gaps}]"
 }
 
 // Returns a page's program, with a line for each operation.
