@@ -62,3 +62,9 @@ test "a crossing pointer needs bytes on both sides" {
   expect starts_of([4, 0]) fails Malformed {}
   expect starts_of([4, 8, 1, 2, 3, 4, 5, 6, 7, 8]) fails Malformed {}
 }
+
+test "a bitmap that's padded far past its page is refused" {
+  var operations = List<u8>()
+  Operation { gap: 0, tail: :bitmap([u8(1)] + List.filled(65535, u8(0))) }.write(0, edit operations)
+  expect starts_of(assemble([], 0, operations)) fails Malformed {}
+}
