@@ -1,3 +1,5 @@
+import random
+
 fn starts_of(program: [u8], limit: Amount = 4096) -> List<u16> {
   var layout = Layout(8)
   decode(program, [Step { gap: 0, next: 1 }, Step { gap: 24, next: 0 }], limit, edit layout)
@@ -67,4 +69,32 @@ test "a bitmap that's padded far past its page is refused" {
   var operations = List<u8>()
   Operation { gap: 0, tail: :bitmap([u8(1)] + List.filled(65535, u8(0))) }.write(0, edit operations)
   expect starts_of(assemble([], 0, operations)) fails Malformed {}
+}
+
+// Any number of pages can share a program, so one that's longer than its page would let a small
+// table take hours to read.
+test "a program that's accepted is no longer than the bytes that it describes" (seed: u64) {
+  var rng = random.new(seed), operations = List<u8>(), ends_in_pointers = true
+  for _ in 0..1 + rng.below(4) {
+    count = 1 + rng.below(40)
+    bits = List.filled_by(count, i => if i < rng.below(2 * count) { u8(rng.below(256)) } else { 0 })
+      + List.filled([0, 0, 1, 5000][rng.below(4)], u8(0))
+    tail: Tail = match rng.below(5) {
+      0 => :single
+      1 => :run(count)
+      2 => :stride(count, rng.below(200))
+      3 => :pattern(count, 0)
+      else => :bitmap(bits)
+    }
+
+    if tail is :bitmap([.., 0]) { ends_in_pointers = false }
+    Operation { gap: rng.below(200), tail }.write(0, edit operations)
+  }
+
+  starts = starts_of(assemble([], 0, operations), limit: 65536) catch _ {
+    expect not ends_in_pointers
+    return
+  }
+
+  expect operations.size <= starts[starts.size - 1] + 8
 }
