@@ -44,7 +44,7 @@ the varint `(count - 1) << 2 | kind` follows:
 |-|-|-|
 | 0, a run | nothing | `count` pointers with no gaps |
 | 1, a stride | a gap, as a varint | `count` pointers with that gap before each |
-| 2, a bitmap | `count` bytes | a pointer for each bit that's set. Bit 0 is the pointer-sized slot just after the first pointer |
+| 2, a bitmap | `count` bytes, of which the last isn't 0 | a pointer for each bit that's set. Bit 0 is the pointer-sized slot just after the first pointer |
 | 3, a pattern | a step's number, in 2 bytes | `count` pointers, with the gaps of that step and the ones after it |
 
 A pattern is a cycle of 2 to 256 gaps in bytes, with a step for each pointer in a record. After its

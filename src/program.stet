@@ -115,6 +115,8 @@ pub inline fn Reader.next(edit self) -> Operation? {
     else => :pattern(count, take_bytes(@operations, edit @at, 2).load_le16(0))
   }
 
+  // Otherwise padding could make a page take any time to decode.
+  if tail is :bitmap([.., 0]) { fail Malformed {} }
   Operation { gap, tail }
 }
 
