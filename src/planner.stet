@@ -28,7 +28,8 @@ data Suffix {
   lower_key: i32,   // the next index with a lower key
 }
 
-// Returns the page's program. The matches are in order, and don't overlap.
+// Returns the page's program. The matches may overlap, but their starts and their ends are both in
+// order.
 pub fn plan(layout: Layout, matches: [Match] = []) -> List<u8> {
   gaps = gaps_of(layout)
   unit_shift = largest_unit(gaps)
@@ -55,16 +56,18 @@ pub fn plan(layout: Layout, matches: [Match] = []) -> List<u8> {
   program.assemble(layout.low_bytes, unit_shift, operations)
 }
 
-fn gaps_of(layout: Layout) -> List<u16> {
+// Returns the gap before each pointer that starts in the page.
+pub fn gaps_of(layout: Layout) -> List<u16> {
   List.filled_by(layout.starts.size, i => {
     free = if i == 0 { layout.crossing_size() } else { layout.starts[i - 1] + layout.pointer_size }
     u16(layout.starts[i] - free)
   })
 }
 
-// Returns the number of the step that gives the gap before a pointer.
+// Returns the number of the step that gives the gap before a pointer. As in `solve`, that's from
+// the last match to start there or earlier, which reaches furthest.
 fn step_before(pointer: Size, matches: [Match]) -> u16 {
-  found = matches[matches.partition_point(each => each.end <= pointer)]
+  found = matches[matches.partition_point(each => each.start <= pointer) - 1]
   u16(found.first_step + (found.phase + pointer - found.start) % found.length)
 }
 

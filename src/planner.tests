@@ -2,6 +2,7 @@ import leb128
 import random
 import ./dictionary { Dictionary }
 import ./geometry { PointerSize }
+import ./samples
 
 fn layout_with(pointer_size: PointerSize, gaps: [Int], low_bytes: [u8] = []) -> Layout {
   var layout = Layout(pointer_size)
@@ -153,4 +154,20 @@ test "with patterns, a plan is still the cheapest, and each use saves a byte" (s
   expect_round_trip(layout, planned, patterns.steps)
   expect operations_size(planned) + pattern_uses(planned) == fewest_bytes(layout, matches)
   expect operations_size(planned) + pattern_uses(planned) <= fewest_bytes(layout)
+}
+
+test "with matches that overlap, a plan is still the cheapest" (seed: u64) {
+  var rng = random.new(seed), gaps = List<Int>(), patterns = Dictionary()
+  unit = [1, 8, 100][rng.below(3)]
+  for _ in 0..1 + rng.below(4) {
+    cycle = List.filled_by(2 + rng.below(4), _ => u16(rng.below(3) * unit))
+    for i in 0..rng.below(30) { gaps.push(cycle[i % cycle.size]) }
+    _ = patterns.add(cycle)
+  }
+
+  layout = layout_with(8, gaps)
+  matches = samples.longest_matches(gaps_of(layout), patterns.patterns)
+  planned = plan(layout, matches)
+  expect_round_trip(layout, planned, patterns.steps)
+  expect operations_size(planned) + pattern_uses(planned) == fewest_bytes(layout, matches)
 }

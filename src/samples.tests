@@ -3,6 +3,7 @@ import crc
 import random
 import ./geometry { Geometry }
 import ./packer { Packer }
+import ./planner { Match }
 import ./pointers
 import ./program { Operation }
 import ./read_back
@@ -59,6 +60,28 @@ pub fn Sample.pack(self, base: u64 = 0, has_checksums: Bool = true) -> List<u8> 
   var packer = Packer(@listed(), has_checksums)
   for page in @image.chunks(@geometry.page_size) { packer.add_page(page) }
   packer.finish(base)
+}
+
+// Tries every step of every pattern at every gap, and returns the longest match from each gap.
+pub fn longest_matches(gaps: [u16], patterns: [List<u16>]) -> List<Match> {
+  var longest: List<Match?> = List.filled(gaps.size, none), first_step = 0
+  for pattern in patterns {
+    length = pattern.size
+    for shift in 0..length {
+      var end = gaps.size
+      for start in reverse 0..gaps.size {
+        phase = (start + shift) % length
+        if gaps[start] != pattern[phase] { end = start }
+        if end > (longest[start]?.end else start) {
+          longest[start] = Match { start, end, first_step: u16(first_step), length, phase }
+        }
+      }
+    }
+
+    first_step += length
+  }
+
+  longest.filter_map(found => found)
 }
 
 // Returns a table that may contradict itself. Page 0 has a pointer if there's a start, and page 1
