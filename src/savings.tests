@@ -164,3 +164,17 @@ test "two arrays in one page, at each length near where their patterns begin to 
     }
   }
 }
+
+test "a long pattern isn't kept where a short one that the table has would do" {
+  // There's an array of pairs, and then two records that each hold a hundred such pairs.
+  pair: List<Int> = [1, 2]
+  var offsets = List<Int>(), end = 0
+  for gap in pair.repeat(1000) + [9] + (pair.repeat(100) + [5]).repeat(2) {
+    offsets.push(end + gap)
+    end += gap + 8
+  }
+
+  bytes = Sample(Geometry { image_size: end, page_size: 65536, pointer_size: 8 }, offsets).pack()
+  expect bytes.size == 62
+  expect table_file.read(bytes).dictionary.patterns == [[1, 2]]
+}
