@@ -51,14 +51,19 @@ fn replanned(page: Page, patterns: [List<u16>]) -> List<u8> {
   planner.plan(page.layout, matches)
 }
 
+// Plans a page again. It may use each of the patterns wherever it fits.
+fn replanned_freely(page: Page, patterns: [List<u16>]) -> List<u8> {
+  planner.plan(page.layout, samples.longest_matches(planner.gaps_of(page.layout), patterns))
+}
+
 // Writes the sample's table again with only these patterns, and returns the file's size.
-fn size_with(sample: Sample, pages: [Page], patterns: [List<u16>]) -> Size {
+fn size_with(sample: Sample, pages: [Page], patterns: [List<u16>], freely: Bool = false) -> Size {
   var kept = Dictionary(), programs = List<u8>(), offsets = Map<List<u8>, Size>()
   for gaps in patterns { _ = kept.add(gaps) }
 
   var entry_points = List<Size?>()
   for page in pages {
-    planned = replanned(page, patterns)
+    planned = if freely { replanned_freely(page, patterns) } else { replanned(page, patterns) }
     if page.layout.end > 0 and not offsets.has(planned) {
       offsets[planned] = programs.size
       programs.extend(planned)
@@ -92,7 +97,9 @@ fn expect_patterns_save(sample: Sample) -> List<Page> {
 
   expect size_with(sample, pages, []) > bytes.size
   for pattern in patterns {
-    expect size_with(sample, pages, patterns.filter(other => other != pattern)) > bytes.size
+    others = patterns.filter(other => other != pattern)
+    expect size_with(sample, pages, others) > bytes.size
+    expect size_with(sample, pages, others, freely: true) > bytes.size
   }
 
   for number, page in pages {
@@ -131,9 +138,39 @@ fn marginal(seed: u64) -> Sample {
   Sample(Geometry { image_size: end, page_size: 32 << rng.below(8), pointer_size }, offsets)
 }
 
+// Returns arrays of record types that may hold arrays of each other.
+fn nested(seed: u64) -> Sample {
+  var rng = random.new(seed), offsets = List<Int>(), end = 0, records = List<List<Int>>()
+  pointer_size = [4, 8][rng.below(2)]
+  unit = [1, pointer_size, 64][rng.below(3)]
+  for i in 0..4 {
+    inner = if i == 0 {
+      []
+    } else {
+      records[rng.below(i)].repeat(rng.below(12)).first_items(60).list()
+    }
+
+    records.push(inner + List.filled_by(1 + rng.below(3), _ => rng.below(4) * unit))
+  }
+
+  for _ in 0..1 + rng.below(6) {
+    record = records[rng.below(4)]
+    for gap in record.repeat(2 + rng.below(1 + 80 / record.size)) {
+      offsets.push(end + gap)
+      end += gap + pointer_size
+    }
+  }
+
+  Sample(Geometry { image_size: end, page_size: 256 << rng.below(8), pointer_size }, offsets)
+}
+
 test "the file is larger without any one pattern or use of one, and without all" (seed: u64) {
   _ = expect_patterns_save(samples.generated(seed))
   for i in 0..20 { _ = expect_patterns_save(marginal(seed *% 20 +% u64(i))) }
+}
+
+test "the same holds where one pattern could do another's work" (seed: u64) {
+  for i in 0..5 { _ = expect_patterns_save(nested(seed *% 5 +% u64(i))) }
 }
 
 test "the samples use patterns after a crossing pointer, with pointers of both sizes" {
