@@ -2,12 +2,13 @@
 //
 // Nothing is estimated. A pattern is judged by planning its pages with and without it, and
 // comparing the difference with the size of its definition. Patterns are added one at a time while
-// they pay, so the table is never larger than one with none. A later pattern can take over an
-// earlier one's work, so those that no longer pay are then dropped.
+// they pay in the stretches where they were found. One can take over another's work, so the pruner
+// then drops those that no longer pay.
 import parallel
 import ./dictionary { Dictionary }
 import ./layout { Layout }
 import ./planner { Match }
+import ./pruner
 import ./repeats { Repeats, Stretch }
 
 // A page's layout, and the place of its first pointer among all of the image's.
@@ -18,9 +19,18 @@ pub data Choice { dictionary: Dictionary, programs: List<List<u8>> }
 
 pub fn choose(pages: [Page], found: Repeats) -> Choice {
   var chooser = Chooser(pages, found)
-  var chosen = chooser.add_patterns()
-  chooser.drop_patterns(edit chosen)
-  chooser.finish(chosen)
+  plain = Choice { dictionary: Dictionary(), programs: copy chooser.programs }
+  candidates = chooser.add_patterns()
+  if candidates.patterns.is_empty() { return plain }
+
+  // That each pattern pays, given the others, doesn't quite show that they pay together.
+  pruned = pruner.prune(pages, candidates)
+  if pruned.size() < plain.size() { pruned } else { plain }
+}
+
+fn Choice.size(self) -> Int {
+  @dictionary.patterns.sum(gaps => dictionary.definition_size(gaps))
+    + @programs.sum(program => program.size)
 }
 
 type Chooser {
@@ -30,9 +40,7 @@ type Chooser {
   stretches: List<[Stretch]>,
   // For each pattern, the pages that could use it.
   users: List<List<Size>>,
-  // For each pattern that's in use, its first step. That has a fixed size in a program, so 0 stands
-  // in for it until the dictionary is known.
-  first_steps: List<u16?>,
+  is_added: List<Bool>,
   programs: List<List<u8>>,
 }
 
@@ -47,78 +55,40 @@ fn Chooser.new(pages: [Page], found: Repeats) -> Chooser {
   }
 
   programs = parallel.map(pages, page => planner.plan(page.layout))
-  Chooser { pages, found, stretches, first_steps: List.filled(users.size, none), users, programs }
+  Chooser { pages, found, stretches, is_added: List.filled(users.size, false), users, programs }
 }
 
 // Tries the patterns that cover the most pointers first, since the dictionary may fill up.
-fn Chooser.add_patterns(edit self) -> List<Size> {
+fn Chooser.add_patterns(edit self) -> Dictionary {
   var coverage = List.filled(@users.size, 0)
   for stretch in @found.stretches { coverage[stretch.pattern] += stretch.end - stretch.start }
 
-  var chosen = List<Size>(), step_count = 0
+  var added = Dictionary()
   for pattern in coverage.sorted_indexes((a, b) => a > b) {
-    length = @found.patterns[pattern].size
-    if step_count + length <= dictionary.max_steps and @try_adding(pattern) {
-      chosen.push(pattern)
-      step_count += length
+    gaps = @found.patterns[pattern]
+    if added.steps.size + gaps.size <= dictionary.max_steps and @try_adding(pattern) {
+      _ = added.add(gaps)
     }
   }
 
-  chosen
-}
-
-// Dropping one pattern changes what the others save, so this goes on until none is dropped.
-fn Chooser.drop_patterns(edit self, edit chosen: List<Size>) {
-  loop {
-    count_before = chosen.size
-    chosen.retain(pattern => not @try_dropping(pattern))
-    if chosen.size == count_before { return }
-  }
+  added
 }
 
 fn Chooser.try_adding(edit self, pattern: Size) -> Bool {
-  @first_steps[pattern] = 0
-  with_it = @replan(@users[pattern])
-  pays = @pays(pattern, -@growth(@users[pattern], with_it))
-  if pays { @keep(pattern, with_it) } else { @first_steps[pattern] = none }
+  @is_added[pattern] = true
+  users = @users[pattern]
+  with_it = @replan(users)
+  saved_bytes = users.sum(number => @programs[number].size) - with_it.sum(program => program.size)
+  pays = saved_bytes > dictionary.definition_size(@found.patterns[pattern])
+  if pays {
+    for i, program in take with_it { @programs[users[i]] = program }
+  }
+
+  @is_added[pattern] = pays
   pays
 }
 
-fn Chooser.try_dropping(edit self, pattern: Size) -> Bool {
-  @first_steps[pattern] = none
-  without_it = @replan(@users[pattern])
-  pays = @pays(pattern, @growth(@users[pattern], without_it))
-  if pays { @first_steps[pattern] = 0 } else { @keep(pattern, without_it) }
-  not pays
-}
-
-fn Chooser.pays(self, pattern: Size, saved_bytes: Int) -> Bool {
-  saved_bytes > dictionary.definition_size(@found.patterns[pattern])
-}
-
-// Returns how many more bytes these pages would take with other programs.
-fn Chooser.growth(self, numbers: [Size], programs: [List<u8>]) -> Int {
-  programs.sum(program => program.size) - numbers.sum(number => @programs[number].size)
-}
-
-fn Chooser.keep(edit self, pattern: Size, take programs: List<List<u8>>) {
-  for i, program in take programs { @programs[@users[pattern][i]] = program }
-}
-
-// Numbers the steps, and writes those numbers into the programs.
-fn Chooser.finish(edit self, chosen: [Size]) -> Choice {
-  var patterns = Dictionary(), numbers = Set<Size>()
-  for pattern in chosen {
-    @first_steps[pattern] = patterns.add(@found.patterns[pattern])
-    numbers.extend(@users[pattern])
-  }
-
-  users = numbers.keys()
-  for i, program in take @replan(users) { @programs[users[i]] = program }
-  Choice { dictionary: patterns, programs: replace(edit @programs, []) }
-}
-
-// Plans some pages with the patterns that are in use.
+// Plans some pages with the patterns that have been added.
 fn Chooser.replan(self, numbers: [Size]) -> List<List<u8>> {
   parallel.map(numbers, number => planner.plan(@pages[number].layout, @matches_in(number)))
 }
@@ -126,13 +96,13 @@ fn Chooser.replan(self, numbers: [Size]) -> List<List<u8>> {
 fn Chooser.matches_in(self, number: Size) -> List<Match> {
   page = @pages[number]
   @stretches[number].filter_map(stretch => {
-    first_step = try @first_steps[stretch.pattern]
+    if not @is_added[stretch.pattern] { return none }
     length = @found.patterns[stretch.pattern].size
     start = max(stretch.start, page.first_pointer)
     Match {
       start: start - page.first_pointer,
       end: min(stretch.end - page.first_pointer, page.layout.starts.size),
-      first_step,
+      first_step: 0,  // Only the program's size matters here, and any step takes two bytes.
       length,
       phase: (stretch.phase + start - stretch.start) % length,
     }

@@ -1,5 +1,6 @@
 import random
 import ./program
+import ./samples
 
 // Each list of gaps fills a page of its own.
 fn pages_of(gaps_by_page: [List<u16>]) -> List<Page> {
@@ -21,10 +22,14 @@ fn total_size(choice: Choice) -> Int {
 }
 
 // Returns the size with exactly these patterns, whether they pay or not.
-fn size_with(pages: [Page], found: Repeats, patterns: [List<u16>]) -> Int {
-  var chooser = Chooser(pages, found)
-  numbers: List<Size> = patterns.map(gaps => found.patterns.find(gaps) else panic("it was found"))
-  total_size(chooser.finish(numbers))
+fn size_with(pages: [Page], patterns: [List<u16>]) -> Int {
+  var kept = Dictionary()
+  for gaps in patterns { _ = kept.add(gaps) }
+  programs = pages.map(page => {
+    planner.plan(page.layout, samples.longest_matches(planner.gaps_of(page.layout), patterns))
+  })
+
+  total_size(Choice { dictionary: kept, programs })
 }
 
 test "a pattern has to save more than its definition takes" {
@@ -53,7 +58,7 @@ test "a pattern is dropped once a later one has taken its saving" {
   gaps = first.repeat(13) + second.repeat(5)
   pages = pages_of([gaps])
   found = repeats.find(gaps)
-  expect size_with(pages, found, [first]) < size_with(pages, found, [])
+  expect size_with(pages, [first]) < size_with(pages, [])
   expect choose(pages, found).dictionary.patterns == [second]
 }
 
@@ -69,8 +74,8 @@ test "the table would be larger without any one of its patterns, or without all"
   choice = choose(pages, found)
   chosen = choice.dictionary.patterns
   for pattern in chosen {
-    expect size_with(pages, found, chosen.filter(other => other != pattern)) > total_size(choice)
-    expect size_with(pages, found, []) > total_size(choice)
+    expect size_with(pages, chosen.filter(other => other != pattern)) > total_size(choice)
+    expect size_with(pages, []) > total_size(choice)
   }
 
   for number, page in pages {

@@ -12,9 +12,9 @@ import ./program { Operation, UnitShift }
 // numbered from `first_step`, and the first of those gaps is its step `phase`.
 pub data Match { start: Size, end: Size, first_step: u16, length: Size, phase: Size }
 
-// A step's number takes two bytes. The third is a fee, so that a pattern never wins on a tie: any
-// program that uses patterns fewer times than the chosen one is longer.
-const pattern_charge = 3
+const step_size = 2
+
+pub type Fee = Int where 0 <= it <= 1
 
 type Kind = single | run | stride | bitmap | pattern
 
@@ -29,11 +29,12 @@ data Suffix {
 }
 
 // Returns the page's program. The matches may overlap, but their starts and their ends are both in
-// order.
-pub fn plan(layout: Layout, matches: [Match] = []) -> List<u8> {
+// order. Each use of a pattern is charged a fee, so that it never wins on a tie: any program that
+// uses patterns fewer times than the chosen one is longer.
+pub fn plan(layout: Layout, matches: [Match] = [], fee: Fee = 1) -> List<u8> {
   gaps = gaps_of(layout)
   unit_shift = largest_unit(gaps)
-  suffixes = solve(layout, gaps, unit_shift, matches)
+  suffixes = solve(layout, gaps, unit_shift, matches, fee)
 
   var operations = List<u8>(), bits = List<u8>(), at = 0
   while at < gaps.size {
@@ -78,7 +79,13 @@ fn largest_unit(gaps: [u16]) -> UnitShift {
 }
 
 // Returns a suffix for each pointer, and an empty one after them.
-fn solve(layout: Layout, gaps: [u16], unit_shift: UnitShift, matches: [Match]) -> List<Suffix> {
+fn solve(
+  layout: Layout,
+  gaps: [u16],
+  unit_shift: UnitShift,
+  matches: [Match],
+  fee: Fee,
+) -> List<Suffix> {
   count = gaps.size
   starts = layout.starts[..count]
   pointer_size = layout.pointer_size
@@ -111,7 +118,7 @@ fn solve(layout: Layout, gaps: [u16], unit_shift: UnitShift, matches: [Match]) -
     var best = Choice { cost: i32.max_value(), kind: :single, end: next }
     while matches_left > 0 and matches[matches_left - 1].start > next { matches_left -= 1 }
     if matches_left > 0 {
-      best.try_repeats(suffixes, at, matches[matches_left - 1].end, :pattern, pattern_charge)
+      best.try_repeats(suffixes, at, matches[matches_left - 1].end, :pattern, step_size + fee)
     }
 
     best.consider(suffixes[next].cost, :single, next)

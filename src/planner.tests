@@ -39,8 +39,8 @@ fn written_size(n: Int) -> Int {
 }
 
 // Tries every operation on every range of pointers, in every unit, and returns the fewest bytes
-// that the operations can take, if each use of a pattern is charged a byte more.
-fn fewest_bytes(layout: Layout, matches: [Match] = []) -> Int {
+// that the operations can take, if each use of a pattern is charged the fee.
+fn fewest_bytes(layout: Layout, matches: [Match] = [], fee: Int = 1) -> Int {
   size = layout.pointer_size
   starts = layout.starts.map(start => Int(start))
   gaps = List.filled_by(starts.size, i => {
@@ -65,7 +65,8 @@ fn fewest_bytes(layout: Layout, matches: [Match] = []) -> Int {
         }
 
         if matches.any(each => each.start <= first + 1 and last < each.end) {
-          best[last + 1] = min(best[last + 1], head + written_size((last - first - 1) * 4) + 3)
+          best[last + 1] =
+            min(best[last + 1], head + written_size((last - first - 1) * 4) + 2 + fee)
         }
 
         if is_aligned {
@@ -170,4 +171,5 @@ test "with matches that overlap, a plan is still the cheapest" (seed: u64) {
   planned = plan(layout, matches)
   expect_round_trip(layout, planned, patterns.steps)
   expect operations_size(planned) + pattern_uses(planned) == fewest_bytes(layout, matches)
+  expect operations_size(plan(layout, matches, fee: 0)) == fewest_bytes(layout, matches, fee: 0)
 }

@@ -135,6 +135,16 @@ fn take_bytes(bytes: [u8], edit at: Int, size: Int) -> [u8] {
   bytes[at - size..at]
 }
 
+// Returns the step that each use of a pattern begins with.
+pub fn pattern_steps(bytes: [u8]) -> List<u16> {
+  var reader = Reader(bytes), steps = List<u16>()
+  while reader.next() is some(operation) {
+    if operation.tail is :pattern(_, step) { steps.push(step) }
+  }
+
+  steps
+}
+
 // Replaces the layout with the one that a program describes. Fails unless each of its pointers
 // starts before `limit`.
 pub fn decode(bytes: [u8], steps: [Step], limit: Amount, edit layout: Layout) {
