@@ -2,8 +2,8 @@
 //
 // Nothing is estimated. A pattern is judged by planning its pages with and without it, and
 // comparing the difference with the size of its definition. Patterns are added one at a time while
-// they pay in the stretches where they were found. One can take over another's work, so the pruner
-// then drops those that no longer pay.
+// they pay in the stretches where they were found, so the table is never larger than one with none.
+// One can take over another's work, so the pruner then drops those that no longer pay.
 import parallel
 import ./dictionary { Dictionary }
 import ./layout { Layout }
@@ -19,18 +19,9 @@ pub data Choice { dictionary: Dictionary, programs: List<List<u8>> }
 
 pub fn choose(pages: [Page], found: Repeats) -> Choice {
   var chooser = Chooser(pages, found)
-  plain = Choice { dictionary: Dictionary(), programs: copy chooser.programs }
   candidates = chooser.add_patterns()
-  if candidates.patterns.is_empty() { return plain }
-
-  // That each pattern pays, given the others, doesn't quite show that they pay together.
-  pruned = pruner.prune(pages, candidates)
-  if pruned.size() < plain.size() { pruned } else { plain }
-}
-
-fn Choice.size(self) -> Int {
-  @dictionary.patterns.sum(gaps => dictionary.definition_size(gaps))
-    + @programs.sum(program => program.size)
+  if not candidates.patterns.is_empty() { return pruner.prune(pages, candidates) }
+  Choice { dictionary: candidates, programs: take chooser.programs }
 }
 
 type Chooser {

@@ -12,9 +12,10 @@ import ./program { Operation, UnitShift }
 // numbered from `first_step`, and the first of those gaps is its step `phase`.
 pub data Match { start: Size, end: Size, first_step: u16, length: Size, phase: Size }
 
-const step_size = 2
-
-pub type Fee = Int where 0 <= it <= 1
+// A cost is this much for each byte, and 1 for each use of a pattern. No page has so many uses, so
+// they only break ties, and each use in the cheapest program saves a byte.
+const byte_cost = 1 << 14
+const step_cost = 2 * byte_cost + 1  // A step's number takes two bytes.
 
 type Kind = single | run | stride | bitmap | pattern
 
@@ -25,16 +26,15 @@ data Suffix {
   end: i32,         // the index after that operation's last pointer
   cheaper: i32,     // the next index with a lower cost
   bitmap_key: i32,  // what a bitmap that ends before this index leads to, in bytes of the page
-  lower_key: i32,   // the next index with a lower key
+  next_end: i32,    // the next index that may be a better end for a bitmap
 }
 
 // Returns the page's program. The matches may overlap, but their starts and their ends are both in
-// order. Each use of a pattern is charged a fee, so that it never wins on a tie: any program that
-// uses patterns fewer times than the chosen one is longer.
-pub fn plan(layout: Layout, matches: [Match] = [], fee: Fee = 1) -> List<u8> {
+// order.
+pub fn plan(layout: Layout, matches: [Match] = []) -> List<u8> {
   gaps = gaps_of(layout)
   unit_shift = largest_unit(gaps)
-  suffixes = solve(layout, gaps, unit_shift, matches, fee)
+  suffixes = solve(layout, gaps, unit_shift, matches)
 
   var operations = List<u8>(), bits = List<u8>(), at = 0
   while at < gaps.size {
@@ -79,13 +79,7 @@ fn largest_unit(gaps: [u16]) -> UnitShift {
 }
 
 // Returns a suffix for each pointer, and an empty one after them.
-fn solve(
-  layout: Layout,
-  gaps: [u16],
-  unit_shift: UnitShift,
-  matches: [Match],
-  fee: Fee,
-) -> List<Suffix> {
+fn solve(layout: Layout, gaps: [u16], unit_shift: UnitShift, matches: [Match]) -> List<Suffix> {
   count = gaps.size
   starts = layout.starts[..count]
   pointer_size = layout.pointer_size
@@ -97,7 +91,7 @@ fn solve(
     end: 0,
     cheaper: nowhere,
     bitmap_key: 0,
-    lower_key: nowhere,
+    next_end: nowhere,
   })
 
   // How far a stride and a bitmap can reach from the current pointer.
@@ -105,20 +99,19 @@ fn solve(
   var matches_left = matches.size
   for at in reverse 0..count {
     next = at + 1
-    key = i32(starts[at]) + (suffixes[next].cost << span_shift)
-    var lower_key = next + 1
-    while lower_key <= count and suffixes[lower_key].bitmap_key >= key {
-      lower_key = suffixes[lower_key].lower_key
+    suffixes[next].bitmap_key = i32(starts[at]) + ((suffixes[next].cost / byte_cost) << span_shift)
+    var next_end = next + 1
+    while next_end <= count
+        and ends_bitmap_as_well(suffixes[next], suffixes[next_end], span_shift) {
+      next_end = suffixes[next_end].next_end
     }
 
-    suffixes[next].bitmap_key = key
-    suffixes[next].lower_key = i32(lower_key)
+    suffixes[next].next_end = i32(next_end)
 
-    // A pattern goes first. If it ties even with its fee, it saves a byte.
     var best = Choice { cost: i32.max_value(), kind: :single, end: next }
     while matches_left > 0 and matches[matches_left - 1].start > next { matches_left -= 1 }
     if matches_left > 0 {
-      best.try_repeats(suffixes, at, matches[matches_left - 1].end, :pattern, step_size + fee)
+      best.try_repeats(suffixes, at, matches[matches_left - 1].end, :pattern, step_cost)
     }
 
     best.consider(suffixes[next].cost, :single, next)
@@ -128,19 +121,20 @@ fn solve(
       if gap == 0 {
         best.try_repeats(suffixes, at, stride_reach, :run, 0)
       } else {
-        best.try_repeats(suffixes, at, stride_reach, :stride, varint_size(gap >> unit_shift))
+        gap_cost = varint_size(gap >> unit_shift) * byte_cost
+        best.try_repeats(suffixes, at, stride_reach, :stride, gap_cost)
       }
 
       if gap & (pointer_size - 1) != 0 { bitmap_reach = next }
-      var end = lower_key
+      var end = next_end
       while end <= bitmap_reach {
         size = (Int(starts[end - 1] - starts[at]) + (1 << span_shift) - 1) >> span_shift
-        best.consider(tag_size(size) + size + suffixes[end].cost, :bitmap, end)
-        end = suffixes[end].lower_key
+        best.consider((tag_size(size) + size) * byte_cost + suffixes[end].cost, :bitmap, end)
+        end = suffixes[end].next_end
       }
     }
 
-    cost = best.cost + varint_size((Int(gaps[at]) >> unit_shift) * 2)
+    cost = best.cost + varint_size((Int(gaps[at]) >> unit_shift) * 2) * byte_cost
     var cheaper = next
     while cheaper <= count and suffixes[cheaper].cost >= cost {
       cheaper = suffixes[cheaper].cheaper
@@ -154,6 +148,13 @@ fn solve(
   suffixes
 }
 
+// Whether a bitmap that ends before the nearer suffix is sure to cost no more in all, wherever it
+// starts. Keys that are less than a bitmap's byte apart may come to the same number of bytes.
+fn ends_bitmap_as_well(nearer: Suffix, further: Suffix, span_shift: Int) -> Bool {
+  margin = if further.cost % byte_cost < nearer.cost % byte_cost { 1 << span_shift } else { 0 }
+  further.bitmap_key >= nearer.bitmap_key + margin
+}
+
 // The best tail so far for an operation. Its cost includes the rest of the page.
 data Choice { cost: Int, kind: Kind, end: Int }
 
@@ -161,7 +162,7 @@ inline fn Choice.consider(edit self, cost: Int, kind: Kind, end: Int) {
   if cost < @cost { self = Choice { cost, kind, end } }
 }
 
-// Tries a tail that holds a count of pointers and `extra` bytes more, at each end up to `reach`.
+// Tries a tail that holds a count of pointers and costs `extra` more, at each end up to `reach`.
 inline fn Choice.try_repeats(
   edit self,
   suffixes: [Suffix],
@@ -172,7 +173,7 @@ inline fn Choice.try_repeats(
 ) {
   var end = Int(suffixes[at + 1].cheaper)
   while end <= reach {
-    @consider(tag_size(end - at - 1) + extra + suffixes[end].cost, kind, end)
+    @consider(tag_size(end - at - 1) * byte_cost + extra + suffixes[end].cost, kind, end)
     end = suffixes[end].cheaper
   }
 }

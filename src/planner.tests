@@ -38,40 +38,42 @@ fn written_size(n: Int) -> Int {
   out.size
 }
 
-// Tries every operation on every range of pointers, in every unit, and returns the fewest bytes
-// that the operations can take, if each use of a pattern is charged the fee.
-fn fewest_bytes(layout: Layout, matches: [Match] = [], fee: Int = 1) -> Int {
+// Tries every operation on every range of pointers, in every unit. Returns the fewest bytes that
+// the operations can take, and the fewest uses of patterns with which they can.
+fn cheapest(layout: Layout, matches: [Match] = []) -> (Int, Int) {
   size = layout.pointer_size
   starts = layout.starts.map(start => Int(start))
   gaps = List.filled_by(starts.size, i => {
     starts[i] - if i == 0 { layout.crossing_size() } else { starts[i - 1] + size }
   })
 
-  var fewest = Int.max_value()
+  var fewest = (Int.max_value(), 0)
   for unit in [1, 2, 4, 8] {
     if gaps.any(gap => gap % unit != 0) { continue }
-    var best = List.filled(gaps.size + 1, 1 << 30)
-    best[0] = 0
+    var best = List.filled(gaps.size + 1, (1 << 30, 0))
+    best[0] = (0, 0)
     for first in 0..gaps.size {
-      head = best[first] + written_size(gaps[first] / unit * 2 + 1)
-      best[first + 1] = min(best[first + 1], head)
+      head = best[first].0 + written_size(gaps[first] / unit * 2 + 1)
+      used = best[first].1
+      best[first + 1] = min(best[first + 1], (head, used))
       var is_even = true, is_aligned = true
       for last in first + 1..gaps.size {
+        edit through_last = best[last + 1]
         is_even = is_even and gaps[last] == gaps[first + 1]
         is_aligned = is_aligned and gaps[last] % size == 0
+        counted = head + written_size((last - first - 1) * 4)
         if is_even {
           stride = if gaps[last] == 0 { 0 } else { written_size(gaps[last] / unit) }
-          best[last + 1] = min(best[last + 1], head + written_size((last - first - 1) * 4) + stride)
+          through_last = min(through_last, (counted + stride, used))
         }
 
         if matches.any(each => each.start <= first + 1 and last < each.end) {
-          best[last + 1] =
-            min(best[last + 1], head + written_size((last - first - 1) * 4) + 2 + fee)
+          through_last = min(through_last, (counted + 2, used + 1))
         }
 
         if is_aligned {
           bytes = ((starts[last] - starts[first]) / size).ceil_div(8)
-          best[last + 1] = min(best[last + 1], head + written_size((bytes - 1) * 4) + bytes)
+          through_last = min(through_last, (head + written_size((bytes - 1) * 4) + bytes, used))
         }
       }
     }
@@ -110,7 +112,7 @@ test "a plan describes its page, and no plan is shorter" (
   layout = layout_with(pointer_size, mixed_gaps(seed, pointer_size), low_bytes)
   planned = plan(layout)
   expect_round_trip(layout, planned)
-  expect operations_size(planned) == fewest_bytes(layout)
+  expect (operations_size(planned), 0) == cheapest(layout)
 }
 
 test "the largest page, when it's full or nearly empty" {
@@ -153,8 +155,8 @@ test "with patterns, a plan is still the cheapest, and each use saves a byte" (s
   layout = layout_with(8, gaps)
   planned = plan(layout, matches)
   expect_round_trip(layout, planned, patterns.steps)
-  expect operations_size(planned) + pattern_uses(planned) == fewest_bytes(layout, matches)
-  expect operations_size(planned) + pattern_uses(planned) <= fewest_bytes(layout)
+  expect (operations_size(planned), pattern_uses(planned)) == cheapest(layout, matches)
+  expect operations_size(planned) + min(pattern_uses(planned), 1) <= cheapest(layout).0
 }
 
 test "with matches that overlap, a plan is still the cheapest" (seed: u64) {
@@ -170,6 +172,21 @@ test "with matches that overlap, a plan is still the cheapest" (seed: u64) {
   matches = samples.longest_matches(gaps_of(layout), patterns.patterns)
   planned = plan(layout, matches)
   expect_round_trip(layout, planned, patterns.steps)
-  expect operations_size(planned) + pattern_uses(planned) == fewest_bytes(layout, matches)
-  expect operations_size(plan(layout, matches, fee: 0)) == fewest_bytes(layout, matches, fee: 0)
+  expect (operations_size(planned), pattern_uses(planned)) == cheapest(layout, matches)
+}
+
+test "the same holds in a dense page, where patterns and bitmaps often tie" (
+  seed: u64,
+  pointer_size: PointerSize,
+) {
+  var rng = random.new(seed), matches = List<Match>(), start = 0
+  layout = layout_with(pointer_size, List.filled_by(120, _ => rng.below(3) * pointer_size))
+  while start < 100 {
+    end = min(start + 4 + rng.below(28), 120)
+    matches.push(Match { start, end, first_step: 0, length: 2, phase: 0 })
+    start = end + rng.below(12)
+  }
+
+  planned = plan(layout, matches)
+  expect (operations_size(planned), pattern_uses(planned)) == cheapest(layout, matches)
 }

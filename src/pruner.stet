@@ -33,27 +33,19 @@ type Pruner {
   // For each pattern, the pages that use it or have done.
   users: List<Set<Size>>,
   programs: List<List<u8>>,
-  // For each page, a size that its program can't go below, whichever patterns are dropped.
-  least_sizes: List<Size>,
 }
 
 fn Pruner.new(pages: [Page], candidates: Dictionary) -> Pruner {
-  matcher = Matcher(candidates)
-  plans = parallel.map(pages, page => {
-    matches = matcher.matches(planner.gaps_of(page.layout))
-    (planner.plan(page.layout, matches), planner.plan(page.layout, matches, fee: 0).size)
-  })
-
   var pruner = Pruner {
     pages,
     patterns: candidates.patterns,
-    matcher,
+    matcher: Matcher(candidates),
     users: List.filled(candidates.patterns.size, Set<Size>()),
     programs: List.filled(pages.size, List<u8>()),
-    least_sizes: plans.map(((_, least_size)) => least_size),
   }
 
-  for number, plan in take plans { pruner.keep(number, take plan.0) }
+  numbers: List<Size> = List.filled_by(pages.size, number => number)
+  for number, planned in take pruner.replan(numbers) { pruner.keep(number, planned) }
   pruner
 }
 
@@ -76,15 +68,14 @@ fn Pruner.try_dropping(edit self, pattern: Size) -> Bool {
   users = @users[pattern].keys()
   @matcher.forbid(pattern)
 
-  // This is a lower bound, which is exact once all the users have been planned again.
-  var saved_bytes = users.sum(number => @least_sizes[number] - @programs[number].size)
-  var without_it = List<List<u8>>()
+  var saved_bytes = 0, without_it = List<List<u8>>()
   for batch in users.chunks(batch_size) {
     for i, planned in take @replan(batch) {
-      saved_bytes += planned.size - @least_sizes[batch[i]]
+      saved_bytes += planned.size - @programs[batch[i]].size
       without_it.push(planned)
     }
 
+    // No program gets shorter without the pattern, so the other pages can only add to this.
     if saved_bytes > dictionary.definition_size(@patterns[pattern]) {
       @matcher.allow(pattern)
       return false
