@@ -8,6 +8,14 @@
   keep its 4-byte checksum, and a second move would then go unnoticed. Here the first is refused. By
   chance that's one page in 2^32, or one move in 16,000 for 1 GiB of 4 KiB pages. To accept every
   move, the table would need at least 4 more bytes a page, in a new version of its format.
+  The message suggests another address, but a page with equal pointers in just the wrong places is
+  refused for nearly every address, and then only `--no-checksums` helps.
+- **Should moving an image's pages to different addresses be refused?** Here it isn't noticed, even
+  with checksums, and a pointer that crosses between two such pages gets a part of each address. To
+  notice it, a move would have to read pages that it wasn't asked for, or record its address.
+- **Should `--in-place` write into the file itself?** Here it replaces the file, so that a crash
+  can't leave a page half moved. So other hard links keep the unmoved image, and a setuid bit is
+  lost.
 
 ## Rules that must always hold
 1. Every pointer that I list is adjusted exactly once, by the distance that the image moves.
@@ -30,9 +38,10 @@
   its new `--base`.
 - Even without checksums, a page is refused if the low bytes of a pointer that crosses out of it
   aren't the ones that it was packed with.
-- Checksums don't notice pages of one image being moved to different addresses.
 - If one chosen page is refused, no file is written. A pipe may already have had the pages before it.
+- A run that's interrupted may leave a hidden, partly written file beside its output.
 - `--extract` writes pages in ascending order, however they were named.
 - `--out` may not be one of the command's input files, by any name, or as its standard input.
-- A record is detected if it has 2 to 256 pointers and repeats at least twice in a row, unless the
-  array is very short. A record with one pointer is a stride.
+- A record is usually detected if it has 2 to 256 pointers and repeats at least twice in a row. It
+  may be missed if the array is very short, or begins as the array before it goes on. A record with
+  one pointer is a stride.

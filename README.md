@@ -47,12 +47,15 @@ result. A plain bitmap would take 16.8 MB, and couldn't describe unaligned point
 
 | Image | Pointers | Table | Pack | Move |
 |-|-:|-:|-:|-:|
-| Long arrays of 50 record types | 46 million | 2.0 MB | 2 s | 0.3 s |
-| Short arrays of 2,000 record types | 46 million | 6.1 MB | 6 s | 0.3 s |
-| Nine words in ten, at random | 121 million | 19.4 MB | 11 s | 0.4 s |
+| Long arrays of 50 record types | 43 million | 1.7 MB | 1 s | 0.2 s |
+| Arrays of 2 to 60 records, of 2,000 types | 45 million | 4.5 MB | 3 s | 0.3 s |
+| Nine words in ten, at random | 121 million | 18.2 MB | 15 s | 0.5 s |
 
-`pack` takes 10 to 16 bytes of memory for each pointer, and is up to four times slower with 64 KiB
-pages. `move` streams the image, but `--in-place` holds about three times its size in memory.
+For these, `pack` takes 10 to 16 bytes of memory for each pointer, and is up to three times slower
+with 64 KiB pages. It's much slower where each page has very many record types: 128 MiB of
+three-record arrays of 20,000 types takes 17 s, or two minutes with 64 KiB pages. It also needs
+about 30 bytes for each page, which is 4 GB for 1 GiB of 8-byte pages. `move` streams the image, but
+`--in-place` holds about three times its size in memory.
 
 ## What's proved, checked and tested
 
@@ -74,7 +77,7 @@ pages. `move` streams the image, but `--in-place` holds about three times its si
 **Proved of the inputs and files,** once the text has been read as numbers
 - A list is refused just if a pointer is outside the image or overlaps another. Otherwise its
   offsets are put in order, each once, and none is lost or added.
-- The chosen pages are the ones that were named, in order, each once.
+- `move` chooses the pages that were named, in order, each once, or all of them if none was.
 - `pack` saves nothing until the table has been read back, and `move` doesn't succeed if a page was
   refused. Files are only written by the library's two calls that replace a whole file.
 
@@ -90,10 +93,12 @@ pages. `move` streams the image, but `--in-place` holds about three times its si
   images, ranges of pages and `--extract` are compared with plain addition.
 - `pack` makes a table for every valid list, keeps the right page ends and gives each page with
   pointers its checksum. The bytes of a table mean what FORMAT.md says.
-- Each page's program is as cheap as an exhaustive search finds, given the patterns that were
-  detected, with a fee of one byte for each use of a pattern. Detecting them is a heuristic.
-- The table's file would be larger without any one of its patterns, and without all of them, and a
-  page's program would be larger without any one use of a pattern. Other patterns are kept to the
-  places where they were detected or used.
+- Each page's program is as short as an exhaustive search finds, with the table's patterns and a
+  unit that divides all of the page's gaps. Detecting the patterns is a heuristic.
+- The table's file would be larger without any one of its patterns, even with the others used
+  wherever they fit, and without all of them. A page's program would be larger without any one use
+  of a pattern. A different set of patterns may still give a smaller table.
+- The bytes that are saved are the table that was read back, or the pages that were moved, and never
+  replace an input unless `--in-place` asks for that.
 - A refusal leaves the files as they were. A crash or a failing disk leaves the old file or the new
   one, and runs that move one image in place take turns.
