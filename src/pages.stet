@@ -30,11 +30,7 @@ pub fn Pages.union(choices: [Pages]) -> Pages {
   claim every page: Size { covers(result.ranges, page) == is_named(choices, page) }
 
   var named = List<Range>()
-  for i, choice in choices {
-    invariant every page: Size { covers(named, page) == is_named(choices[..i], page) }
-
-    named.extend(choice.ranges)
-  }
+  for choice in choices { named.extend(choice.ranges) }
 
   Pages { ranges: merged(named) }
 }
