@@ -1,43 +1,54 @@
 # Notes
 
 ## Open questions about the spec
-- **What does a pointer look like?** The spec doesn't say. Here it's little-endian, has 8 or 4 bytes
-  (one size for the image), and may start at any byte. Big-endian images aren't handled.
-- **How are the locations given?** Here they're a text file of offsets into the image.
-- **May a rare move be refused, so that no page can be moved twice?** A move can change a page and
-  keep its 4-byte checksum, and a second move would then go unnoticed. Here the first is refused. By
-  chance that's one page in 2^32, or one move in 16,000 for 1 GiB of 4 KiB pages. To accept every
-  move, the table would need at least 4 more bytes a page, in a new version of its format.
-  The message suggests another address, but a page with equal pointers in just the wrong places is
-  refused for nearly every address, and then only `--no-checksums` helps.
-- **Should moving an image's pages to different addresses be refused?** Here it isn't noticed, even
-  with checksums, and a pointer that crosses between two such pages gets a part of each address. To
-  notice it, a move would have to read pages that it wasn't asked for, or record its address.
-- **Should `--in-place` write into the file itself?** Here it replaces the file, so that a crash
-  can't leave a page half moved. So other hard links keep the unmoved image, and a setuid bit is
-  lost.
+- **Should a move also try the base, when `--from` leaves it out?** Here it doesn't, as the ticket
+  says. A page is judged by its 4-byte checksum, so one that stands at none of the given addresses
+  passes for one of them about once in 2^32 tries, and is then moved wrongly. Trying the base too
+  would catch that for pages that were never moved, but not for any others.
 
 ## Rules that must always hold
+A page *stands at* an address if it holds just what moving the packed image there would give it.
+
 1. Every pointer that I list is adjusted exactly once, by the distance that the image moves.
 2. No other byte of my image changes, and no byte of a page that I didn't ask for.
 3. Moving pages one at a time, in any order, gives the same image as moving them together, even
    where a pointer crosses from one page into the next.
 4. A pattern is used only where it saves bytes, counting the bytes that define it.
 5. A damaged table or an impossible list of pointers is refused, and my files stay as they were.
-6. Unless I pack with `--no-checksums`, a page that one move has changed is refused by the next.
+6. However pages reach an address, by any moves in any order, they hold what one move of the packed
+   image gives, even where a pointer crosses between pages that stand at different addresses.
+7. With checksums, running any move again on its own result is refused or changes nothing. Without
+   `--from` or `--finish`, a page that differs from the packed one because of moves is refused.
+8. A move never guesses. If a page's checksum fits two of the addresses that it may be moved from,
+   and they give different results, it's refused.
+9. No command but `pack` writes a table, and none keeps a record of moves. `check` changes no file.
 
 ## Other rules
+- Pointers are little-endian, and all of an image's have one size. The list is text.
 - An offset that's listed twice is one pointer, and a page that's named twice is moved once.
-- `--pages` may be repeated, and all of its lists count. Any other option keeps its last value.
+- `--pages`, `--from` and `--at` may be repeated, and all of their values count. Any other option
+  keeps its last value.
 - Pointers that overlap, or that don't fit inside the image, are refused.
 - The list may have blank lines, and comments that begin with `#`.
 - A listed pointer is adjusted whatever it holds, even zero, and the sum wraps at the pointer's size.
-- With 4-byte pointers, `--base` and `--to` have to fit in 32 bits.
+- With 4-byte pointers, `--base`, `--to`, `--from` and `--at` have to fit in 32 bits.
 - A page size is a power of two from 8 to 65,536. The last page may be short.
-- A table moves the image that it was made from. To move a moved image again, pack it again with
-  its new `--base`.
-- Even without checksums, a page is refused if the low bytes of a pointer that crosses out of it
-  aren't the ones that it was packed with.
+- A move takes each chosen page from whichever `--from` it stands at, or from the base if there's no
+  `--from`. `--finish` also accepts a page that stands at `--to`, and leaves it as it is.
+- A move doesn't look at other pages to see where they stand, so an image's pages may be moved to
+  different addresses. `check` shows that, and a repeated `--from` brings them together.
+- A move that a checksum couldn't tell from no move is refused: one that changes a page, after which
+  the checksum would wrongly fit a `--from` address or the base. By chance that's one page in 2^32
+  for each of those addresses. A page with equal pointers in just the wrong places is refused for
+  nearly every `--to`, and then only `--no-checksums` helps.
+- `check` counts each chosen page that has part of a pointer under the first address that it stands
+  at, trying each `--at` and then the base. It exits 0 if all of them stand at the first one tried,
+  or if there are none. If it refuses the table or the image, it prints no report.
+- Without checksums, one `--from` is taken on trust, however often it's given. `check`, `--finish`
+  and differing `--from` addresses are refused, even if the table has no pointers.
+- Even without checksums, a page doesn't stand at an address unless the low bytes of a pointer that
+  crosses out of it are the packed ones, moved to that address.
+- `--in-place` replaces the file, so other hard links keep the old image, and a setuid bit is lost.
 - If one chosen page is refused, no file is written. A pipe may already have had the pages before it.
 - A run that's interrupted may leave a hidden, partly written file beside its output.
 - `--extract` writes pages in ascending order, however they were named.
