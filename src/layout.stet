@@ -3,7 +3,8 @@
 // A page is moved without reading or writing any other. That takes care where a pointer crosses a
 // boundary, because its high bytes need the carry out of its low bytes, and those are on a page
 // that may or may not have been moved yet. So the second page's layout keeps a copy of the low
-// bytes as they were before any move, and each page writes only its own part of the pointer.
+// bytes as they were before any move, which give the carry at any address, and each page writes
+// only its own part of the pointer.
 must not panic
 
 import ./geometry { PointerSize, max_page_size }
@@ -61,25 +62,34 @@ pub fn Layout.fits(self, length: Size) -> Bool {
   @crossing_size() <= length and @end < length + @pointer_size
 }
 
-// Adds the distance to each pointer of the page. Addresses wrap, so a move down is a large
-// distance.
-pub fn Layout.relocate(self, edit page: [u8], distance: u64) {
+// Adjusts each pointer of a page that stands at one distance from where it was packed, so that it
+// stands at another. Addresses wrap, so a move down is a large distance.
+pub fn Layout.relocate(self, edit page: [u8], from: u64, to: u64) {
   require @fits(page.size)
 
   // Each pointer ends up with the bytes of its whole value plus the distance, whatever that value
   // has on other pages. So the two pages of a crossing pointer agree, in either order.
   claim every start in @starts {
-    is_adjusted([], old page, page, start, min(start + @pointer_size, page.size), distance)
+    is_adjusted([], old page, page, start, min(start + @pointer_size, page.size), to -% from)
   }
 
-  claim is_adjusted(@low_bytes, old page, page, 0, @crossing_size(), distance)
+  claim is_adjusted(
+    low_bytes_at(@low_bytes, from)[..@low_bytes.size],
+    old page,
+    page,
+    0,
+    @crossing_size(),
+    to -% from,
+  )
 
   // No other byte changes.
   claim every at in @crossing_size()..page.size {
     page[at] == (old page)[at] or any start in @starts { start <= at < start + @pointer_size }
   }
 
-  add_to_part(@low_bytes, edit page, 0, @crossing_size(), distance)
+  distance = to -% from
+  below = low_bytes_at(@low_bytes, from)
+  add_to_part(below[..@low_bytes.size], edit page, 0, @crossing_size(), distance)
   for i, start in @starts {
     invariant every j in 0..i {
       is_adjusted(
@@ -101,11 +111,16 @@ pub fn Layout.relocate(self, edit page: [u8], distance: u64) {
 }
 
 // Returns what `relocate` makes of a page, for claims to use.
-pub fn Layout.relocated(self, page: [u8], distance: u64) -> List<u8>? {
+pub fn Layout.relocated(self, page: [u8], from: u64, to: u64) -> List<u8>? {
   if not @fits(page.size) { return none }
   var moved = copy page
-  @relocate(edit moved, distance)
+  @relocate(edit moved, from, to)
   moved
+}
+
+// The result begins with what a pointer's original low bytes become when it's moved by a distance.
+pub fn low_bytes_at(original: [u8], distance: u64) -> [u8; 8] {
+  (original.load_le64_padded() +% distance).le_bytes()
 }
 
 inline fn add_to_pointer(edit page: [u8], start: Size, pointer_size: PointerSize, distance: u64) {

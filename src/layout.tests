@@ -7,13 +7,13 @@ fn layout_of(pointer_size: PointerSize, low_bytes: [u8], starts: [Int]) -> Layou
 
 test "only the pointers change, and a carry stays inside its pointer" {
   var page: List<u8> = [9, 0xff, 0xff, 0xff, 0xff, 9, 0xff, 0, 0, 0, 9]
-  layout_of(4, [], [1, 6]).relocate(edit page, 2)
+  layout_of(4, [], [1, 6]).relocate(edit page, 0, 2)
   expect page == [9, 1, 0, 0, 0, 9, 1, 1, 0, 0, 9]
 }
 
 test "a carry reaches the next page" {
   var page: List<u8> = [0xff, 0x01, 9]
-  layout_of(4, [0xff, 0xff], []).relocate(edit page, 1)
+  layout_of(4, [0xff, 0xff], []).relocate(edit page, 0, 1)
   expect page == [0, 0x02, 9]
 }
 
@@ -26,11 +26,33 @@ test "a pointer that's cut anywhere gets the same value as a whole one" (
   expected = (pointer +% distance).le_bytes()
   for cut in 1..=pointer_size {
     var low = copy original[..cut], high = copy original[cut..pointer_size]
-    layout_of(pointer_size, [], [0]).relocate(edit low, distance)
+    layout_of(pointer_size, [], [0]).relocate(edit low, 0, distance)
     if cut < pointer_size {
-      layout_of(pointer_size, original[..cut], []).relocate(edit high, distance)
+      layout_of(pointer_size, original[..cut], []).relocate(edit high, 0, distance)
     }
 
     expect low + high == expected[..pointer_size]
+  }
+}
+
+test "a move back takes the carry away again" {
+  var page: List<u8> = [0, 0x02, 9]
+  layout_of(4, [0xff, 0xff], []).relocate(edit page, 1, 0)
+  expect page == [0xff, 0x01, 9]
+}
+
+test "each part of a cut pointer can be moved on from its own address" (
+  pointer: u64,
+  low_from: u64,
+  high_from: u64,
+  to: u64,
+  pointer_size: PointerSize,
+) {
+  for cut in 1..pointer_size {
+    var low = copy (pointer +% low_from).le_bytes()[..cut]
+    var high = copy (pointer +% high_from).le_bytes()[cut..pointer_size]
+    layout_of(pointer_size, [], [0]).relocate(edit low, low_from, to)
+    layout_of(pointer_size, pointer.le_bytes()[..cut], []).relocate(edit high, high_from, to)
+    expect low + high == (pointer +% to).le_bytes()[..pointer_size]
   }
 }

@@ -145,7 +145,7 @@ pub spec fn moved_page(table: Table, page: Int, before: [u8], distance: u64) -> 
   opaque
 
   layout = try table.layout_of(page)
-  after = try layout.relocated(before, distance)
+  after = try layout.relocated(before, 0, distance)
   if layout.end > before.size {
     if table.low_bytes_of(page + 1) != before[layout.end - layout.pointer_size..] { return none }
   }
@@ -177,10 +177,10 @@ fn Mover.move_page(edit self, page: Size, edit bytes: [u8]) {
     fail PageChanged { page }
   }
 
-  original = checksum else return @layout.relocate(edit bytes, @distance)
+  original = checksum else return @layout.relocate(edit bytes, 0, @distance)
   @unmoved.clear()
   @unmoved.extend(bytes)
-  @layout.relocate(edit bytes, @distance)
+  @layout.relocate(edit bytes, 0, @distance)
 
   // No 32-bit checksum can change for every distance. A page that kept its own would look unmoved,
   // and could be moved again.
