@@ -3,14 +3,14 @@ import cli
 import io
 import ./geometry { Geometry }
 import ./layout { Layout }
-import ./mover { Mover }
+import ./mover { Mover, Route }
 import ./numbers { Address }
 import ./options { Command }
 import ./packer { Packer }
 import ./pages { Pages, covers, is_named }
 import ./pointers
 import ./report
-import ./table_file
+import ./table_file { Table }
 
 // A whole number of pages of any size, which is small enough to stay in the processor's cache.
 const chunk_size = 4 * geometry.max_page_size
@@ -32,6 +32,18 @@ type WrongSize { expected: Size, actual: Size }
 WrongSize is Shown {
   fn text(self) -> LogLine {
     "the image has {@actual} bytes, but the table is for one of {@expected}"
+  }
+}
+
+type NeedsChecksums = several_origins
+
+NeedsChecksums is Shown {
+  fn text(self) -> LogLine {
+    what: LogLine = match self {
+      :several_origins => "moving from differing --from addresses"
+    }
+
+    "{what} needs checksums, and the table was packed with --no-checksums"
   }
 }
 
@@ -93,7 +105,7 @@ fn pack(image_path: Path, list_path: Path?, settings: options.Pack) {
 }
 
 fn move(image_path: Path, table_path: Path, settings: options.Move) {
-  claim before Mover.new(_, address, _) { address == settings.to.value }
+  claim before Mover.new(used_table, route, _) { is_route_of(settings, used_table, route) }
 
   // It moves the pages that any --pages names, or all of them if there's none.
   claim before Mover.new(used_table, _, moved) {
@@ -107,20 +119,44 @@ fn move(image_path: Path, table_path: Path, settings: options.Move) {
 
   bytes = io.read(table_path)
   table = table_file.read(bytes)
-  check_address(settings.to, table.geometry.pointer_size)
+  for address in settings.from + [settings.to] {
+    check_address(address, table.geometry.pointer_size)
+  }
+
   chosen = if settings.pages.is_empty() {
     Pages.all(table.geometry.page_count())
   } else {
     named_pages(settings.pages, table.geometry)
   }
 
-  var mover = Mover(table, settings.to.value, chosen)
+  var mover = Mover(table, route_of(settings, table), chosen)
 
   out = settings.out else return move_in_place(image_path, table.geometry, edit mover)
   check_not_input(out.path(), image_path)
   check_not_input(out.path(), table_path)
   written = if settings.extract { chosen } else { Pages.all(table.geometry.page_count()) }
   move_to_file(image_path, table.geometry, written, out.path(), edit mover)
+}
+
+fn route_of(settings: options.Move, table: Table) -> Route {
+  claim if succeeds { is_route_of(settings, table, result) }
+
+  var from = settings.from.map(address => table.distance_to(address.value))
+  if from.is_empty() { from.push(0) }
+  if not table.has_checksums and from.any(other => other != from[0]) {
+    fail NeedsChecksums.several_origins
+  }
+
+  Route { from, to: table.distance_to(settings.to.value) }
+}
+
+// Whether a route leads to --to, from each --from, or from the base if there's none.
+spec fn is_route_of(settings: options.Move, table: Table, route: Route) -> Bool {
+  table.base +% route.to == settings.to.value and every distance: u64 {
+    route.from.has(distance)
+      == (settings.from.any(address => address.value == table.base +% distance)
+        or (settings.from.is_empty() and distance == 0))
+  }
 }
 
 // Streams the written pages, and reads no others.

@@ -1,7 +1,8 @@
 // These tests run the real main on a simulated machine.
 import random
 import server/scenarios {
-  CommandResult, check_all_or_nothing, check_concurrent, read_file_bytes, run_command, write_file,
+  CommandResult, check_all_or_nothing, check_concurrent, read_file, read_file_bytes, run_command,
+  write_file,
 }
 import ./samples { Sample }
 
@@ -325,6 +326,171 @@ test "--in-place moves the image's own pages" with scenarios {
     expect run_command("move image table --to 0").exit_code == 2
     expect run_command("move nothing table --to 0 --in-place")
       == refusal(3, "\"nothing\": no such file or folder")
+  })
+}
+
+// Four-byte pointers in 8-byte pages. The one at 6 crosses into page 1, and page 2 has none.
+const at_0x1000 = "abcd..efgh......(no ptr)ijkl....mnop....qrst...\n"
+const at_0xefe0 = "ABdd..EFhh......(no ptr)IJll....MNpp....QRtt...\n"
+const at_0x1101 = "bccd..fggh......(no ptr)jkkl....noop....rsst...\n"
+
+// Adds some moved copies to the sample's files, and the table `bare`, which has no checksums.
+fn with_letters(scene: fn()) {
+  geometry = Geometry { image_size: 48, page_size: 8, pointer_size: 4 }
+  sample = Sample { geometry, image: copy at_0x1000.bytes, offsets: [0, 6, 24, 32, 40] }
+  with_sample(sample, () => {
+    write_file("moved", at_0xefe0)
+    write_file("half", "ABdd..EFgh......(no ptr)IJll....mnop....qrst...\n")
+    write_file("mixed", "bccd..fghh......(no ptr)IJll....MNpp....rsst...\n")
+    write_file("stray", "ABdd..EFgh......(no ptr)IJll....MNpp....rsst...\n")
+    write_file("bare", sample.pack(0x1000, has_checksums: false))
+    scene()
+  })
+}
+
+fn expect_move_gives(arguments: Str, expected: Str) {
+  expect run_command("move {arguments} -o result") == CommandResult {}
+  expect read_file("result") == expected
+}
+
+fn elsewhere(page: Int) -> CommandResult {
+  refusal(
+    1,
+    "page {page} doesn't stand at an address that it may be moved from, so try reloc check",
+  )
+}
+
+fn needs_checksums(what: Str) -> CommandResult {
+  refusal(1, "{what} needs checksums, and the table was packed with --no-checksums")
+}
+
+test "--from moves an image down, up and back to its base" with scenarios {
+  table = each("table", "bare")
+  with_letters(() => {
+    expect_move_gives("moved {table} --from 0xefe0 --to 0x1101", at_0x1101)
+    expect_move_gives("moved {table} --from 0xefe0 --from 61408 --to 0x1000", at_0x1000)
+    expect_move_gives("moved {table} --from 0xefe0 --to 0x1101 --pages 1 --extract", "gh......")
+
+    write_file("low", at_0x1101)
+    expect run_command("move low {table} --from 0x1101 --to 0xefe0 --in-place") == CommandResult {}
+    expect read_file("low") == at_0xefe0
+  })
+}
+
+test "each page is moved from whichever --from it stands at" with scenarios {
+  with_letters(() => {
+    expect_move_gives("mixed table --from 0xefe0 --from 0x1101 --to 0x1000", at_0x1000)
+    expect_move_gives("half table --from 0x1000 --from 0xefe0 --to 0x1101", at_0x1101)
+
+    // Page 1 stands at both of these, since the move to 0x1101 doesn't change its part.
+    expect_move_gives("image table --from 0x1101 --from 0x1000 --to 0xefe0", at_0xefe0)
+  })
+}
+
+test "a page that stands at no --from is refused, and no file is written" with scenarios {
+  output = each("--in-place", "-o result")
+  with_letters(() => {
+    before = read_file("mixed")
+    expect run_command("move mixed table --from 0xefe0 --to 0x1000 {output}") == elsewhere(0)
+    expect read_file("mixed") == before
+
+    // The base only counts if it's named.
+    expect run_command("move half table --from 0xefe0 --to 0x1101 {output}") == elsewhere(1)
+    expect run_command("move moved table --from 0x10000efe0 --from 0xefe0 --to 0 {output}")
+      == refusal(2, "the address doesn't fit in a 4-byte pointer")
+    expect read_file("result") is none
+  })
+}
+
+test "without checksums, one --from is trusted as far as the low bytes allow" with scenarios {
+  with_letters(() => {
+    expect_move_gives("image bare --from 0x1001 --to 0x1002 --pages 3 --extract", "jjkl....")
+    expect run_command("move moved bare --from 0x1101 --to 0 -o other") == elsewhere(0)
+    expect run_command("move mixed bare --from 0xefe0 --from 0x1101 --to 0 -o other")
+      == needs_checksums("moving from differing --from addresses")
+    expect read_file("other") is none
+  })
+}
+
+test "a move doesn't guess between two addresses that a checksum fits" with scenarios {
+  geometry = Geometry { image_size: 16, page_size: 16, pointer_size: 8 }
+  sample = Sample { geometry, image: List.filled(16, u8(0)), offsets: [0] }
+  with_sample(sample, () => {
+    // The two differ by the checksum's polynomial.
+    write_file("image", sample.moved_by(0x1_05ec_76f1))
+    for origins in ["--from 0x1000 --from 0x105ec86f1", "--from 0x105ec86f1 --from 0x1000"] {
+      expect run_command("move image table {origins} --to 0x2000 -o result")
+        == refusal(1, "the checksum of page 0 fits two addresses that give different results")
+    }
+
+    expect read_file("result") is none
+    expect run_command("move image table --from 0x105ec86f1 --to 0x2000 -o result")
+      == CommandResult {}
+    expect read_file_bytes("result") == sample.moved_by(0x1000)
+  })
+}
+
+// The model of pages that are moved about, which goes by the bytes and knows nothing of checksums.
+data Wanderer { sample: Sample, image: List<u8> }
+
+fn Wanderer.page_at(self, page: Int, address: u64) -> List<u8> {
+  copy @sample.moved_by(address -% 0x1000)[@start_of(page)..@start_of(page + 1)]
+}
+
+fn Wanderer.start_of(self, page: Int) -> Int { min(page * @sample.geometry.page_size, @image.size) }
+
+fn Wanderer.stands_at(self, page: Int, address: u64) -> Bool {
+  @image[@start_of(page)..@start_of(page + 1)] == @page_at(page, address)
+}
+
+// Returns false, and changes nothing, unless each page stands at one of the origins.
+fn Wanderer.move(edit self, pages: [Int], origins: [u64], to: u64) -> Bool {
+  if not pages.all(page => origins.any(from => @stands_at(page, from))) { return false }
+  for page in pages {
+    moved = @page_at(page, to)
+    @image[@start_of(page)..@start_of(page + 1)].copy_from(moved)
+  }
+
+  true
+}
+
+// Returns a few small pages, with pointers that often cross between them.
+fn crowded_sample(edit rng: random.Rng) -> Sample {
+  pointer_size = [4, 8][rng.below(2)]
+  var offsets = List<Int>(), end = 0
+  for _ in 0..1 + rng.below(8) {
+    offsets.push(end + [0, 1, 2, 5, 30][rng.below(5)])
+    end = offsets[offsets.size - 1] + pointer_size
+  }
+
+  page_size = [8, 16][rng.below(2)]
+  Sample(Geometry { image_size: end + rng.below(10), page_size, pointer_size }, offsets)
+}
+
+test "any series of moves matches the model" (seed: u64, far: u64) with scenarios {
+  var rng = random.new(seed)
+  sample = crowded_sample(edit rng)
+  widest = if sample.geometry.pointer_size == 4 { far & 0xffff_ffff } else { far }
+  addresses: List<u64> = [0x1000, 0x1001, 0x100_1000, 0xfff, widest]
+  var model = Wanderer { sample, image: sample.image }
+  with_sample(sample, () => {
+    for _ in 0..8 {
+      pages = List.filled_by(1 + rng.below(4), _ => rng.below(sample.geometry.page_count()))
+      named = List.filled_by(rng.below(5), _ => addresses[rng.below(5)])
+      to = addresses[rng.below(5)]
+      var command = "move image table --in-place --to {to}"
+      for page in pages { command.add(" --pages {page}") }
+      for from in named { command.add(" --from {from}") }
+
+      origins: List<u64> = if named.is_empty() { [0x1000] } else { named }
+      is_accepted = model.move(pages, origins, to)
+      expect run_command(command).exit_code == if is_accepted { 0 } else { 1 }
+      expect read_file_bytes("image") == model.image
+
+      // The same move again is refused, or changes nothing.
+      _ = run_command(command)
+      expect read_file_bytes("image") == model.image
+    }
   })
 }
 

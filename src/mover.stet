@@ -3,17 +3,23 @@ must not panic
 
 part mover_rules
 
-import ./layout { Layout, is_adjusted, is_part_of }
+import ./layout { Layout, is_adjusted, is_part_of, low_bytes_at }
 import ./pages { Pages, covers }
+import ./standing { checksum_fits, fits_checksum, fits_low_bytes }
 import ./table_file { Table, page_checksum }
+
+// Where the chosen pages may stand now, and where they're going, as distances from the table's
+// base.
+pub data Route { from: List<u64>, to: u64 }
 
 pub type Mover {
   pub readonly table: Table,
   pub readonly chosen: Pages,
-  pub readonly distance: u64,
+  pub readonly route: Route,
   // These are for the page that's being moved, and are only kept to save allocating.
   layout: Layout,
   unmoved: List<u8> = [],
+  scratch: List<u8> = [],
 }
   claim @layout.pointer_size == @table.geometry.pointer_size
 
@@ -25,6 +31,22 @@ PageChanged is Shown {
   }
 }
 
+pub data PageElsewhere { page: Size }
+
+PageElsewhere is Shown {
+  fn text(self) -> LogLine {
+    "page {@page} doesn't stand at an address that it may be moved from, so try reloc check"
+  }
+}
+
+pub data Ambiguous { page: Size }
+
+Ambiguous is Shown {
+  fn text(self) -> LogLine {
+    "the checksum of page {@page} fits two addresses that give different results"
+  }
+}
+
 pub data ChecksumKept { page: Size }
 
 ChecksumKept is Shown {
@@ -33,13 +55,11 @@ ChecksumKept is Shown {
   }
 }
 
-pub fn Mover.new(table: Table, address: u64, take chosen: Pages) -> Mover {
+pub fn Mover.new(table: Table, take route: Route, take chosen: Pages) -> Mover {
   claim succeeds == can_start(table, old chosen)
   claim if succeeds {
-    identical(result.table, table) and result.chosen == old chosen
+    identical(result.table, table) and result.route == old route and result.chosen == old chosen
   }
-
-  claim if succeeds { table.base +% result.distance == address }
 
   // Decoding a page checks it against the next. This checks the first of each range against the
   // page before, which isn't going to be moved.
@@ -50,7 +70,7 @@ pub fn Mover.new(table: Table, address: u64, take chosen: Pages) -> Mover {
     }
   }
 
-  Mover { table, chosen, distance: address -% table.base, layout }
+  Mover { table, chosen, route, layout }
 }
 
 // Whether the page before each range of chosen pages can be decoded.
@@ -65,19 +85,17 @@ pub spec fn can_start(table: Table, chosen: Pages) -> Bool {
 // Adjusts the chosen pages among some whole ones, which begin at an offset in the image.
 pub fn Mover.move_chunk(edit self, offset: Size, edit chunk: [u8]) {
   require @table.geometry.is_page_edge(offset), @table.geometry.is_page_edge(offset + chunk.size)
-  claim identical(@table, old @table), @chosen == old @chosen, @distance == old @distance
-  claim if succeeds {
-    is_move(@table, @chosen, @distance, offset, old chunk, chunk)
-  }
+  claim identical(@table, old @table), @chosen == old @chosen, @route == old @route
+  claim if succeeds { is_move(@table, @chosen, @route, offset, old chunk, chunk) }
 
-  claim if fails { is_refused(@table, @chosen, @distance, offset, old chunk) }
+  claim if fails { is_refused(@table, @chosen, @route, offset, old chunk) }
 
   page_size = @table.geometry.page_size
   first_page = offset / page_size
   for i in 0..chunk.size.ceil_div(page_size) {
-    invariant identical(@table, old @table), @chosen == old @chosen, @distance == old @distance
+    invariant identical(@table, old @table), @chosen == old @chosen, @route == old @route
     invariant every j in 0..i {
-      outcome(@table, @chosen, @distance, first_page + j, page_in(old chunk, j, @table))
+      outcome(@table, @chosen, @route, first_page + j, page_in(old chunk, j, @table))
         == page_in(chunk, j, @table)
     }
 
@@ -98,14 +116,14 @@ pub fn Mover.move_chunk(edit self, offset: Size, edit chunk: [u8]) {
 pub spec fn is_move(
   table: Table,
   chosen: Pages,
-  distance: u64,
+  route: Route,
   offset: Int,
   before: [u8],
   after: [u8],
 ) -> Bool {
   first_page = offset / table.geometry.page_size
   after.size == before.size and every i in 0..before.size.ceil_div(table.geometry.page_size) {
-    outcome(table, chosen, distance, first_page + i, page_in(before, i, table))
+    outcome(table, chosen, route, first_page + i, page_in(before, i, table))
       == page_in(after, i, table)
   }
 }
@@ -114,13 +132,13 @@ pub spec fn is_move(
 pub spec fn is_refused(
   table: Table,
   chosen: Pages,
-  distance: u64,
+  route: Route,
   offset: Int,
   before: [u8],
 ) -> Bool {
   first_page = offset / table.geometry.page_size
   any i in 0..before.size.ceil_div(table.geometry.page_size) {
-    outcome(table, chosen, distance, first_page + i, page_in(before, i, table)) is none
+    outcome(table, chosen, route, first_page + i, page_in(before, i, table)) is none
   }
 }
 
@@ -135,57 +153,121 @@ pub spec fn page_in(bytes: [u8], number: Int, table: Table) -> [u8] {
 }
 
 // What a move makes of a page, whether it's chosen or not. It's none if the page is refused.
-pub spec fn outcome(table: Table, chosen: Pages, distance: u64, page: Int, before: [u8]) -> [u8]? {
-  if covers(chosen.ranges, page) { moved_page(table, page, before, distance) } else { before }
+pub spec fn outcome(table: Table, chosen: Pages, route: Route, page: Int, before: [u8]) -> [u8]? {
+  if covers(chosen.ranges, page) { moved_page(table, page, before, route) } else { before }
 }
 
 // What a page becomes when it's moved, or none if it's refused. That depends on no other page's
 // bytes, and on no earlier move.
-pub spec fn moved_page(table: Table, page: Int, before: [u8], distance: u64) -> [u8]? {
+pub spec fn moved_page(table: Table, page: Int, before: [u8], route: Route) -> [u8]? {
   opaque
 
   layout = try table.layout_of(page)
-  after = try layout.relocated(before, 0, distance)
-  if layout.end > before.size {
-    if table.low_bytes_of(page + 1) != before[layout.end - layout.pointer_size..] { return none }
-  }
-
-  if table.checksum_of(page) returns some(checksum) {
-    if page_checksum(before) != checksum { return none }
-    if page_checksum(after) == checksum and after != before { return none }
+  if not layout.fits(before.size) { return none }
+  checksum = table.checksum_of(page) catch _ { return none }
+  from = try route.from.first_where(each => checksum_fits(layout, checksum, before, each))
+  after = try layout.relocated(before, from, route.to)
+  if not fits_low_bytes(table, page, layout, before, from) { return none }
+  if could_become_other(layout, checksum, before, route.from, route.to, after) { return none }
+  if checksum is not none and after != before {
+    if could_become_other(layout, checksum, after, route.from, route.to, after) { return none }
+    if could_become_other(layout, checksum, after, [0], route.to, after) { return none }
   }
 
   after
+}
+
+// Whether a page's checksum fits one of some distances, from which it wouldn't become `expected`.
+pub spec fn could_become_other(
+  layout: Layout,
+  checksum: u32?,
+  bytes: [u8],
+  origins: [u64],
+  to: u64,
+  expected: [u8],
+) -> Bool {
+  any from in origins {
+    checksum_fits(layout, checksum, bytes, from) and layout.relocated(bytes, from, to) != expected
+  }
 }
 
 // Adjusts the bytes of one page. If it fails, they're as they were.
 fn Mover.move_page(edit self, page: Size, edit bytes: [u8]) {
   require page < @table.geometry.page_count()
   require bytes.size == @table.geometry.page_length(page)
-  claim identical(@table, old @table), @chosen == old @chosen, @distance == old @distance
-  claim succeeds == (moved_page(@table, page, old bytes, @distance) is not none)
-  claim if succeeds { moved_page(@table, page, old bytes, @distance) == bytes }
+  claim identical(@table, old @table), @chosen == old @chosen, @route == old @route
+  claim succeeds == (moved_page(@table, page, old bytes, @route) is not none)
+  claim if succeeds { moved_page(@table, page, old bytes, @route) == bytes }
   claim if fails { bytes == old bytes }
 
   checksum = @table.checksum_of(page)
-  if checksum is some(original) and page_checksum(bytes) != original { fail PageChanged { page } }
   @table.decode_page(page, edit @layout)
-
-  // The next page takes its carry from the saved low bytes, so they have to be the ones here.
-  if @layout.end > bytes.size
-      and @table.low_bytes_of(page + 1) != bytes[@layout.end - @layout.pointer_size..] {
-    fail PageChanged { page }
+  found = find_origin(page, @layout, checksum, bytes, @route, edit @scratch)
+  if found is not some(from) or not fits_low_bytes(@table, page, @layout, bytes, from) {
+    if @route.from == [0] { fail PageChanged { page } }
+    fail PageElsewhere { page }
   }
 
-  original = checksum else return @layout.relocate(edit bytes, 0, @distance)
+  if checksum is none { return @layout.relocate(edit bytes, from, @route.to) }
   @unmoved.clear()
   @unmoved.extend(bytes)
-  @layout.relocate(edit bytes, 0, @distance)
+  @layout.relocate(edit bytes, from, @route.to)
+  if bytes == @unmoved { return }
 
-  // No 32-bit checksum can change for every distance. A page that kept its own would look unmoved,
-  // and could be moved again.
-  if page_checksum(bytes) == original and bytes != @unmoved {
+  // No 32-bit checksum can change for every distance. A page that still seemed to stand where this
+  // move takes pages from, or at the base, could be moved again.
+  if looks_unmoved(@layout, checksum, bytes, @route.from, @route.to, edit @scratch)
+      or (not @route.from.has(0)
+        and looks_unmoved(@layout, checksum, bytes, [0], @route.to, edit @scratch)) {
     bytes.copy_from(@unmoved)
     fail ChecksumKept { page }
   }
+}
+
+// Returns the first of the route's origins that the page's checksum fits. Fails if it fits another
+// that would give a different result.
+fn find_origin(
+  page: Size,
+  layout: Layout,
+  checksum: u32?,
+  bytes: [u8],
+  route: Route,
+  edit scratch: List<u8>,
+) -> u64? {
+  require layout.fits(bytes.size)
+
+  var found: u64? = none
+  for from in route.from {
+    if found == from or not fits_checksum(layout, checksum, bytes, from, edit scratch) { continue }
+    if found is not some(first) {
+      found = from
+    } else if layout.relocated(bytes, from, route.to) != layout.relocated(bytes, first, route.to) {
+      fail Ambiguous { page }
+    }
+  }
+
+  found
+}
+
+// Returns true if a page that has reached `to` would be changed by a move from one of the origins.
+fn looks_unmoved(
+  layout: Layout,
+  checksum: u32?,
+  bytes: [u8],
+  origins: [u64],
+  to: u64,
+  edit scratch: List<u8>,
+) -> Bool {
+  require layout.fits(bytes.size)
+  claim result == could_become_other(layout, checksum, bytes, origins, to, bytes)
+
+  for from in origins {
+    if from != to
+        and fits_checksum(layout, checksum, bytes, from, edit scratch)
+        and layout.relocated(bytes, from, to) != bytes {
+      return true
+    }
+  }
+
+  false
 }

@@ -11,7 +11,8 @@ fn expect_every_page_moves(sample: Sample, base: u64, address: u64, seed: u64) {
   var rng = random.new(seed)
   rng.shuffle(edit pages)
   for page in pages {
-    var mover = Mover(table, address, Pages.all(table.geometry.page_count()))
+    var mover =
+      Mover(table, Route { from: [0], to: address -% base }, Pages.all(table.geometry.page_count()))
     start = page * table.geometry.page_size
     mover.move_chunk(start, edit image[start..min(start + table.geometry.page_size, image.size)])
   }
@@ -33,10 +34,10 @@ test "every pair of pointers in a small image" (pointer_size: PointerSize, addre
 }
 
 test "a page that's refused for keeping its checksum is put back" {
-  geometry = Geometry { image_size: 16, page_size: 16, pointer_size: 8 }
-  sample = Sample { geometry, image: List.filled(16, u8(0)), offsets: [3] }
+  sample = zero_sample()
   bytes = sample.pack()
-  var mover = Mover(table_file.read(bytes), 0x1_05ec_76f1, Pages.all(1)), image = copy sample.image
+  route = Route { from: [0], to: blind }
+  var mover = Mover(table_file.read(bytes), route, Pages.all(1)), image = copy sample.image
   expect mover.move_chunk(0, edit image) fails ChecksumKept { page: 0 }
   expect image == sample.image
 }
@@ -53,4 +54,59 @@ test "each page with part of a pointer has a checksum, and no other does" (seed:
 
     expect table.checksum_of(page) == if is_touched { page_checksum(original) } else { none }
   }
+}
+
+// In a page of zeros with one pointer, this distance flips the bits of the checksum's polynomial.
+const blind: u64 = 0x1_05ec_76f1
+
+// The checksum can't tell many of these from each other.
+const confusable: [u64] = [0, 1, blind, blind ^ 1, blind << 1, 0 -% blind, blind + 2]
+
+fn zero_sample() -> Sample {
+  geometry = Geometry { image_size: 16, page_size: 16, pointer_size: 8 }
+  Sample { geometry, image: List.filled(16, u8(0)), offsets: [3] }
+}
+
+// Returns none if the move is refused.
+fn moved_image(table: Table, image: [u8], route: Route) -> List<u8>? {
+  var mover = Mover(table, route, Pages.all(table.geometry.page_count())), moved = copy image
+  mover.move_chunk(0, edit moved) catch _ {
+    expect moved == image
+    return none
+  }
+
+  moved
+}
+
+test "checksums that collide never give a wrong page, or let one be moved twice" {
+  sample = zero_sample()
+  bytes = sample.pack()
+  table = table_file.read(bytes)
+  for start in confusable {
+    before = sample.moved_by(start)
+    for other in confusable {
+      for to in confusable {
+        route = Route { from: [other, start], to }
+        after = moved_image(table, before, route) else continue
+        expect after == sample.moved_by(to)
+        expect (moved_image(table, after, route) else after) == after
+        if after != before and after != sample.image {
+          expect moved_image(table, after, Route { from: [0], to: 5 }) is none
+        }
+      }
+    }
+  }
+}
+
+test "a page isn't moved to where it would pass for one that's still to be moved" {
+  sample = zero_sample()
+  bytes = sample.pack()
+  table = table_file.read(bytes)
+
+  // It would pass for a page at the base, at its own origin, or at the other origin.
+  mistaken: u64 = each(0, 1, 0x1000)
+  route = Route { from: [1, 0x1000], to: mistaken + blind }
+  var mover = Mover(table, route, Pages.all(1)), image = sample.moved_by(1)
+  expect mover.move_chunk(0, edit image) fails ChecksumKept { page: 0 }
+  expect image == sample.moved_by(1)
 }

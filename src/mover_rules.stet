@@ -2,20 +2,24 @@
 // rules follow from that, for any table that can be read.
 part of mover
 
-// A pointer gets its old value plus the distance, once the one or two pages that it's on are moved.
+// A pointer gets its old value plus the distance, once the one or two pages that it's on are moved
+// from one address.
 pub proof fn each_pointer_is_adjusted(
   table: Table,
   chosen: Pages,
-  distance: u64,
+  route: Route,
   before: [u8],
   after: [u8],
   offset: Size,
+  from: u64,
 ) {
+  spec distance = route.to -% from
   spec size = table.geometry.pointer_size
   spec page_size = table.geometry.page_size
 
   require before.size == table.geometry.image_size
-  require is_move(table, chosen, distance, 0, before, after)
+  require is_move(table, chosen, route, 0, before, after)
+  require every each in route.from { each == from }
   require table.has_pointer(offset)
   require covers(chosen.ranges, offset / page_size)
   require covers(chosen.ranges, (offset + size - 1) / page_size)
@@ -33,28 +37,30 @@ pub proof fn each_pointer_is_adjusted(
   start = offset % page_size
   prove offset + size <= before.size
   pointer = before[offset..offset + size].load_le64_padded()
-  page_is_moved(table, chosen, distance, before, after, page)
+  page_is_moved(table, chosen, route, before, after, page)
   low_size = min(size, page_size - start)
   low_part_is_adjusted(
     table,
     page,
     page_in(before, page, table),
     page_in(after, page, table),
-    distance,
+    route,
     start,
     pointer,
+    from,
   )
   if low_size < size {
     prove (offset + size - 1) / page_size == page + 1
-    page_is_moved(table, chosen, distance, before, after, page + 1)
+    page_is_moved(table, chosen, route, before, after, page + 1)
     high_part_is_adjusted(
       table,
       page + 1,
       page_in(before, page + 1, table),
       page_in(after, page + 1, table),
-      distance,
+      route,
       low_size,
       pointer,
+      from,
     )
   }
 
@@ -68,26 +74,26 @@ pub proof fn each_pointer_is_adjusted(
 pub proof fn no_other_byte_changes(
   table: Table,
   chosen: Pages,
-  distance: u64,
+  route: Route,
   before: [u8],
   after: [u8],
   at: Size,
 ) {
   require before.size == table.geometry.image_size
-  require can_start(table, chosen), is_move(table, chosen, distance, 0, before, after)
+  require can_start(table, chosen), is_move(table, chosen, route, 0, before, after)
   require at < before.size, after[at] != before[at]
   claim covers(chosen.ranges, at / table.geometry.page_size)
   claim any offset in at - table.geometry.pointer_size + 1..=at { table.has_pointer(offset) }
 
   page_size = table.geometry.page_size
   page = at / page_size
-  page_is_moved(table, chosen, distance, before, after, page)
+  page_is_moved(table, chosen, route, before, after, page)
   changed_byte_is_in_layout(
     table,
     page,
     page_in(before, page, table),
     page_in(after, page, table),
-    distance,
+    route,
     at % page_size,
   )
   layout = table.layout_of(page) else return
@@ -98,7 +104,7 @@ pub proof fn no_other_byte_changes(
   }
 
   // The byte is the end of a pointer, which the page before has to know of.
-  page_is_moved(table, chosen, distance, before, after, page - 1)
+  page_is_moved(table, chosen, route, before, after, page - 1)
 
   // Either it was moved too, or `Mover.new` decoded it.
   prove table.layout_of(page - 1) is not none
@@ -111,28 +117,26 @@ pub proof fn no_other_byte_changes(
 pub proof fn order_makes_no_difference(
   table: Table,
   chosen: Pages,
-  distance: u64,
+  route: Route,
   steps: [Pages],
   images: [List<u8>],
   together: [u8],
 ) {
-  require is_series(table, distance, steps, images)
+  require is_series(table, route, steps, images)
   require every page: Size {
     times_chosen(steps, page) == Int(covers(chosen.ranges, page))
   }
 
-  require is_move(table, chosen, distance, 0, images[0], together)
+  require is_move(table, chosen, route, 0, images[0], together)
   claim images[steps.size] == together
 
   last = images[steps.size]
   page_size = table.geometry.page_size
-  prove last.size == together.size by {
-    series_keeps_size(table, distance, steps, images, steps.size)
-  }
+  prove last.size == together.size by { series_keeps_size(table, route, steps, images, steps.size) }
 
   prove every at in 0..together.size { last[at] == together[at] } by {
     page = at / page_size
-    page_after_steps(table, distance, steps, images, steps.size, page)
+    page_after_steps(table, route, steps, images, steps.size, page)
   }
 }
 
@@ -140,47 +144,49 @@ pub proof fn order_makes_no_difference(
 pub proof fn order_causes_no_refusal(
   table: Table,
   chosen: Pages,
-  distance: u64,
+  route: Route,
   steps: [Pages],
   images: [List<u8>],
   next: Pages,
 ) {
-  require is_series(table, distance, steps, images)
+  require is_series(table, route, steps, images)
   require every page: Size {
     if covers(next.ranges, page) {
       covers(chosen.ranges, page) and times_chosen(steps, page) == 0
     }
   }
 
-  require not is_refused(table, chosen, distance, 0, images[0])
-  claim not is_refused(table, next, distance, 0, images[steps.size])
+  require not is_refused(table, chosen, route, 0, images[0])
+  claim not is_refused(table, next, route, 0, images[steps.size])
 
   last = images[steps.size]
-  series_keeps_size(table, distance, steps, images, steps.size)
+  series_keeps_size(table, route, steps, images, steps.size)
   prove every page in 0..last.size.ceil_div(table.geometry.page_size) {
-    outcome(table, next, distance, page, page_in(last, page, table)) is not none
+    outcome(table, next, route, page, page_in(last, page, table)) is not none
   } by {
-    page_after_steps(table, distance, steps, images, steps.size, page)
+    page_after_steps(table, route, steps, images, steps.size, page)
   }
 }
 
-// Once a move has changed a page that has a checksum, every other move refuses it.
+// Once a move from the base has changed a page that has a checksum, every other one refuses it.
 pub proof fn no_page_is_moved_twice(
   table: Table,
   page: Size,
   before: [u8],
   after: [u8],
-  distance: u64,
+  route: Route,
 ) {
   require page < table.geometry.page_count(), table.checksum_of(page) returns some(_)
-  require moved_page(table, page, before, distance) == after, after != before
-  claim every other_distance: u64 { moved_page(table, page, after, other_distance) is none }
+  require moved_page(table, page, before, route) == after, after != before, route.from == [0]
+  claim every next: Route {
+    if next.from == [0] { moved_page(table, page, after, next) is none }
+  }
 }
 
 // Whether each step moves its pages of one image, and gives the next.
-pub spec fn is_series(table: Table, distance: u64, steps: [Pages], images: [List<u8>]) -> Bool {
+pub spec fn is_series(table: Table, route: Route, steps: [Pages], images: [List<u8>]) -> Bool {
   images.size == steps.size + 1
-    and every i, step in steps { is_move(table, step, distance, 0, images[i], images[i + 1]) }
+    and every i, step in steps { is_move(table, step, route, 0, images[i], images[i + 1]) }
 }
 
 pub spec fn times_chosen(steps: [Pages], page: Int) -> Int {
@@ -192,7 +198,7 @@ pub spec fn times_chosen(steps: [Pages], page: Int) -> Int {
 proof fn page_is_moved(
   table: Table,
   chosen: Pages,
-  distance: u64,
+  route: Route,
   before: [u8],
   after: [u8],
   page: Int,
@@ -200,11 +206,11 @@ proof fn page_is_moved(
   spec page_start = page * table.geometry.page_size
 
   require before.size == table.geometry.image_size
-  require is_move(table, chosen, distance, 0, before, after)
+  require is_move(table, chosen, route, 0, before, after)
   require 0 <= page_start < before.size
 
   claim 0 <= page < table.geometry.page_count()
-  claim outcome(table, chosen, distance, page, page_in(before, page, table))
+  claim outcome(table, chosen, route, page, page_in(before, page, table))
     == page_in(after, page, table)
 }
 
@@ -213,19 +219,24 @@ proof fn low_part_is_adjusted(
   page: Int,
   before: [u8],
   after: [u8],
-  distance: u64,
+  route: Route,
   start: Int,
   pointer: u64,
+  from: u64,
 ) {
+  spec distance = route.to -% from
   spec end = min(start + table.geometry.pointer_size, before.size)
 
-  require moved_page(table, page, before, distance) == after
+  require moved_page(table, page, before, route) == after
+  require every each in route.from { each == from }
   require table.layout_of(page) is some(layout) and any each in layout.starts { each == start }
   require is_part_of(pointer, 0, before, start, end)
 
   claim is_part_of(pointer +% distance, 0, after, start, end)
   claim if start + table.geometry.pointer_size > before.size {
-    table.low_bytes_of(page + 1) is some(low) and low == before[start..]
+    table.low_bytes_of(page + 1) is some(low)
+      and low.size == before.size - start
+      and is_part_of(pointer, 0, low_bytes_at(low, from), 0, low.size)
   }
 }
 
@@ -234,16 +245,19 @@ proof fn high_part_is_adjusted(
   page: Size,
   before: [u8],
   after: [u8],
-  distance: u64,
+  route: Route,
   low_size: Int,
   pointer: u64,
+  from: u64,
 ) {
+  spec distance = route.to -% from
   spec end = table.geometry.pointer_size - low_size
 
-  require moved_page(table, page, before, distance) == after
+  require moved_page(table, page, before, route) == after
+  require every each in route.from { each == from }
   require table.low_bytes_of(page) is some(low)
     and low.size == low_size > 0
-    and is_part_of(pointer, 0, low, 0, low_size)
+    and is_part_of(pointer, 0, low_bytes_at(low, from), 0, low_size)
   require is_part_of(pointer, low_size, before, 0, end)
 
   claim is_part_of(pointer +% distance, low_size, after, 0, end)
@@ -260,10 +274,10 @@ proof fn changed_byte_is_in_layout(
   page: Int,
   before: [u8],
   after: [u8],
-  distance: u64,
+  route: Route,
   at: Int,
 ) {
-  require moved_page(table, page, before, distance) == after
+  require moved_page(table, page, before, route) == after
   require 0 <= at < min(before.size, after.size), after[at] != before[at]
   claim table.layout_of(page) is some(layout)
     and (at < layout.crossing_size()
@@ -272,37 +286,37 @@ proof fn changed_byte_is_in_layout(
 
 proof fn series_keeps_size(
   table: Table,
-  distance: u64,
+  route: Route,
   steps: [Pages],
   images: [List<u8>],
   done: Int,
 ) {
-  require is_series(table, distance, steps, images), 0 <= done <= steps.size
+  require is_series(table, route, steps, images), 0 <= done <= steps.size
   claim images[done].size == images[0].size
 
-  if done > 0 { series_keeps_size(table, distance, steps, images, done - 1) }
+  if done > 0 { series_keeps_size(table, route, steps, images, done - 1) }
 }
 
 proof fn page_after_steps(
   table: Table,
-  distance: u64,
+  route: Route,
   steps: [Pages],
   images: [List<u8>],
   done: Int,
   page: Int,
 ) {
-  require is_series(table, distance, steps, images), 0 <= done <= steps.size
+  require is_series(table, route, steps, images), 0 <= done <= steps.size
   require 0 <= page < images[0].size.ceil_div(table.geometry.page_size)
 
   spec times = times_chosen(steps[..done], page)
   spec before = page_in(images[0], page, table)
   spec after = page_in(images[done], page, table)
   claim if times == 0 { after == before }
-  claim if times == 1 { moved_page(table, page, before, distance) == after }
+  claim if times == 1 { moved_page(table, page, before, route) == after }
 
   if done == 0 { return }
-  series_keeps_size(table, distance, steps, images, done - 1)
-  page_after_steps(table, distance, steps, images, done - 1, page)
-  prove outcome(table, steps[done - 1], distance, page, page_in(images[done - 1], page, table))
+  series_keeps_size(table, route, steps, images, done - 1)
+  page_after_steps(table, route, steps, images, done - 1, page)
+  prove outcome(table, steps[done - 1], route, page, page_in(images[done - 1], page, table))
     == after
 }

@@ -20,11 +20,12 @@ pub data Pack {
 }
 
 pub data Move {
-  to: Address,         // the address that the image will be loaded at
-  out: cli.File?,      // where to write the result
-  in_place: Bool,      // replace the image with the result
-  pages: List<Pages>,  // move only these pages, such as 0,4-7
-  extract: Bool,       // read and write only the pages that are moved
+  to: Address,          // the address that the image will be loaded at
+  from: List<Address>,  // where the pages stand now, if not at the base; may be repeated
+  out: cli.File?,       // where to write the result
+  in_place: Bool,       // replace the image with the result
+  pages: List<Pages>,   // move only these pages, such as 0,4-7
+  extract: Bool,        // read and write only the pages that are moved
 }
   where in_place != (out is not none), "give either --out or --in-place",
     not (in_place and extract), "--extract needs --out"
@@ -39,5 +40,5 @@ Pack is cli.Cli { out as "-o --out TABLE", base as "--base ADDRESS" }
 Show is cli.Cli { pages as "--pages LIST" }
 
 Move is cli.Cli {
-  to as "--to ADDRESS", out as "-o --out FILE", pages as "--pages LIST"
+  to as "--to ADDRESS", from as "--from ADDRESS", out as "-o --out FILE", pages as "--pages LIST"
 }

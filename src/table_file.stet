@@ -96,6 +96,7 @@ pub type Table {
   pub readonly geometry: Geometry,
   pub readonly base: u64,
   pub readonly dictionary: Dictionary,
+  pub readonly has_checksums: Bool,
   file_size: Size,
   entry_size: EntrySize,
   entry_count: Size,
@@ -138,6 +139,7 @@ fn read_fields(bytes: [u8], file_size: Size) -> Table {
     geometry,
     base,
     dictionary: patterns,
+    has_checksums: has_checksums == 1,
     file_size,
     entry_size,
     entry_count,
@@ -174,6 +176,9 @@ pub fn Table.sizes(self) -> Sizes {
     programs: @programs.size,
   }
 }
+
+// Returns how far the pointers move when the packed image goes to an address. Addresses wrap.
+pub fn Table.distance_to(self, address: u64) -> u64 { address -% @base }
 
 pub fn page_checksum(bytes: [u8]) -> u32 { crc.crc32c(0, bytes) }
 
