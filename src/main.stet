@@ -35,12 +35,13 @@ WrongSize is Shown {
   }
 }
 
-type NeedsChecksums = several_origins
+type NeedsChecksums = several_origins | finish
 
 NeedsChecksums is Shown {
   fn text(self) -> LogLine {
     what: LogLine = match self {
       :several_origins => "moving from differing --from addresses"
+      :finish => "--finish"
     }
 
     "{what} needs checksums, and the table was packed with --no-checksums"
@@ -147,15 +148,24 @@ fn route_of(settings: options.Move, table: Table) -> Route {
     fail NeedsChecksums.several_origins
   }
 
-  Route { from, to: table.distance_to(settings.to.value) }
+  // A page that's moved from --to stays as it is.
+  to = table.distance_to(settings.to.value)
+  if settings.finish {
+    if not table.has_checksums { fail NeedsChecksums.finish }
+    from.push(to)
+  }
+
+  Route { from, to }
 }
 
-// Whether a route leads to --to, from each --from, or from the base if there's none.
+// Whether a route leads to --to, from each --from, or from the base if there's none, and with
+// --finish from --to as well.
 spec fn is_route_of(settings: options.Move, table: Table, route: Route) -> Bool {
   table.base +% route.to == settings.to.value and every distance: u64 {
     route.from.has(distance)
       == (settings.from.any(address => address.value == table.base +% distance)
-        or (settings.from.is_empty() and distance == 0))
+        or (settings.from.is_empty() and distance == 0)
+        or (settings.finish and distance == route.to))
   }
 }
 

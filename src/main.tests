@@ -412,14 +412,38 @@ test "without checksums, one --from is trusted as far as the low bytes allow" wi
   })
 }
 
+test "--finish moves the pages that are left, and keeps the others" with scenarios {
+  with_letters(() => {
+    for image in ["image", "half", "moved"] {
+      expect_move_gives("{image} table --to 0xefe0 --finish", at_0xefe0)
+    }
+
+    expect_move_gives(
+      "mixed table --from 0xefe0 --to 0x1101 --finish --pages 5,1 --extract",
+      "gh......rsst...\n",
+    )
+
+    expect run_command("move stray table --to 0xefe0 --finish -o other") == elsewhere(5)
+    expect run_command("move half table --from 0x1101 --to 0xefe0 --finish -o other")
+      == elsewhere(4)
+    expect run_command("move image bare --to 0x1000 --finish -o other")
+      == needs_checksums("--finish")
+    expect read_file("other") is none
+  })
+}
+
 test "a move doesn't guess between two addresses that a checksum fits" with scenarios {
   geometry = Geometry { image_size: 16, page_size: 16, pointer_size: 8 }
   sample = Sample { geometry, image: List.filled(16, u8(0)), offsets: [0] }
   with_sample(sample, () => {
     // The two differ by the checksum's polynomial.
     write_file("image", sample.moved_by(0x1_05ec_76f1))
-    for origins in ["--from 0x1000 --from 0x105ec86f1", "--from 0x105ec86f1 --from 0x1000"] {
-      expect run_command("move image table {origins} --to 0x2000 -o result")
+    for route in [
+      "--from 0x1000 --from 0x105ec86f1 --to 0x2000",
+      "--from 0x105ec86f1 --from 0x1000 --to 0x2000",
+      "--finish --to 0x105ec86f1",
+    ] {
+      expect run_command("move image table {route} -o result")
         == refusal(1, "the checksum of page 0 fits two addresses that give different results")
     }
 
@@ -482,7 +506,12 @@ test "any series of moves matches the model" (seed: u64, far: u64) with scenario
       for page in pages { command.add(" --pages {page}") }
       for from in named { command.add(" --from {from}") }
 
-      origins: List<u64> = if named.is_empty() { [0x1000] } else { named }
+      var origins: List<u64> = if named.is_empty() { [0x1000] } else { named }
+      if rng.below(2) == 0 {
+        command.add(" --finish")
+        origins.push(to)
+      }
+
       is_accepted = model.move(pages, origins, to)
       expect run_command(command).exit_code == if is_accepted { 0 } else { 1 }
       expect read_file_bytes("image") == model.image
@@ -498,6 +527,16 @@ test "two moves at once act as if one ran after the other" with scenarios {
   command = "move image table --to 0x80000fff --in-place --pages"
   other_page = each(0, 1)
   with_sample(small_sample(), () => check_concurrent("{command} 0", "{command} {other_page}"))
+}
+
+test "moves at once from other addresses act as if one ran after the other" with scenarios {
+  other = each("--from 0x1101 --to 0xefe0 --finish", "--from 0xefe0 --to 0x1000 --pages 1,3")
+  with_letters(
+    () => check_concurrent(
+      "move mixed table --in-place --from 0xefe0 --to 0x1101 --finish",
+      "move mixed table --in-place {other}",
+    )
+  )
 }
 
 test "whatever fails, a file is the old one or the new one" with scenarios {

@@ -22,6 +22,7 @@ pub data Pack {
 pub data Move {
   to: Address,          // the address that the image will be loaded at
   from: List<Address>,  // where the pages stand now, if not at the base; may be repeated
+  finish: Bool,         // also accept pages that already stand at --to, and leave them as they are
   out: cli.File?,       // where to write the result
   in_place: Bool,       // replace the image with the result
   pages: List<Pages>,   // move only these pages, such as 0,4-7
