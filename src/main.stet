@@ -124,12 +124,7 @@ fn move(image_path: Path, table_path: Path, settings: options.Move) {
     check_address(address, table.geometry.pointer_size)
   }
 
-  chosen = if settings.pages.is_empty() {
-    Pages.all(table.geometry.page_count())
-  } else {
-    named_pages(settings.pages, table.geometry)
-  }
-
+  chosen = chosen_pages(settings.pages, table.geometry)
   var mover = Mover(table, route_of(settings, table), chosen)
 
   out = settings.out else return move_in_place(image_path, table.geometry, edit mover)
@@ -173,14 +168,10 @@ spec fn is_route_of(settings: options.Move, table: Table, route: Route) -> Bool 
 fn move_to_file(image_path: Path, shape: Geometry, written: Pages, out: Path, edit mover: Mover) {
   image = io.open(image_path)
   io.save_or_print(out, add => image.fail_if_changed(() => {
-    check_size(image.size(), shape)
-    for range in written.ranges {
-      end = min((range.last + 1) * shape.page_size, shape.image_size)
-      each_chunk(image, range.first * shape.page_size, end, (offset, edit chunk) => {
-        mover.move_chunk(offset, edit chunk)
-        add(chunk)
-      })
-    }
+    read_pages(image, shape, written, (offset, edit chunk) => {
+      mover.move_chunk(offset, edit chunk)
+      add(chunk)
+    })
   }))
 }
 
@@ -221,6 +212,10 @@ fn show(table_path: Path, named: [Pages]) {
   })
 }
 
+fn chosen_pages(named: [Pages], shape: Geometry) -> Pages {
+  if named.is_empty() { Pages.all(shape.page_count()) } else { named_pages(named, shape) }
+}
+
 fn named_pages(named: [Pages], shape: Geometry) -> Pages {
   claim if succeeds {
     every page: Size { covers(result.ranges, page) == is_named(named, page) }
@@ -248,6 +243,20 @@ fn check_address(address: Address, pointer_size: geometry.PointerSize) {
 fn check_not_input(out: Path, input: Path) {
   if io.stat(input)?.kind is some(:char_device | :socket) { return }
   if io.is_same_file(out, input) { fail Misuse.output_is_input }
+}
+
+// Checks the image's size, and passes on the chosen pages in pieces, each with its offset.
+fn read_pages<E>(
+  image: io.File,
+  shape: Geometry,
+  chosen: Pages,
+  visit: fn(Size, edit [u8]) fails E,
+) {
+  check_size(image.size(), shape)
+  for range in chosen.ranges {
+    end = min((range.last + 1) * shape.page_size, shape.image_size)
+    each_chunk(image, range.first * shape.page_size, end, visit)
+  }
 }
 
 // Passes on the bytes from start to end in pieces, each with its offset.

@@ -56,30 +56,13 @@ ChecksumKept is Shown {
 }
 
 pub fn Mover.new(table: Table, take route: Route, take chosen: Pages) -> Mover {
-  claim succeeds == can_start(table, old chosen)
+  claim succeeds == table.can_start(old chosen)
   claim if succeeds {
     identical(result.table, table) and result.route == old route and result.chosen == old chosen
   }
 
-  // Decoding a page checks it against the next. This checks the first of each range against the
-  // page before, which isn't going to be moved.
-  var layout = Layout(table.geometry.pointer_size)
-  for range in chosen.ranges {
-    if 0 < range.first < table.geometry.page_count() {
-      table.decode_page(range.first - 1, edit layout)
-    }
-  }
-
-  Mover { table, chosen, route, layout }
-}
-
-// Whether the page before each range of chosen pages can be decoded.
-pub spec fn can_start(table: Table, chosen: Pages) -> Bool {
-  every range in chosen.ranges {
-    if 0 < range.first < table.geometry.page_count() {
-      table.layout_of(range.first - 1) is not none
-    }
-  }
+  table.check_start(chosen)
+  Mover { table, chosen, route, layout: Layout(table.geometry.pointer_size) }
 }
 
 // Adjusts the chosen pages among some whole ones, which begin at an offset in the image.
@@ -87,7 +70,6 @@ pub fn Mover.move_chunk(edit self, offset: Size, edit chunk: [u8]) {
   require @table.geometry.is_page_edge(offset), @table.geometry.is_page_edge(offset + chunk.size)
   claim identical(@table, old @table), @chosen == old @chosen, @route == old @route
   claim if succeeds { is_move(@table, @chosen, @route, offset, old chunk, chunk) }
-
   claim if fails { is_refused(@table, @chosen, @route, offset, old chunk) }
 
   page_size = @table.geometry.page_size

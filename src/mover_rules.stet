@@ -80,7 +80,7 @@ pub proof fn no_other_byte_changes(
   at: Size,
 ) {
   require before.size == table.geometry.image_size
-  require can_start(table, chosen), is_move(table, chosen, route, 0, before, after)
+  require table.can_start(chosen), is_move(table, chosen, route, 0, before, after)
   require at < before.size, after[at] != before[at]
   claim covers(chosen.ranges, at / table.geometry.page_size)
   claim any offset in at - table.geometry.pointer_size + 1..=at { table.has_pointer(offset) }

@@ -8,6 +8,7 @@ import leb128
 import ./dictionary { Dictionary }
 import ./geometry { Geometry, PageSize, PointerSize }
 import ./layout { Layout }
+import ./pages { Pages }
 import ./program
 
 const magic = "RELO"
@@ -227,6 +228,24 @@ pub fn Table.decode_page(self, page: Size, edit layout: Layout) fails Unreadable
 
   layout.restart([])  // So `fill_layout` gets the same arguments as in `layout_of`.
   @fill_layout(page, edit layout)
+}
+
+// Decoding a page checks it against the next. This checks the first of each range against the page
+// before, which isn't going to be decoded.
+pub fn Table.check_start(self, chosen: Pages) fails Unreadable {
+  claim succeeds == @can_start(chosen)
+
+  var layout = Layout(@geometry.pointer_size)
+  for range in chosen.ranges {
+    if 0 < range.first < @geometry.page_count() { @decode_page(range.first - 1, edit layout) }
+  }
+}
+
+// Whether the page before each range of chosen pages can be decoded.
+pub spec fn Table.can_start(self, chosen: Pages) -> Bool {
+  every range in chosen.ranges {
+    if 0 < range.first < @geometry.page_count() { @layout_of(range.first - 1) is not none }
+  }
 }
 
 // Each of the page's pointers lies inside the image, and the next page has the rest of a pointer
