@@ -10,6 +10,7 @@ import ./packer { Packer }
 import ./pages { Pages, covers, is_named }
 import ./pointers
 import ./report
+import ./survey { Survey }
 import ./table_file { Table }
 
 // A whole number of pages of any size, which is small enough to stay in the processor's cache.
@@ -35,13 +36,14 @@ WrongSize is Shown {
   }
 }
 
-type NeedsChecksums = several_origins | finish
+type NeedsChecksums = several_origins | finish | check
 
 NeedsChecksums is Shown {
   fn text(self) -> LogLine {
     what: LogLine = match self {
       :several_origins => "moving from differing --from addresses"
       :finish => "--finish"
+      :check => "check"
     }
 
     "{what} needs checksums, and the table was packed with --no-checksums"
@@ -60,17 +62,19 @@ fn main() -> u8 {
       else => io.report(1, "reloc: {failure}")
     }
   }
-
-  0
 }
 
-fn run(command: Command) {
+// Returns the exit code.
+fn run(command: Command) -> u8 {
   match command {
     :pack(image, list, settings) => pack(image.path(), list.path(), settings)
     :move(image, table, settings) => move(image.path(), table.path(), settings)
+    :check(image, table, settings) => return check(image.path(), table.path(), settings)
     :list(table) => list_pointers(table.path())
     :show(table, settings) => show(table.path(), settings.pages)
   }
+
+  0
 }
 
 // Reads the list from standard input if it has no path.
@@ -184,6 +188,32 @@ fn move_in_place(image_path: Path, shape: Geometry, edit mover: Mover) {
     mover.move_chunk(0, edit image)
     image
   })
+}
+
+// Returns the exit code, which is 0 if all the counted pages stand at the first address.
+fn check(image_path: Path, table_path: Path, settings: options.Check) -> u8 {
+  claim never uses files except [files.read]
+
+  bytes = io.read(table_path)
+  table = table_file.read(bytes)
+  for address in settings.at { check_address(address, table.geometry.pointer_size) }
+  chosen = chosen_pages(settings.pages, table.geometry)
+  if not table.has_checksums { fail NeedsChecksums.check }
+  table.check_start(chosen)
+
+  var survey = Survey(table, settings.at)
+  image = io.open(image_path)
+  image.fail_if_changed(() => {
+    read_pages(
+      image,
+      table.geometry,
+      chosen,
+      (offset, edit chunk) => survey.add_chunk(offset, chunk),
+    )
+  })
+
+  io.with_stdout(add => add(survey.report()))
+  if survey.is_all_at_first() { 0 } else { 1 }
 }
 
 fn list_pointers(table_path: Path) {

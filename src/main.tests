@@ -202,6 +202,7 @@ test "move refuses what doesn't match the table, and writes nothing" with scenar
     table = read_file_bytes("table") else panic("pack wrote it")
     write_file("table", table[..table.size - 1])
     expect run_command("move image table --to 0 -o moved") == refusal(1, "the table is damaged")
+    expect run_command("check image table") == refusal(1, "the table is damaged")
     expect read_file_bytes("moved") is none
   })
 }
@@ -478,6 +479,33 @@ fn Wanderer.move(edit self, pages: [Int], origins: [u64], to: u64) -> Bool {
   true
 }
 
+// What check should make of the whole image, when it tries these addresses.
+fn Wanderer.survey(self, addresses: [u64]) -> CommandResult {
+  var left = List.filled_by(@sample.geometry.page_count(), page => page), stdout = "", exit_code = 0
+  size = @sample.geometry.pointer_size
+  left.retain(page => @sample.offsets.any(at => @start_of(page) - size < at < @start_of(page + 1)))
+  for address in addresses {
+    stdout.add(report_line("0x{address.hex(1)}", left.filter(page => @stands_at(page, address))))
+    left.retain(page => not @stands_at(page, address))
+    if not left.is_empty() { exit_code = 1 }
+  }
+
+  CommandResult { exit_code, stdout: stdout + report_line("unknown", left) }
+}
+
+fn report_line(name: Str, pages: [Int]) -> Text {
+  var list = ""
+  for page in pages {
+    if not pages.has(page - 1) {
+      list.add(",{page}")
+    } else if not pages.has(page + 1) {
+      list.add("-{page}")
+    }
+  }
+
+  if list.is_empty() { "" } else { "{name}: {list[1..]}\n" }
+}
+
 // Returns a few small pages, with pointers that often cross between them.
 fn crowded_sample(edit rng: random.Rng) -> Sample {
   pointer_size = [4, 8][rng.below(2)]
@@ -491,7 +519,7 @@ fn crowded_sample(edit rng: random.Rng) -> Sample {
   Sample(Geometry { image_size: end + rng.below(10), page_size, pointer_size }, offsets)
 }
 
-test "any series of moves matches the model" (seed: u64, far: u64) with scenarios {
+test "any series of moves and checks matches the model" (seed: u64, far: u64) with scenarios {
   var rng = random.new(seed)
   sample = crowded_sample(edit rng)
   widest = if sample.geometry.pointer_size == 4 { far & 0xffff_ffff } else { far }
@@ -519,7 +547,76 @@ test "any series of moves matches the model" (seed: u64, far: u64) with scenario
       // The same move again is refused, or changes nothing.
       _ = run_command(command)
       expect read_file_bytes("image") == model.image
+
+      tried = List.filled_by(rng.below(4), _ => addresses[rng.below(5)])
+      at_options = tried.map(address => " --at {address}").join("")
+      expect run_command("check image table{at_options}") == model.survey(tried + [0x1000])
     }
+  })
+}
+
+fn expect_report(arguments: Str, exit_code: Int, stdout: Str) {
+  expect run_command("check {arguments}") == CommandResult { exit_code, stdout }
+}
+
+test "check counts each page under the first address that it stands at" with scenarios {
+  with_letters(() => {
+    expect_report("stray table --at 0xefe0", 1, "0xefe0: 0,3-4\n0x1000: 1\nunknown: 5\n")
+    expect_report("moved table --at 61408 --at 0x1101", 0, "0xefe0: 0-1,3-5\n")
+    expect_report("moved table --at 0 --at 0xEFE0 --at 0xefe0", 1, "0xefe0: 0-1,3-5\n")
+    expect_report("image table", 0, "0x1000: 0-1,3-5\n")
+    expect_report("image table --at 0x1101", 1, "0x1101: 1\n0x1000: 0,3-5\n")
+    expect_report("stray table --at 0xefe0 --pages 4,2 --pages 0", 0, "0xefe0: 0,4\n")
+    expect_report("stray table --pages 2", 0, "")
+  })
+}
+
+test "check refuses what it can't judge, and prints no report" with scenarios {
+  with_letters(() => {
+    expect run_command("check image bare") == needs_checksums("check")
+    expect run_command("check image table --at 0 --at 0x100000000")
+      == refusal(2, "the address doesn't fit in a 4-byte pointer")
+    expect run_command("check image table --pages 6") == refusal(2, "the image has no page 6")
+    expect run_command("check pointers table --pages 0")
+      == refusal(1, "the image has 13 bytes, but the table is for one of 48")
+    expect run_command("check nothing table") == refusal(3, "\"nothing\": no such file or folder")
+  })
+}
+
+test "check refuses a table whose pages disagree about a crossing pointer" with scenarios {
+  geometry = Geometry { image_size: 32, page_size: 16, pointer_size: 8 }
+  sample = Sample(geometry, [13])
+  pages = each("", " --pages 0", " --pages 1")
+  with_sample(sample, () => {
+    // The programs end with page 1's header, the number of low bytes, and those three bytes.
+    packed = sample.pack()
+    expect packed[packed.size - 8] == 3
+    write_file("table", samples.with_bits_flipped(packed, [(packed.size - 8) * 8]))
+    expect run_command("check image table{pages}") == refusal(1, "the table is damaged")
+  })
+}
+
+test "a table with no pointers still says whether it has checksums" with scenarios {
+  sample = Sample(Geometry { image_size: each(0, 20), page_size: 16, pointer_size: 8 }, [])
+  with_sample(sample, () => {
+    expect_report("image table --at 1", 0, "")
+    expect run_command("move image table --from 1 --from 2 --to 3 --finish --in-place")
+      == CommandResult {}
+
+    write_file("bare", sample.pack(has_checksums: false))
+    expect run_command("check image bare") == needs_checksums("check")
+  })
+}
+
+test "check joins a range that's longer than a chunk" with scenarios {
+  with_sample(long_sample(), () => {
+    expect run_command("move image table --to 0x8080808080808081 --pages 1-6,9 --in-place")
+      == CommandResult {}
+    expect_report(
+      "image table --at 0x8080808080808081",
+      1,
+      "0x8080808080808081: 1-6,9\n0x1000: 0,7-8\n",
+    )
   })
 }
 

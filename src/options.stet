@@ -8,6 +8,7 @@ import ./pages { Pages }
 pub type Command =
   | pack(image: cli.File, pointers: cli.FileOrDash, Pack)  // make a table from a list of offsets
   | move(image: cli.File, table: cli.File, Move)  // adjust the image's pointers for a new address
+  | check(image: cli.File, table: cli.File, Check)  // print where the image's pages stand
   | list(table: cli.File)  // print the offsets in a table
   | show(table: cli.File, Show)  // print what a table is made of
 
@@ -31,6 +32,11 @@ pub data Move {
   where in_place != (out is not none), "give either --out or --in-place",
     not (in_place and extract), "--extract needs --out"
 
+pub data Check {
+  at: List<Address>,   // an address to try before the base; may be repeated
+  pages: List<Pages>,  // check only these pages, such as 0,4-7
+}
+
 pub data Show {
   pages: List<Pages>,  // also print the programs of these pages
 }
@@ -38,6 +44,7 @@ pub data Show {
 pub Command is cli.Cli
 Pack is cli.Cli { out as "-o --out TABLE", base as "--base ADDRESS" }
 
+Check is cli.Cli { at as "--at ADDRESS", pages as "--pages LIST" }
 Show is cli.Cli { pages as "--pages LIST" }
 
 Move is cli.Cli {

@@ -16,6 +16,8 @@ pub spec fn covers(ranges: [Range], page: Int) -> Bool {
   any range in ranges { range.first <= page <= range.last }
 }
 
+pub fn Pages.empty() -> Pages { Pages { ranges: [] } }
+
 pub fn Pages.all(page_count: Size) -> Pages {
   claim every page: Size { covers(result.ranges, page) == (page < page_count) }
 
@@ -42,8 +44,28 @@ pub fn Pages.has(self, page: Size) -> Bool {
   at < @ranges.size and @ranges[at].first <= page
 }
 
+// Adds a page that comes after all the others.
+pub fn Pages.append(edit self, page: Size) {
+  require @ranges.last() is not some(range) or range.last < page
+
+  if edit @ranges.last() is some(previous) and previous.last + 1 == page {
+    previous = Range { first: previous.first, last: page }
+  } else {
+    @ranges.push(Range { first: page, last: page })
+  }
+}
+
 pub Pages is Shown {
-  fn text(self) -> Text { @ranges.map(range => "{range.first}-{range.last}").join(",") }
+  fn text(self) -> Text {
+    var text = ""
+    for range in @ranges {
+      if not text.is_empty() { text.push(',') }
+      text.add_int(range.first)
+      if range.first < range.last { text.add("-{range.last}") }
+    }
+
+    text
+  }
 }
 
 pub Pages is FromText {

@@ -1,4 +1,10 @@
-test "ranges are sorted and joined" { expect Pages.read("9,0x2-4,3,5,0")?.text() == "0-0,2-5,9-9" }
+test "ranges are sorted and joined" { expect Pages.read("9,0x2-4,3,5,0")?.text() == "0,2-5,9" }
+
+test "consecutive pages become a range as they're added" {
+  var pages = Pages.empty()
+  for page in [0, 1, 3, 5, 6, 7] { pages.append(page) }
+  expect pages.text() == "0-1,3,5-7"
+}
 
 test "what isn't a list of pages is refused" {
   expect Pages.read(each("", "1,", "3-2", "-1", "1-", "1-2-3", "x", "0xffffffffffffffff")) is none

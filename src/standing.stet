@@ -7,6 +7,15 @@ must not panic
 import ./layout { Layout, low_bytes_at }
 import ./table_file { Table, page_checksum }
 
+// Whether all that the table records of a page agrees with its standing at a distance.
+pub spec fn seems_to_stand(table: Table, page: Int, bytes: [u8], distance: u64) -> Bool {
+  table.layout_of(page) is some(layout)
+    and layout.fits(bytes.size)
+    and table.checksum_of(page) returns checksum
+    and checksum_fits(layout, checksum, bytes, distance)
+    and fits_low_bytes(table, page, layout, bytes, distance)
+}
+
 // Returns true if the page would have the checksum once it was moved back, or if there's none.
 // `scratch` only saves allocating.
 pub fn fits_checksum(

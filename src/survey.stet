@@ -1,0 +1,81 @@
+// Sorts an image's pages by the address that each stands at.
+import ./layout { Layout }
+import ./numbers { Address }
+import ./pages { Pages }
+import ./standing { fits_checksum, fits_low_bytes, seems_to_stand }
+import ./table_file { Table }
+
+pub type Survey {
+  table: Table,
+  addresses: List<Address>,  // in the order that they're tried
+  // The pages that are counted under each address, and then those that stand at none.
+  groups: List<Pages>,
+  // These are for the page that's being tried, and are only kept to save allocating.
+  layout: Layout,
+  scratch: List<u8> = [],
+}
+  claim @layout.pointer_size == @table.geometry.pointer_size
+
+// It will try each of the addresses, and then the table's base.
+pub fn Survey.new(table: Table, addresses: [Address]) -> Survey {
+  require table.has_checksums
+
+  tried = addresses + [Address { value: table.base }]
+  groups = List.filled(tried.size + 1, Pages.empty())
+  Survey { table, addresses: tried, groups, layout: Layout(table.geometry.pointer_size) }
+}
+
+// Counts some whole pages, which begin at an offset in the image, after all the pages so far.
+pub fn Survey.add_chunk(edit self, offset: Size, chunk: [u8]) {
+  for i, bytes in chunk.chunks(@table.geometry.page_size) {
+    page = offset / @table.geometry.page_size + i
+    if @group_of(page, bytes) is some(group) { @groups[group].append(page) }
+  }
+}
+
+// Returns none if the page has no part of a pointer.
+fn Survey.group_of(edit self, page: Size, bytes: [u8]) -> Size? {
+  require page < @table.geometry.page_count()
+  require bytes.size == @table.geometry.page_length(page)
+  claim identical(@table, old @table), @addresses == old @addresses
+  claim if succeeds {
+    @table.layout_of(page) is some(layout) and (result is none) == (layout.end == 0)
+  }
+
+  // It's the first address that the page passes for, or one past the last.
+  claim if succeeds and result is some(group) {
+    group <= @addresses.size and every i, address in @addresses {
+      if i <= group {
+        seems_to_stand(@table, page, bytes, @table.distance_to(address.value)) == (i == group)
+      }
+    }
+  }
+
+  checksum = @table.checksum_of(page)
+  @table.decode_page(page, edit @layout)
+  if @layout.end == 0 { return none }
+
+  for i, address in @addresses {
+    distance = @table.distance_to(address.value)
+    if fits_low_bytes(@table, page, @layout, bytes, distance)
+        and fits_checksum(@layout, checksum, bytes, distance, edit @scratch) {
+      return i
+    }
+  }
+
+  @addresses.size
+}
+
+pub fn Survey.is_all_at_first(self) -> Bool { @groups[1..].all(group => group.ranges.is_empty()) }
+
+// Returns a line for each group that has pages.
+pub fn Survey.report(self) -> Text {
+  var text = ""
+  for i, group in @groups {
+    if group.ranges.is_empty() { continue }
+    name = if @addresses.get(i) is some(address) { "{address}" } else { "unknown" }
+    text.add("{name}: {group}\n")
+  }
+
+  text
+}
