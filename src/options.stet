@@ -21,19 +21,19 @@ pub data Pack {
 }
 
 pub data Move {
-  to: Address,          // the address that the image will be loaded at
-  from: List<Address>,  // where the pages stand now, if not at the base; may be repeated
-  finish: Bool,         // also accept pages that already stand at --to, and leave them as they are
-  out: cli.File?,       // where to write the result
-  in_place: Bool,       // replace the image with the result
-  pages: List<Pages>,   // move only these pages, such as 0,4-7
-  extract: Bool,        // read and write only the pages that are moved
+  to: Address,  // the address that the image will be loaded at
+  from: List<Address>,  // where the pages stand now, if not at the base
+  finish: Bool,  // also accept pages that already stand at --to, and leave them as they are
+  out: cli.File?,  // where to write the result
+  in_place: Bool,  // replace the image's file; other hard links keep the old one, setuid is lost
+  pages: List<Pages>,  // move only these pages, such as 0,4-7
+  extract: Bool,  // read and write only the pages that are moved
 }
   where in_place != (out is not none), "give either --out or --in-place",
     not (in_place and extract), "--extract needs --out"
 
 pub data Check {
-  at: List<Address>,   // an address to try before the base; may be repeated
+  at: List<Address>,   // an address to try before the base
   pages: List<Pages>,  // check only these pages, such as 0,4-7
 }
 

@@ -63,3 +63,24 @@ runs = [
 ]
 assert [process.wait() for process in runs] == [0, 0, 0]
 assert read("image") == expected
+
+# The same table takes half of the pages on to another address, and then all of them back.
+ELSEWHERE = 0xFEDC_BA98_7654_3210
+table = read("table")
+in_place = ["move", "image", "table", "--in-place", "--from", hex(ADDRESS)]
+run(*in_place, "--to", hex(ELSEWHERE), "--pages", ",".join(map(str, pages[::2])))
+
+check = [os.environ["PROGRAM"], "check", "image", "table", "--at", hex(ELSEWHERE), "--at", hex(ADDRESS)]
+report = subprocess.run(check, stdout=subprocess.PIPE, text=True)
+groups = dict(line.split(": ") for line in report.stdout.splitlines())
+assert report.returncode == 1 and list(groups) == [hex(ELSEWHERE), hex(ADDRESS)]
+
+# The report names the pages that are left, in the form that --pages takes.
+run("move", "image", "table", "--from", hex(ADDRESS), "--to", hex(ELSEWHERE), "--pages", groups[hex(ADDRESS)], "-o", "rest")
+run(*in_place, "--to", hex(ELSEWHERE), "--finish")
+assert read("image") == read("rest")
+assert subprocess.run(check, stdout=subprocess.DEVNULL).returncode == 0
+
+run(*in_place, "--from", hex(ELSEWHERE), "--to", hex(BASE))
+assert read("image") == image
+assert read("table") == table
