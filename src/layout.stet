@@ -87,6 +87,9 @@ pub fn Layout.relocate(self, edit page: [u8], from: u64, to: u64) {
     page[at] == (old page)[at] or any start in @starts { start <= at < start + @pointer_size }
   }
 
+  claim if from == to { page == old page }
+
+  if from == to { return }
   distance = to -% from
   below = low_bytes_at(@low_bytes, from)
   add_to_part(below[..@low_bytes.size], edit page, 0, @crossing_size(), distance)
@@ -162,6 +165,65 @@ fn add_to_part(below: [u8], edit page: [u8], start: Size, end: Size, distance: u
       agree(pointer +% distance, sum, below.size + end - start)
     }
   }
+}
+
+// A move by way of another address gives what the direct move does. So a move back undoes one.
+pub proof fn moves_add_up(layout: Layout, first: [u8], second: [u8], from: u64, via: u64, to: u64) {
+  require layout.relocated(first, from, via) == second
+  claim layout.relocated(second, via, to) == layout.relocated(first, from, to)
+
+  indirect = layout.relocated(second, via, to) else return
+  direct = layout.relocated(first, from, to) else return
+  low = layout.low_bytes
+  prove every at in 0..first.size { indirect[at] == direct[at] } by {
+    if at < layout.crossing_size() {
+      below = low_bytes_at(low, from)[..low.size]
+      pointer = some_pointer(below, first, 0, layout.crossing_size())
+      low_bytes_follow(low, pointer, from, via)
+      prove is_part_of(pointer +% (via -% from), low.size, second, 0, layout.crossing_size())
+      prove pointer +% (via -% from) +% (to -% via) == pointer +% (to -% from)
+      prove is_part_of(pointer +% (to -% from), low.size, indirect, 0, layout.crossing_size())
+      prove is_part_of(pointer +% (to -% from), low.size, direct, 0, layout.crossing_size())
+    } else if layout.starts.first_where(start => start <= at < start + layout.pointer_size)
+        is some(start) {
+      end = min(start + layout.pointer_size, first.size)
+      pointer = some_pointer([], first, start, end)
+      prove is_part_of(pointer +% (via -% from), 0, second, start, end)
+      prove pointer +% (via -% from) +% (to -% via) == pointer +% (to -% from)
+      prove is_part_of(pointer +% (to -% from), 0, indirect, start, end)
+      prove is_part_of(pointer +% (to -% from), 0, direct, start, end)
+    }
+  }
+}
+
+// A pointer whose lowest bytes are `below`, and then those from start to end.
+spec fn some_pointer(below: [u8], bytes: [u8], start: Size, end: Size) -> u64 {
+  opaque
+
+  require start <= end <= bytes.size, below.size < 8, below.size + end - start <= 8
+  claim is_part_of(result, 0, below, 0, below.size),
+    is_part_of(result, below.size, bytes, start, end)
+
+  known = below.load_le64_padded() | (bytes[start..end].load_le64_padded() <<% (8 * below.size))
+  prove is_part_of(known, 0, below, 0, below.size) by { cases below.size }
+  prove is_part_of(known, below.size, bytes, start, end)
+  known
+}
+
+// The saved low bytes keep step with the pointer that they're part of, however it's moved.
+pub proof fn low_bytes_follow(low: [u8], pointer: u64, from: u64, to: u64) {
+  require is_part_of(pointer, 0, low_bytes_at(low, from), 0, low.size)
+  claim is_part_of(pointer +% (to -% from), 0, low_bytes_at(low, to), 0, low.size)
+
+  original = low.load_le64_padded()
+  prove agree(pointer, original +% from, low.size)
+  sums_agree(pointer, original +% from, to -% from, low.size)
+  prove original +% from +% (to -% from) == original +% to
+}
+
+proof fn sums_agree(a: u64, b: u64, distance: u64, count: Int) {
+  require agree(a, b, count)
+  claim agree(a +% distance, b +% distance, count)
 }
 
 // Whether two numbers have the same lowest bytes.

@@ -3,7 +3,7 @@ must not panic
 
 part mover_rules
 
-import ./layout { Layout, is_adjusted, is_part_of, low_bytes_at }
+import ./layout { Layout, is_adjusted, is_part_of, low_bytes_at, moves_add_up }
 import ./pages { Pages, covers }
 import ./standing { checksum_fits, fits_checksum, fits_low_bytes }
 import ./table_file { Table, page_checksum }
@@ -147,7 +147,7 @@ pub spec fn moved_page(table: Table, page: Int, before: [u8], route: Route) -> [
   layout = try table.layout_of(page)
   if not layout.fits(before.size) { return none }
   checksum = table.checksum_of(page) catch _ { return none }
-  from = try route.from.first_where(each => checksum_fits(layout, checksum, before, each))
+  from = try first_fit(layout, checksum, before, route.from)
   after = try layout.relocated(before, from, route.to)
   if not fits_low_bytes(table, page, layout, before, from) { return none }
   if could_become_other(layout, checksum, before, route.from, route.to, after) { return none }
@@ -157,6 +157,10 @@ pub spec fn moved_page(table: Table, page: Int, before: [u8], route: Route) -> [
   }
 
   after
+}
+
+spec fn first_fit(layout: Layout, checksum: u32?, bytes: [u8], origins: [u64]) -> u64? {
+  origins.first_where(from => checksum_fits(layout, checksum, bytes, from))
 }
 
 // Whether a page's checksum fits one of some distances, from which it wouldn't become `expected`.
@@ -218,8 +222,20 @@ fn find_origin(
 ) -> u64? {
   require layout.fits(bytes.size)
 
+  spec first_found = first_fit(layout, checksum, bytes, route.from)
+  claim if succeeds { result == first_found }
+  claim fails
+    == (first_found is some(first)
+      and layout.relocated(bytes, first, route.to) is some(after)
+      and could_become_other(layout, checksum, bytes, route.from, route.to, after))
+
   var found: u64? = none
-  for from in route.from {
+  for i, from in route.from {
+    invariant found == first_fit(layout, checksum, bytes, route.from[..i])
+    invariant if found is some(first) and layout.relocated(bytes, first, route.to) is some(after) {
+      not could_become_other(layout, checksum, bytes, route.from[..i], route.to, after)
+    }
+
     if found == from or not fits_checksum(layout, checksum, bytes, from, edit scratch) { continue }
     if found is not some(first) {
       found = from

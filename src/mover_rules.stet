@@ -181,6 +181,15 @@ pub proof fn no_page_is_moved_twice(
   claim every next: Route {
     if next.from == [0] { moved_page(table, page, after, next) is none }
   }
+
+  layout = table.layout_of(page) else return
+  prove layout.relocated(before, 0, route.to) == after
+  moves_add_up(layout, before, after, 0, route.to, 0)
+  prove layout.relocated(after, route.to, 0) == before
+  again = layout.relocated(after, 0, route.to) else return
+  moves_add_up(layout, after, again, 0, route.to, 0)
+  prove again != after
+  prove not checksum_fits(layout, table.checksum_of(page), after, 0)
 }
 
 // Whether each step moves its pages of one image, and gives the next.

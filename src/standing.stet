@@ -55,5 +55,6 @@ pub fn fits_low_bytes(
   low_size = layout.low_size_before(bytes.size)
   if low_size == 0 { return true }
   saved = table.low_bytes_of(page + 1) else return false
-  low_bytes_at(saved, distance)[..low_size] == bytes[bytes.size - low_size..]
+  saved.size == low_size
+    and low_bytes_at(saved, distance)[..low_size] == bytes[bytes.size - low_size..]
 }
