@@ -140,6 +140,9 @@ fn move(image_path: Path, table_path: Path, settings: options.Move) {
 
 fn route_of(settings: options.Move, table: Table) -> Route {
   claim if succeeds { is_route_of(settings, table, result) }
+  claim fails
+    == (not table.has_checksums
+      and (settings.finish or any a in settings.from, b in settings.from { a != b }))
 
   var from = settings.from.map(address => table.distance_to(address.value))
   if from.is_empty() { from.push(0) }

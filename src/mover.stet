@@ -5,7 +5,9 @@ part mover_rules
 
 import ./layout { Layout, is_adjusted, is_part_of, low_bytes_at, moves_add_up }
 import ./pages { Pages, covers }
-import ./standing { checksum_fits, fits_checksum, fits_low_bytes }
+import ./standing {
+  checksum_fits, fits_checksum, fits_low_bytes, seems_to_stand, standing_is_noticed, stands_at,
+}
 import ./table_file { Table, page_checksum }
 
 // Where the chosen pages may stand now, and where they're going, as distances from the table's

@@ -192,6 +192,118 @@ pub proof fn no_page_is_moved_twice(
   prove not checksum_fits(layout, table.checksum_of(page), after, 0)
 }
 
+// A page that stands at one of the route's origins ends up as one move of the packed page leaves
+// it, whatever the other pages hold. So that stays true through any series of moves.
+pub proof fn any_way_there_gives_the_same(
+  table: Table,
+  page: Size,
+  packed: [u8],
+  before: [u8],
+  after: [u8],
+  route: Route,
+  from: u64,
+) {
+  require stands_at(table, page, packed, before, from), route.from.has(from)
+  require moved_page(table, page, before, route) == after
+  claim stands_at(table, page, packed, after, route.to)
+  claim if from == route.to { after == before }
+  claim if moved_page(table, page, packed, Route { from: [0], to: route.to }) is some(direct) {
+    direct == after
+  }
+
+  layout = table.layout_of(page) else return
+  standing_is_noticed(table, page, packed, before, from)
+  prove layout.relocated(before, from, route.to) == after
+  moves_add_up(layout, packed, before, 0, from, route.to)
+}
+
+// Such a page is only refused if a checksum collides: seen from an origin or from the base, the
+// page or its result has the packed page's checksum, and isn't that page.
+pub proof fn only_a_collision_refuses(
+  table: Table,
+  page: Size,
+  packed: [u8],
+  before: [u8],
+  after: [u8],
+  route: Route,
+  from: u64,
+) {
+  require stands_at(table, page, packed, before, from), route.from.has(from)
+  require stands_at(table, page, packed, after, route.to)
+  require table.layout_of(page) is some(layout)
+    and table.checksum_of(page) returns checksum
+    and not could_become_other(layout, checksum, before, route.from, 0, packed)
+    and (checksum is none
+      or (not could_become_other(layout, checksum, after, route.from, 0, packed)
+        and not could_become_other(layout, checksum, after, [0], 0, packed)))
+  claim moved_page(table, page, before, route) == after
+
+  layout = table.layout_of(page) else return
+  checksum = table.checksum_of(page)
+  standing_is_noticed(table, page, packed, before, from)
+  same_page_same_result(layout, checksum, before, route.from, route.to, packed, after)
+  if checksum is not none {
+    same_page_same_result(layout, checksum, after, route.from, route.to, packed, after)
+    same_page_same_result(layout, checksum, after, [0], route.to, packed, after)
+  }
+
+  first = first_fit(layout, checksum, before, route.from) else return
+  moves_add_up(layout, before, packed, first, 0, first)
+  standing_is_noticed(table, page, packed, before, first)
+}
+
+// Whichever origin the checksum fits, the result is the same.
+pub proof fn no_move_guesses(table: Table, page: Size, before: [u8], after: [u8], route: Route) {
+  require moved_page(table, page, before, route) == after
+  claim any from in route.from { seems_to_stand(table, page, before, from) }
+  claim table.layout_of(page) is some(layout)
+    and table.checksum_of(page) returns checksum
+    and every from in route.from {
+      if checksum_fits(layout, checksum, before, from) {
+        layout.relocated(before, from, route.to) == after
+      }
+    }
+}
+
+// With a checksum, any move that's run again on its own result is refused or changes nothing.
+pub proof fn running_again_changes_nothing(
+  table: Table,
+  page: Size,
+  before: [u8],
+  after: [u8],
+  route: Route,
+) {
+  require page < table.geometry.page_count(), table.checksum_of(page) returns some(_)
+  require moved_page(table, page, before, route) == after
+  claim if moved_page(table, page, after, route) is some(again) { again == after }
+}
+
+// With a checksum, a move from the base refuses a page that any move has changed, unless that
+// brought back the packed page.
+pub proof fn moved_page_is_not_at_base(
+  table: Table,
+  page: Size,
+  packed: [u8],
+  before: [u8],
+  after: [u8],
+  route: Route,
+) {
+  require page < table.geometry.page_count(), table.checksum_of(page) returns some(_)
+  require moved_page(table, page, before, route) == after, after != before
+  require stands_at(table, page, packed, after, route.to), after != packed
+  claim every next: Route {
+    if next.from == [0] { moved_page(table, page, after, next) is none }
+  }
+
+  layout = table.layout_of(page) else return
+  moves_add_up(layout, packed, after, 0, route.to, 0)
+  prove layout.relocated(after, route.to, 0) == packed
+  again = layout.relocated(after, 0, route.to) else return
+  moves_add_up(layout, after, again, 0, route.to, 0)
+  prove again != after
+  prove not checksum_fits(layout, table.checksum_of(page), after, 0)
+}
+
 // Whether each step moves its pages of one image, and gives the next.
 pub spec fn is_series(table: Table, route: Route, steps: [Pages], images: [List<u8>]) -> Bool {
   images.size == steps.size + 1
@@ -203,6 +315,28 @@ pub spec fn times_chosen(steps: [Pages], page: Int) -> Int {
 }
 
 // Helpers
+
+proof fn same_page_same_result(
+  layout: Layout,
+  checksum: u32?,
+  bytes: [u8],
+  origins: [u64],
+  to: u64,
+  packed: [u8],
+  after: [u8],
+) {
+  require layout.fits(bytes.size), layout.relocated(packed, 0, to) == after
+  require not could_become_other(layout, checksum, bytes, origins, 0, packed)
+  claim not could_become_other(layout, checksum, bytes, origins, to, after)
+
+  prove every from in origins {
+    if checksum_fits(layout, checksum, bytes, from) { layout.relocated(bytes, from, to) == after }
+  } by {
+    if checksum_fits(layout, checksum, bytes, from) {
+      moves_add_up(layout, bytes, packed, from, 0, to)
+    }
+  }
+}
 
 proof fn page_is_moved(
   table: Table,

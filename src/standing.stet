@@ -4,7 +4,7 @@
 // Here an address is given as its distance from the table's base.
 must not panic
 
-import ./layout { Layout, low_bytes_at }
+import ./layout { Layout, is_part_of, low_bytes_at, moves_add_up }
 import ./table_file { Table, page_checksum }
 
 // Whether all that the table records of a page agrees with its standing at a distance.
@@ -57,4 +57,36 @@ pub fn fits_low_bytes(
   saved = table.low_bytes_of(page + 1) else return false
   saved.size == low_size
     and low_bytes_at(saved, distance)[..low_size] == bytes[bytes.size - low_size..]
+}
+
+// Whether a page holds just what moving the packed one by a distance would give it. The table has
+// to have been made from that packed page.
+pub spec fn stands_at(table: Table, page: Int, packed: [u8], bytes: [u8], distance: u64) -> Bool {
+  seems_to_stand(table, page, packed, 0)
+    and table.layout_of(page) is some(layout)
+    and layout.relocated(packed, 0, distance) == bytes
+}
+
+// A page always passes the test for an address that it stands at.
+pub proof fn standing_is_noticed(
+  table: Table,
+  page: Int,
+  packed: [u8],
+  bytes: [u8],
+  distance: u64,
+) {
+  require stands_at(table, page, packed, bytes, distance)
+  claim seems_to_stand(table, page, bytes, distance)
+
+  layout = table.layout_of(page) else return
+  moves_add_up(layout, packed, bytes, 0, distance, 0)
+  prove layout.relocated(bytes, distance, 0) == packed
+  low_size = layout.low_size_before(bytes.size)
+  if low_size == 0 { return }
+  saved = table.low_bytes_of(page + 1) else return
+  start = bytes.size - low_size
+  pointer = saved.load_le64_padded()
+  prove layout.starts.last() is some(last) and last == start
+  prove is_part_of(pointer, 0, packed, start, packed.size)
+  prove is_part_of(pointer +% distance, 0, bytes, start, bytes.size)
 }
