@@ -182,6 +182,8 @@ pub proof fn moves_add_up(layout: Layout, first: [u8], second: [u8], from: u64, 
       low_bytes_follow(low, pointer, from, via)
       prove is_part_of(pointer +% (via -% from), low.size, second, 0, layout.crossing_size())
       prove pointer +% (via -% from) +% (to -% via) == pointer +% (to -% from)
+
+      // Both ways leave the same part of one sum.
       prove is_part_of(pointer +% (to -% from), low.size, indirect, 0, layout.crossing_size())
       prove is_part_of(pointer +% (to -% from), low.size, direct, 0, layout.crossing_size())
     } else if layout.starts.first_where(start => start <= at < start + layout.pointer_size)
@@ -190,6 +192,8 @@ pub proof fn moves_add_up(layout: Layout, first: [u8], second: [u8], from: u64, 
       pointer = some_pointer([], first, start, end)
       prove is_part_of(pointer +% (via -% from), 0, second, start, end)
       prove pointer +% (via -% from) +% (to -% via) == pointer +% (to -% from)
+
+      // The same goes for a pointer that starts in the page.
       prove is_part_of(pointer +% (to -% from), 0, indirect, start, end)
       prove is_part_of(pointer +% (to -% from), 0, direct, start, end)
     }
@@ -216,9 +220,7 @@ pub proof fn low_bytes_follow(low: [u8], pointer: u64, from: u64, to: u64) {
   claim is_part_of(pointer +% (to -% from), 0, low_bytes_at(low, to), 0, low.size)
 
   original = low.load_le64_padded()
-  prove agree(pointer, original +% from, low.size)
   sums_agree(pointer, original +% from, to -% from, low.size)
-  prove original +% from +% (to -% from) == original +% to
 }
 
 proof fn sums_agree(a: u64, b: u64, distance: u64, count: Int) {

@@ -77,7 +77,6 @@ pub fn Mover.move_chunk(edit self, offset: Size, edit chunk: [u8]) {
   page_size = @table.geometry.page_size
   first_page = offset / page_size
   for i in 0..chunk.size.ceil_div(page_size) {
-    invariant identical(@table, old @table), @chosen == old @chosen, @route == old @route
     invariant every j in 0..i {
       outcome(@table, @chosen, @route, first_page + j, page_in(old chunk, j, @table))
         == page_in(chunk, j, @table)
@@ -85,13 +84,10 @@ pub fn Mover.move_chunk(edit self, offset: Size, edit chunk: [u8]) {
 
     invariant every at in i * page_size..chunk.size { chunk[at] == (old chunk)[at] }
 
-    spec before = chunk
     prove page_in(chunk, i, @table) == page_in(old chunk, i, @table)
     if @chosen.has(first_page + i) {
       @move_page(first_page + i, edit chunk[i * page_size..min((i + 1) * page_size, chunk.size)])
     }
-
-    prove every j in 0..i { page_in(chunk, j, @table) == page_in(before, j, @table) }
   }
 }
 

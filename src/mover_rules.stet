@@ -35,7 +35,6 @@ pub proof fn each_pointer_is_adjusted(
 
   page = offset / page_size
   start = offset % page_size
-  prove offset + size <= before.size
   pointer = before[offset..offset + size].load_le64_padded()
   page_is_moved(table, chosen, route, before, after, page)
   low_size = min(size, page_size - start)
@@ -132,7 +131,7 @@ pub proof fn order_makes_no_difference(
 
   last = images[steps.size]
   page_size = table.geometry.page_size
-  prove last.size == together.size by { series_keeps_size(table, route, steps, images, steps.size) }
+  prove last.size == together.size
 
   prove every at in 0..together.size { last[at] == together[at] } by {
     page = at / page_size
@@ -213,7 +212,6 @@ pub proof fn any_way_there_gives_the_same(
 
   layout = table.layout_of(page) else return
   standing_is_noticed(table, page, packed, before, from)
-  prove layout.relocated(before, from, route.to) == after
   moves_add_up(layout, packed, before, 0, from, route.to)
 }
 

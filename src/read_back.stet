@@ -58,10 +58,6 @@ pub fn matches(bytes: [u8], listed: Pointers, base: u64, page_ends: [PageEnd]) -
       table_file.start_is_pointer(table, page, start)
     }
 
-    prove every i in seen..seen + layout.starts.size { table.has_pointer(listed.offsets[i]) } by {
-      prove listed.offsets[i] == page_start + layout.starts[i - seen]
-    }
-
     seen += layout.starts.size
   }
 
