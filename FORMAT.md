@@ -55,7 +55,8 @@ there are at most 65,536. A gap of 65,535 stands for any larger one too, since n
 
 Its first page adds the distance to the low bytes, and drops the carry. Its second page puts the
 saved low bytes under its own high bytes, adds the distance, and writes back only the high bytes. So
-neither page reads the other, and their order doesn't matter.
+neither page reads the other, and their order doesn't matter. If the second page has been moved
+before, the saved low bytes are first moved to where it stands.
 
 A table is damaged unless the two agree: a page saves as many low bytes as the page before has of
 that pointer, and none if no pointer crosses.

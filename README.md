@@ -1,7 +1,7 @@
 # reloc
 
 Describes where a memory image's pointers lie in a compact table, and uses that table to move the
-image, or just some of its pages, to a new address.
+image, or just some of its pages, to a new address, and from there to any other.
 
 Each page gets a short program of runs, strides, bitmaps and record patterns, chosen by dynamic
 programming. Pages with the same layout share a program, and any page can be moved without the
@@ -26,19 +26,39 @@ reloc move image table --to 0x7f0000000000 --pages 7 --extract --out page7
 reloc move image table --to 0x7f0000000000 --pages 50-100 --in-place
 reloc move image table --to 0x7f0000000000 --pages 0-49 --in-place
 cmp image moved
+
+reloc move image table --from 0x7f0000000000 --to 0x500000 --pages 0-9 --in-place
+reloc check image table --at 0x500000 --at 0x7f0000000000   # 0x500000: 0-9
+                                                            # 0x7f0000000000: 10-100
+reloc move image table --from 0x7f0000000000 --to 0x500000 --finish --in-place
+reloc move image table --from 0x500000 --to 0x400000 --in-place   # back to the base
 ```
 
 - **The list** has one offset on each line, in decimal or with `0x`, in any order. `-` reads it from
   standard input.
 - **Pointers** are little-endian, and may start at any byte. `pack` takes `--pointer-size 4` (the
   default is 8) and `--page-size N` (4096).
-- **Moving** adds `--to` minus `--base` to each pointer. `--pages` moves only those pages, counted
+- **Moving** adds `--to` minus `--from` to each pointer. `--pages` moves only those pages, counted
   from 0, and copies the rest. With `--extract`, only those pages are read and written.
+- **`--from`** says where the pages stand now, which is the table's base if you leave it out. A page
+  *stands at* an address if it holds just what moving the packed image there would give it. Repeat
+  `--from`, and each page is moved from whichever it stands at. The base then counts only if you
+  name it. `--finish` also accepts pages that already stand at `--to`, and leaves them as they are.
+- **`check`** prints a line for each address that has pages, trying each `--at` in order and then
+  the base, and a last line, `unknown`, for pages that stand at none. It leaves out pages with no
+  part of a pointer, takes `--pages`, and changes no file. A move doesn't look at pages that it
+  wasn't asked for, so use `check` to see that all of them have arrived.
+- **`--in-place`** replaces the image's file, so that a crash can't leave a page half moved. Other
+  hard links to it keep the old image, and a setuid bit is lost.
 - **A page is never moved twice.** The table has a checksum for each page with pointers, and `move`
-  refuses one that has changed. It also refuses the rare move that would change a page and keep its
-  checksum. `pack --no-checksums` saves those 4 bytes a page, and leaves it to you to keep track.
+  refuses one that doesn't stand where you said, or whose checksum fits two of your addresses that
+  give different results. It also refuses the rare move that a checksum couldn't tell from no move.
+  A page passes for a wrong address by chance about once in 2^32 tries.
+- **`pack --no-checksums`** saves those 4 bytes a page, and leaves it to you to keep track. One
+  `--from` is then trusted, and `check`, `--finish` and differing `--from` addresses are refused.
 - **Exit codes** are 1 for a list, table, image or move that's refused, 2 for a wrong command line,
-  and 3 for a file that can't be read or written.
+  and 3 for a file that can't be read or written. `check` also exits 1, after its report, unless
+  every page that it counts stands at the first address that it tries.
 
 ## Size and speed
 
@@ -55,42 +75,62 @@ For these, `pack` takes 10 to 16 bytes of memory for each pointer, and is up to 
 with 64 KiB pages. It's much slower where each page has very many record types: 128 MiB of
 three-record arrays of 20,000 types takes 17 s, or two minutes with 64 KiB pages. It also needs
 about 30 bytes for each page, which is 4 GB for 1 GiB of 8-byte pages. `move` streams the image, but
-`--in-place` holds about three times its size in memory.
+`--in-place` holds about three times its size in memory. A move from an address other than the base
+takes about half as long again, and each further address adds up to as much. `check` streams the
+image too, takes about as long as a move, and keeps some 20 bytes for each range in its report.
 
 ## What's proved, checked and tested
 
 **Proved of a move,** for any table that can be read and an image in memory
 ([src/mover_rules.stet](src/mover_rules.stet))
-- Each of the table's pointers gets its old value plus `--to` minus the table's base, when the one
-  or two pages that it's on are moved.
+- Each of the table's pointers gets its old value plus `--to` minus `--from` (or the base), when the
+  one or two pages that it's on are moved from that one address.
+- A page that stands at one of the addresses that it may be moved from, and isn't refused, ends up
+  with what one move of the packed page gives, wherever the other pages stand. If it stood at `--to`
+  already, it's unchanged. This takes the table's checksum and low bytes to be the packed page's.
 - A byte only changes if it's on a chosen page and is part of one of those pointers.
 - Sharing the pages out among separate moves, in any order, gives the same image as moving them
   together. No page is refused because others were moved first.
-- Once a move has changed a page that has a checksum, every move refuses those new bytes. This holds
-  because each move checks the page's checksum afterward too.
-- A page is only refused if the decoder rejects it or the page before, if it doesn't match its
-  checksum or its saved low bytes, or if it would change and keep its checksum.
+- A page is only moved if its checksum and saved low bytes fit one of those addresses, and all of
+  them that its checksum fits give the same result.
+- For a page that has a checksum, running a move again on its own result is refused or changes
+  nothing. Once a move has changed such a page from where it really stood, a move without `--from`
+  or `--finish` refuses it, unless it's the packed page again. These hold because each move checks
+  the page's checksum afterward too.
+- With checksums, a page that stands at one of those addresses is only refused if the decoder
+  rejects it or the page before, or if a checksum collides. Without them, one that stands at the one
+  address is only refused by the decoder.
 - No table, however damaged, can crash the code that decodes it and moves pages, put a pointer
   outside the image, or make two pointers of a page overlap. Two neighboring pages can't both be
   decoded unless they agree on how a pointer crosses between them.
+
+**Proved of `check`**
+- It picks for a page the first address that its checksum and saved low bytes fit, and they always
+  fit an address that it stands at. It picks none for a page with no part of a pointer.
+- It only reads files.
 
 **Proved of the inputs and files,** once the text has been read as numbers
 - A list is refused just if a pointer is outside the image or overlaps another. Otherwise its
   offsets are put in order, each once, and none is lost or added.
 - `move` chooses the pages that were named, in order, each once, or all of them if none was.
+- `move` takes pages from just the `--from` addresses, or the base if there's none, and from `--to`
+  with `--finish`. A table without checksums refuses `--finish` and differing `--from` addresses.
 - `pack` saves nothing until the table has been read back, and `move` doesn't succeed if a page was
   refused. Files are only written by the library's two calls that replace a whole file.
 
 **Checked on every run**
 - `pack` reads its table back. It's proved that a table only passes if it has the given base and
   sizes, exactly the listed offsets, and low bytes that match the page ends that `pack` kept.
-- Every command that reads a table checks its checksum and its index. `move` checks the image's
-  size, and each chosen page as above. `--pages` decodes only those pages and the one before each
-  range, and a crossing pointer's saved low bytes are only compared when its first page is moved.
+- Every command that reads a table checks its checksum and its index. `move` and `check` check the
+  image's size, and each chosen page as above. `--pages` decodes only those pages and the one before
+  each range, and a crossing pointer's saved low bytes are only compared when its first page is
+  chosen.
 
 **Only tested**
 - Reading numbers, lists and options from text, and reading and writing the image in chunks. Whole
-  images, ranges of pages and `--extract` are compared with plain addition.
+  images, ranges of pages and `--extract` are compared with plain addition, and so are random series
+  of moves and checks.
+- The pages and the order of addresses that `check` tries, its report and its exit code.
 - `pack` makes a table for every valid list, keeps the right page ends and gives each page with
   pointers its checksum. The bytes of a table mean what FORMAT.md says.
 - Each page's program is as short as an exhaustive search finds, with the table's patterns and a
