@@ -4,7 +4,8 @@
 - **Should a move also try the base, when `--from` leaves it out?** Here it doesn't, as the ticket
   says. A page is judged by its 4-byte checksum, so one that stands at none of the given addresses
   passes for one of them about once in 2^32 tries, and is then moved wrongly. Trying the base too
-  would catch that for pages that were never moved, but not for any others.
+  would catch that for pages that were never moved, but not for any others. `check` can be fooled
+  in the same way, and counts a page whose checksum fits two addresses under the first.
 
 ## Rules that must always hold
 A page *stands at* an address if it holds just what moving the packed image there would give it.
