@@ -1,16 +1,19 @@
 # Notes
 
 ## Open questions about the spec
-- **Should a move also try the base, when `--from` leaves it out?** Here it doesn't, as the ticket
-  says. A page is judged by its 4-byte checksum, so one that stands at none of the given addresses
-  passes for one of them about once in 2^32 tries, and is then moved wrongly. Trying the base too
-  would catch that for pages that were never moved, but not for any others. `check` can be fooled
-  in the same way, and counts a page whose checksum fits two addresses under the first.
+- **With `--keep-null`, may a move turn a pointer into a null?** Here it's refused, though the
+  ticket says to adjust the others as today. It happens if an image that points at its own first
+  byte is moved to address 0. The table doesn't list the nulls, so no later move could tell that
+  pointer from one, and rule 6 or rule 10 would have to break. Such a move needs a table that was
+  packed without the option.
 
 ## Rules that must always hold
 A page *stands at* an address if it holds just what moving the packed image there would give it.
+A pointer is *null* if all of its bytes are zero. While a pointer's two pages stand at different
+addresses its bytes mean nothing, and it's null just if it was in the packed image.
 
-1. Every pointer that I list is adjusted exactly once, by the distance that the image moves.
+1. Every pointer that I list is adjusted exactly once, by the distance that the image moves, unless
+   rule 10 keeps it.
 2. No other byte of my image changes, and no byte of a page that I didn't ask for.
 3. Moving pages one at a time, in any order, gives the same image as moving them together, even
    where a pointer crosses from one page into the next.
@@ -23,6 +26,9 @@ A page *stands at* an address if it holds just what moving the packed image ther
 8. A move never guesses. If a page's checksum fits two of the addresses that it may be moved from,
    and they give different results, it's refused.
 9. No command but `pack` writes a table, and none keeps a record of moves. `check` changes no file.
+10. With `--keep-null`, no move changes a null pointer, and none makes another pointer null.
+11. Without `--keep-null`, `pack` writes the table that it wrote before there was such an option,
+    and tables from then give the same answers.
 
 ## Other rules
 - Pointers are little-endian, and all of an image's have one size. The list is text.
@@ -31,11 +37,24 @@ A page *stands at* an address if it holds just what moving the packed image ther
   keeps its last value.
 - Pointers that overlap, or that don't fit inside the image, are refused.
 - The list may have blank lines, and comments that begin with `#`.
-- A listed pointer is adjusted whatever it holds, even zero, and the sum wraps at the pointer's size.
+- Without `--keep-null`, a listed pointer is adjusted whatever it holds, even zero. With it or
+  without, the sum wraps at the pointer's size.
+- The table remembers `--keep-null`, and only then does `show` print a `nulls` line. Null pointers
+  are still listed, counted and checked for overlaps, and don't break up runs, strides or patterns.
+- A page whose pointers are all kept null stands at every address. A page stands at no address where
+  one of its other pointers would be null.
+- If a pointer that would become null crosses a boundary, only its second page is refused. The first
+  can be moved there alone, and back.
+- A `--keep-null` table records whether each pointer that crosses a boundary is null. Even without
+  checksums, a move of its pages is refused if it has become null since, or has stopped being so.
+  Moving just one of the two pages may not notice.
 - With 4-byte pointers, `--base`, `--to`, `--from` and `--at` have to fit in 32 bits.
 - A page size is a power of two from 8 to 65,536. The last page may be short.
 - A move takes each chosen page from whichever `--from` it stands at, or from the base if there's no
-  `--from`. `--finish` also accepts a page that stands at `--to`, and leaves it as it is.
+  `--from`. `--finish` also accepts a page that stands at `--to`, and leaves it as it is. With
+  `--from`, the base is only tried if it's named.
+- A page passes for an address that it doesn't stand at about once in 2^32 tries, in `move` and in
+  `check`. The owner accepts that so long as users are told, which README.md and the help do.
 - A move doesn't look at other pages to see where they stand, so an image's pages may be moved to
   different addresses. `check` shows that, and a repeated `--from` brings them together.
 - A move that a checksum couldn't tell from no move is refused: one that changes a page, after which
