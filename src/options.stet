@@ -5,6 +5,7 @@ import ./numbers { Address }
 import ./pages { Pages }
 
 // Describes where an image's pointers lie in a compact table, and uses that to move the image.
+// move and check go by checksums, so a page passes for a wrong address about once in 2^32 tries.
 pub type Command =
   | pack(image: cli.File, pointers: cli.FileOrDash, Pack)  // make a table from a list of offsets
   | move(image: cli.File, table: cli.File, Move)  // adjust the image's pointers for a new address
@@ -22,7 +23,8 @@ pub data Pack {
 
 pub data Move {
   to: Address,  // the address that the image will be loaded at
-  from: List<Address>,  // where the pages stand now, if not at the base
+  // where the pages stand now, if not at the base; one page in 2^32 passes for a wrong address
+  from: List<Address>,
   finish: Bool,  // also accept pages that already stand at --to, and leave them as they are
   out: cli.File?,  // where to write the result
   in_place: Bool,  // replace the image's file; other hard links keep the old one, setuid is lost
@@ -33,7 +35,8 @@ pub data Move {
     not (in_place and extract), "--extract needs --out"
 
 pub data Check {
-  at: List<Address>,   // an address to try before the base
+  // an address to try before the base; one page in 2^32 passes for a wrong address
+  at: List<Address>,
   pages: List<Pages>,  // check only these pages, such as 0,4-7
 }
 

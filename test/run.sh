@@ -30,6 +30,12 @@ expect_text err 'no such file or folder'
 expect_exit 0 "$PROGRAM" --help
 expect_text out usage
 
+# Users have to be told that a page can pass for a wrong address.
+for command in '' move check; do
+  expect_exit 0 "$PROGRAM" $command --help
+  expect_text out 'in 2^32'
+done
+
 cp pointers list
 expect_exit 2 "$PROGRAM" pack image - -o list < list
 expect_text err 'would overwrite an input'
