@@ -9,6 +9,10 @@ must not panic
 
 import ./geometry { PointerSize, max_page_size }
 
+// What a page needs to know to leave null pointers as they are. Neither page of a crossing pointer
+// has all of its bytes, so each is told whether it's null.
+pub data Nulls { are_kept: Bool = false, crosses_in: Bool = false, crosses_out: Bool = false }
+
 pub type Layout {
   pub readonly pointer_size: PointerSize,
   // The original low bytes of the pointer that crosses into this page, or none of them.
@@ -17,6 +21,7 @@ pub type Layout {
   pub readonly starts: List<u16> = [],
   // The first offset that's past all the pointers so far.
   pub readonly end: Size = 0,
+  pub readonly nulls: Nulls = Nulls {},
 }
   claim @low_bytes.size < @pointer_size
   // No two pointers share a byte.
@@ -35,8 +40,11 @@ pub fn Layout.restart(edit self, low_bytes: [u8]) {
   @low_bytes.clear()
   @low_bytes.extend(low_bytes)
   @starts.clear()
+  @nulls = Nulls {}
   @end = if low_bytes.is_empty() { 0 } else { @pointer_size - low_bytes.size }
 }
+
+pub fn Layout.set_nulls(edit self, nulls: Nulls) { @nulls = nulls }
 
 // Adds a pointer after all the others.
 pub fn Layout.add(edit self, start: Int) {
@@ -62,6 +70,64 @@ pub fn Layout.fits(self, length: Size) -> Bool {
   @crossing_size() <= length and @end < length + @pointer_size
 }
 
+// Returns how far a pointer goes when its page is moved by a distance.
+pub fn travel(stays_null: Bool, distance: u64) -> u64 {
+  if stays_null { 0 } else { distance }
+}
+
+// Returns true if the pointer that starts here is a null that's kept.
+pub inline fn Layout.stays_null(self, page: [u8], start: Size) -> Bool {
+  if start + @pointer_size > page.size { return @nulls.crosses_out }
+  @nulls.are_kept and holds(page, start, @pointer_size, 0)
+}
+
+// Returns false if a page at this distance contradicts what it's told of the pointer that crosses
+// in: that it's null, or that it isn't.
+pub fn Layout.fits_nulls(self, page: [u8], distance: u64) -> Bool {
+  require @fits(page.size)
+
+  if not @nulls.are_kept or @low_bytes.is_empty() { return true }
+  @crossing_holds(page, travel(@nulls.crosses_in, distance), 0) == @nulls.crosses_in
+}
+
+// Returns true if nulls are kept, and a move would make a new one, which no later move could tell
+// from the others. A crossing pointer is judged by its second page, which knows all of its bytes.
+pub fn Layout.makes_null(self, page: [u8], from: u64, to: u64) -> Bool {
+  require @fits(page.size)
+
+  if not @nulls.are_kept { return false }
+  doomed = from -% to
+  if not @low_bytes.is_empty() and not @nulls.crosses_in and @crossing_holds(page, from, doomed) {
+    return true
+  }
+
+  @starts.any(start => {
+    start + @pointer_size <= page.size
+      and holds(page, start, @pointer_size, doomed)
+      and not @stays_null(page, start)
+  })
+}
+
+// Returns true if the pointer that crosses into a page at this distance has the value.
+fn Layout.crossing_holds(self, page: [u8], distance: u64, value: u64) -> Bool {
+  require @fits(page.size), not @low_bytes.is_empty()
+
+  low_size = @low_bytes.size
+  low_bytes_at(@low_bytes, distance)[..low_size] == value.le_bytes()[..low_size]
+    and page[..@crossing_size()] == value.le_bytes()[low_size..@pointer_size]
+}
+
+// Returns true if a whole pointer has the value, as far as its size goes.
+inline fn holds(page: [u8], start: Size, pointer_size: PointerSize, value: u64) -> Bool {
+  require start + pointer_size <= page.size
+
+  if pointer_size == 8 {
+    page.load_le64(start) == value
+  } else {
+    page.load_le32(start) == u32.wrap(value)
+  }
+}
+
 // Adjusts each pointer of a page that stands at one distance from where it was packed, so that it
 // stands at another. Addresses wrap, so a move down is a large distance.
 pub fn Layout.relocate(self, edit page: [u8], from: u64, to: u64) {
@@ -70,7 +136,14 @@ pub fn Layout.relocate(self, edit page: [u8], from: u64, to: u64) {
   // Each pointer ends up with the bytes of its whole value plus the distance, whatever that value
   // has on other pages. So the two pages of a crossing pointer agree, in either order.
   claim every start in @starts {
-    is_adjusted([], old page, page, start, min(start + @pointer_size, page.size), to -% from)
+    is_adjusted(
+      [],
+      old page,
+      page,
+      start,
+      min(start + @pointer_size, page.size),
+      travel(@stays_null(old page, start), to -% from),
+    )
   }
 
   claim is_adjusted(
@@ -79,7 +152,7 @@ pub fn Layout.relocate(self, edit page: [u8], from: u64, to: u64) {
     page,
     0,
     @crossing_size(),
-    to -% from,
+    travel(@nulls.crosses_in, to -% from),
   )
 
   // No other byte changes.
@@ -92,7 +165,13 @@ pub fn Layout.relocate(self, edit page: [u8], from: u64, to: u64) {
   if from == to { return }
   distance = to -% from
   below = low_bytes_at(@low_bytes, from)
-  add_to_part(below[..@low_bytes.size], edit page, 0, @crossing_size(), distance)
+  add_to_part(
+    below[..@low_bytes.size],
+    edit page,
+    0,
+    @crossing_size(),
+    travel(@nulls.crosses_in, distance),
+  )
   for i, start in @starts {
     invariant every j in 0..i {
       is_adjusted(
@@ -101,7 +180,7 @@ pub fn Layout.relocate(self, edit page: [u8], from: u64, to: u64) {
         page,
         @starts[j],
         min(@starts[j] + @pointer_size, page.size),
-        distance,
+        travel(@stays_null(old page, @starts[j]), distance),
       )
     }
 
@@ -109,13 +188,17 @@ pub fn Layout.relocate(self, edit page: [u8], from: u64, to: u64) {
       page[at] == (old page)[at] or any j in 0..i { @starts[j] <= at < @starts[j] + @pointer_size }
     }
 
-    add_to_pointer(edit page, start, @pointer_size, distance)
+    stays_null = @stays_null(page, start)
+    add_to_pointer(edit page, start, @pointer_size, travel(stays_null, distance))
   }
 }
 
-// Returns what `relocate` makes of a page, for claims to use.
+// Returns what `relocate` makes of a page, or none if a move back couldn't undo that.
 pub fn Layout.relocated(self, page: [u8], from: u64, to: u64) -> List<u8>? {
-  if not @fits(page.size) { return none }
+  if not @fits(page.size) or not @fits_nulls(page, from) or @makes_null(page, from, to) {
+    return none
+  }
+
   var moved = copy page
   @relocate(edit moved, from, to)
   moved
