@@ -1,3 +1,5 @@
+import codec
+import sha256
 import ./geometry { Geometry }
 import ./samples { Sample }
 
@@ -38,4 +40,16 @@ test "the largest pages, with gaps that are too large for a pattern" {
   offsets = List.filled_by(14, i => record.map(field => i * 70_001 + field)).flatten()
   sample = Sample { geometry, image: List.filled(1 << 20, u8(0)), offsets }
   expect table_file.read(sample.pack()).dictionary.patterns == [[95, 989, 65535, 192, 692]]
+}
+
+// The digest was taken before there was a way to keep nulls.
+test "tables are byte for byte what they've always been" {
+  var tables = List<u8>()
+  for seed in 0..100 {
+    sample = samples.generated(u64(seed)).with_zeros(u64(seed))
+    tables.extend(sample.pack(0x1000, has_checksums: seed % 2 == 0))
+  }
+
+  expect codec.hex(sha256.sha256(tables))
+    == "14c2b902dccdbda666e5508b4d7e819be734e7d242fdad210997a90719e2f626"
 }

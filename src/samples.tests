@@ -45,6 +45,19 @@ pub fn generated(seed: u64) -> Sample {
   Sample(Geometry { image_size, page_size, pointer_size }, offsets)
 }
 
+// Makes about a third of the pointers null, and clears the low or the high bytes of another third.
+pub fn Sample.with_zeros(take self, seed: u64) -> Sample {
+  var rng = random.new(seed)
+  size = @geometry.pointer_size
+  for offset in @offsets {
+    cut = 1 + rng.below(size - 1)
+    (start, end) = [(0, size), (0, size), (0, cut), (cut, size), (0, 0), (0, 0)][rng.below(6)]
+    for at in offset + start..offset + end { @image[at] = 0 }
+  }
+
+  self
+}
+
 pub fn Sample.listed(self) -> pointers.Pointers {
   var collector = pointers.Collector(@geometry)
   for offset in @offsets { collector.add(u64(offset)) }
