@@ -9,7 +9,7 @@ Numbers are little-endian. A *varint* is an unsigned LEB128 number.
 | 1 | the pointer size, 4 or 8 |
 | 1 | the page size's logarithm, from 3 to 16 |
 | 1 | the size of an entry point, from 1 to 8 |
-| 1 | 1 if there are page checksums, or else 0 |
+| 1 | flags: 1 if there are page checksums, plus 2 if nulls are kept. Any other bit is damage |
 | varint | the image's size |
 | varint | the address that the image was built for |
 | 2 | the number of patterns |
@@ -34,7 +34,7 @@ the end of a pointer that crosses into it.
 | Size | Field |
 |-|-|
 | varint | `size << 3 \| crossing << 2 \| unit`. The program's gaps are multiples of `1 << unit` bytes, and are written divided by that |
-| 1 + n, if `crossing` | n, and then the n original low bytes of the pointer that crosses into this page |
+| 1 + n, if `crossing` | n, and then the n original low bytes of the pointer that crosses into this page. For a null that's kept, just the byte 128 + n |
 | `size` | the operations |
 
 An operation begins with the varint `gap << 1 | more`, which places one pointer. If `more` is set,
@@ -60,3 +60,12 @@ before, the saved low bytes are first moved to where it stands.
 
 A table is damaged unless the two agree: a page saves as many low bytes as the page before has of
 that pointer, and none if no pointer crosses.
+
+## Nulls
+
+A table that keeps nulls doesn't list them. A move sees that a pointer's bytes are zero, and so it
+may never make another pointer's zero. A build from before `--keep-null` calls such a table damaged.
+
+Neither page of a crossing pointer has all of its bytes, so the second page's program marks one that
+was null when it was packed, and both pages go by that mark. A table that doesn't keep nulls is
+damaged if it has a mark.

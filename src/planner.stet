@@ -54,7 +54,7 @@ pub fn plan(layout: Layout, matches: [Match] = []) -> List<u8> {
     at = end
   }
 
-  program.assemble(layout.low_bytes, unit_shift, operations)
+  program.assemble(layout.low_bytes, unit_shift, operations, layout.nulls.crosses_in)
 }
 
 // Returns the gap before each pointer that starts in the page.

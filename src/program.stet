@@ -7,7 +7,7 @@ must not panic
 import leb128
 import ./dictionary { Step }
 import ./geometry { max_page_size }
-import ./layout { Layout }
+import ./layout { Layout, Nulls }
 
 // A gap, or a count of pointers or bytes, in one page.
 pub type Amount = Int where 0 <= it <= max_page_size
@@ -28,16 +28,28 @@ pub type Tail =
 
 pub type Malformed {}
 
+// This is added to the count of a crossing pointer's low bytes if it's a null that's kept. The
+// bytes are then left out.
+const null_mark: u8 = 0x80
+const null_bytes: [u8] = [0; 8]
+
 // Writing
 
 // Puts a header before the operations, which were written with the same unit.
-pub fn assemble(low_bytes: [u8], unit_shift: UnitShift, operations: [u8]) -> List<u8> {
+pub fn assemble(
+  low_bytes: [u8],
+  unit_shift: UnitShift,
+  operations: [u8],
+  null_crosses_in: Bool = false,
+) -> List<u8> {
   require low_bytes.size < 8
 
   var program = List<u8>()
   has_crossing = not low_bytes.is_empty()
   leb128.put(edit program, u64(operations.size * 8 + Int(has_crossing) * 4 + unit_shift))
-  if has_crossing {
+  if has_crossing and null_crosses_in {
+    program.push(u8(low_bytes.size) + null_mark)
+  } else if has_crossing {
     program.push(u8(low_bytes.size))
     program.extend(low_bytes)
   }
@@ -78,6 +90,7 @@ fn write_tag(kind: u8, count: Size, edit out: List<u8>) {
 
 pub type Reader {
   pub readonly low_bytes: [u8],
+  pub readonly null_crosses_in: Bool,
   unit_shift: UnitShift,
   operations: [u8],
   at: Int = 0,
@@ -87,16 +100,22 @@ pub type Reader {
 pub fn Reader.new(bytes: [u8]) -> Reader {
   var at = 0
   header = leb128.read(bytes, edit at) else fail Malformed {}
-  var low_bytes = bytes[..0]
+  var low_bytes = bytes[..0], null_crosses_in = false
   if header & 4 != 0 {
-    low_size = bytes.get(at) else fail Malformed {}
+    marked_size = bytes.get(at) else fail Malformed {}
+    low_size = marked_size & ~null_mark
     if low_size == 0 { fail Malformed {} }
     at += 1
-    low_bytes = take_bytes(bytes, edit at, low_size)
+    null_crosses_in = marked_size >= null_mark
+    low_bytes = if null_crosses_in {
+      null_bytes.slice(0, low_size) else fail Malformed {}
+    } else {
+      take_bytes(bytes, edit at, low_size)
+    }
   }
 
   operations = take_bytes(bytes, edit at, Int(header >> 3))
-  Reader { low_bytes, unit_shift: Int(header & 3), operations }
+  Reader { low_bytes, null_crosses_in, unit_shift: Int(header & 3), operations }
 }
 
 // Returns none at the end of the program.
@@ -151,6 +170,9 @@ pub fn decode(bytes: [u8], steps: [Step], limit: Amount, edit layout: Layout) {
   claim layout.pointer_size == old layout.pointer_size
   claim if succeeds { stays_before(layout, limit) }
   claim if succeeds { layout.low_bytes == Reader(bytes).low_bytes }
+  claim if succeeds {
+    layout.nulls == Nulls { crosses_in: Reader(bytes).null_crosses_in }
+  }
 
   var reader = Reader(bytes)
   if reader.low_bytes.size >= layout.pointer_size { fail Malformed {} }
@@ -165,6 +187,8 @@ pub fn decode(bytes: [u8], steps: [Step], limit: Amount, edit layout: Layout) {
       :pattern(count, step) => place_pattern(steps, step, count, limit, edit layout)
     }
   }
+
+  layout.set_nulls(Nulls { crosses_in: reader.null_crosses_in })
 }
 
 // Whether all the pointers that start in the page do so before the limit.

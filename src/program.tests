@@ -39,6 +39,18 @@ test "the first gap counts from the end of a crossing pointer" {
   expect layout.low_bytes == [0xaa, 0xbb, 0xcc] and layout.starts == [7]
 }
 
+test "a crossing null is marked, and its low bytes are left out" {
+  program = assemble([0, 0, 0], 0, [2 * 2], null_crosses_in: true)
+  expect program == [1 * 8 + 4, 0x83, 4]
+
+  var layout = Layout(8)
+  decode(program, [], 16, edit layout)
+  expect layout.low_bytes == [0, 0, 0] and layout.nulls.crosses_in and layout.starts == [7]
+
+  decode(assemble([0, 0, 0], 0, [2 * 2]), [], 16, edit layout)
+  expect not layout.nulls.crosses_in
+}
+
 test "a page with no pointers takes one byte" {
   expect assemble([], 0, []) == [0]
   expect starts_of([0, 0xff]).is_empty()
@@ -63,6 +75,7 @@ test "a pointer past the limit is refused" {
 test "a crossing pointer needs bytes on both sides" {
   expect starts_of([4, 0]) fails Malformed {}
   expect starts_of([4, 8, 1, 2, 3, 4, 5, 6, 7, 8]) fails Malformed {}
+  expect starts_of([4, each(0x80, 0x88, 0xff)]) fails Malformed {}
 }
 
 test "a bitmap that's padded far past its page is refused" {

@@ -7,12 +7,16 @@ import cursor
 import leb128
 import ./dictionary { Dictionary }
 import ./geometry { Geometry, PageSize, PointerSize }
-import ./layout { Layout }
+import ./layout { Layout, Nulls }
 import ./pages { Pages }
 import ./program
 
 const magic = "RELO"
 const version: u8 = 1
+
+// These are the bits of the header's flags.
+const checksums_flag: u8 = 1
+const nulls_flag: u8 = 2
 
 // A group has a word with a bit for each of its pages that has an entry, and then a word that
 // counts the entries of all the groups before it. So a page with no pointers takes two bits.
@@ -44,6 +48,7 @@ pub data Contents {
   dictionary: Dictionary = Dictionary(),
   entry_points: List<Size?>,
   checksums: List<u32>? = none,
+  keeps_null: Bool = false,
   programs: List<u8>,
 }
 
@@ -57,7 +62,9 @@ pub fn write(contents: Contents) -> List<u8> {
     u8(geometry.pointer_size),
     u8(geometry.page_size.trailing_zeros()),
     u8(entry_size),
-    u8(Int(contents.checksums is not none)),
+    u8(
+      Int(contents.checksums is not none) * checksums_flag + Int(contents.keeps_null) * nulls_flag
+    ),
   ])
 
   leb128.put(edit out, u64(geometry.image_size))
@@ -98,6 +105,7 @@ pub type Table {
   pub readonly base: u64,
   pub readonly dictionary: Dictionary,
   pub readonly has_checksums: Bool,
+  pub readonly keeps_null: Bool,
   file_size: Size,
   entry_size: EntrySize,
   entry_count: Size,
@@ -126,8 +134,9 @@ fn read_fields(bytes: [u8], file_size: Size) -> Table {
   if page_shift > 16 { fail Unreadable.damaged }
   page_size = PageSize.of(1 << Int(page_shift)) else fail Unreadable.damaged
   entry_size = EntrySize.of(input.u8()) else fail Unreadable.damaged
-  has_checksums = input.u8()
-  if has_checksums > 1 { fail Unreadable.damaged }
+  flags = input.u8()
+  if flags > checksums_flag + nulls_flag { fail Unreadable.damaged }
+  has_checksums = flags & checksums_flag != 0
   geometry = Geometry { image_size: input.varint_size(), page_size, pointer_size }
   base = input.varint()
   patterns = dictionary.read(edit input)
@@ -135,12 +144,13 @@ fn read_fields(bytes: [u8], file_size: Size) -> Table {
   groups = input.bytes(geometry.page_count().ceil_div(group_pages) * group_size)
   if not is_index_whole(groups, geometry.page_count(), entry_count) { fail Unreadable.damaged }
   entries = input.bytes(entry_count * entry_size)
-  checksums = input.bytes(entry_count * 4 * has_checksums)
+  checksums = input.bytes(entry_count * 4 * Int(has_checksums))
   Table {
     geometry,
     base,
     dictionary: patterns,
-    has_checksums: has_checksums == 1,
+    has_checksums,
+    keeps_null: flags & nulls_flag != 0,
     file_size,
     entry_size,
     entry_count,
@@ -249,7 +259,7 @@ pub spec fn Table.can_start(self, chosen: Pages) -> Bool {
 }
 
 // Each of the page's pointers lies inside the image, and the next page has the rest of a pointer
-// just if one crosses out of this page.
+// just if one crosses out of this page. The two pages agree on whether it's null.
 pub spec fn Table.is_sound(self, page: Int, layout: Layout) -> Bool {
   0 <= page < @geometry.page_count()
     and layout.pointer_size == @geometry.pointer_size
@@ -260,6 +270,9 @@ pub spec fn Table.is_sound(self, page: Int, layout: Layout) -> Bool {
     and own == layout.low_bytes
     and @low_bytes_of(page + 1) is some(next)
     and next.size == layout.low_size_before(@geometry.page_length(page))
+    and layout.nulls.are_kept == @keeps_null
+    and layout.nulls.crosses_in == @null_crosses_into(page)
+    and layout.nulls.crosses_out == @null_crosses_into(page + 1)
 }
 
 fn Table.fill_layout(self, page: Size, edit layout: Layout) fails Unreadable {
@@ -274,13 +287,32 @@ fn Table.fill_layout(self, page: Size, edit layout: Layout) fails Unreadable {
 
   if layout.crossing_size() > length or (page == 0 and layout.crossing_size() > 0) { fail :damaged }
   if @low_bytes_of(page + 1)?.size != layout.low_size_before(length) { fail :damaged }
+
+  crosses_in = layout.nulls.crosses_in
+  if @keeps_null {
+    layout.set_nulls(Nulls {
+      are_kept: true,
+      crosses_in,
+      crosses_out: @null_crosses_into(page + 1),
+    })
+  } else if crosses_in {
+    fail :damaged
+  }
 }
 
 // Returns the original low bytes of the pointer that crosses into a page, without decoding the
 // rest of its program. They're empty past the end of the image, and none if the page is damaged.
 pub fn Table.low_bytes_of(self, page: Size) -> [u8]? {
   if page >= @geometry.page_count() { return [] }
-  (program.Reader(@program_of(page)) catch _ { return none }).low_bytes
+  reader = program.Reader(@program_of(page)) catch _ { return none }
+  if reader.null_crosses_in and not @keeps_null { return none }
+  reader.low_bytes
+}
+
+// Returns true if the table keeps nulls, and says that one crosses into the page.
+pub fn Table.null_crosses_into(self, page: Size) -> Bool {
+  if not @keeps_null or page >= @geometry.page_count() { return false }
+  (program.Reader(@program_of(page)) catch _ { return false }).null_crosses_in
 }
 
 // Returns the bytes from a page's entry point on.

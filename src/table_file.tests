@@ -114,3 +114,25 @@ test "with its checksum mended, a damaged table is refused or stays inside its i
     }
   }
 }
+
+test "the flags say whether nulls are kept, and an unknown one is refused" {
+  geometry = Geometry { image_size: 0, page_size: 16, pointer_size: 8 }
+  bytes = write(Contents { geometry, base: 0, entry_points: [], keeps_null: true, programs: [] })
+  expect bytes[8] == 2 and read(bytes).keeps_null and not read(bytes).has_checksums
+  expect not read(sample()).keeps_null
+  for bit in 2..8 {
+    expect read(samples.with_bits_flipped(bytes, [8 * 8 + bit])) fails :damaged
+  }
+}
+
+test "both pages of a crossing null know of it, but only a table that keeps nulls may have one" {
+  // Page 0 has a pointer at 13, and page 1 has the rest of it.
+  geometry = Geometry { image_size: 32, page_size: 16, pointer_size: 8 }
+  contents = Contents { geometry, base: 0, entry_points: [0, 2], programs: [8, 26, 4, 0x83] }
+  bytes = write(Contents { ..contents, keeps_null: true })
+  expect read(bytes).layout_of(0)?.nulls == Nulls { are_kept: true, crosses_out: true }
+  expect read(bytes).layout_of(1)?.nulls == Nulls { are_kept: true, crosses_in: true }
+
+  plain = write(contents)
+  expect read(plain).layout_of(each(0, 1)) is none
+}
