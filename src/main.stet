@@ -98,7 +98,8 @@ fn pack(image_path: Path, list_path: Path?, settings: options.Pack) {
     var collector = pointers.Collector(shape)
     io.reader_or_stdin(list_path).each_line(line => collector.add_line(line))
 
-    var packer = Packer(collector.finish(), has_checksums: not settings.no_checksums)
+    var packer =
+      Packer(collector.finish(), has_checksums: not settings.no_checksums, keeps_null: false)
     each_chunk(image, 0, shape.image_size, (_, edit chunk) => {
       for page in chunk.chunks(shape.page_size) { packer.add_page(page) }
     })

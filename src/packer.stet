@@ -1,6 +1,6 @@
 // Builds the table for an image, which it's shown a page at a time.
 import ./chooser
-import ./layout { Layout }
+import ./layout { Layout, Nulls }
 import ./pointers { Pointers }
 import ./read_back
 import ./repeats
@@ -16,13 +16,15 @@ pub type Packer {
   first_pointers: List<Size> = [],  // For each layout, where it was first seen.
   page_layouts: List<Size?> = [],   // A page with no pointers has none.
   checksums: List<u32>?,
+  keeps_null: Bool,
   // These are only for checking the table, so they're kept whatever the layouts say.
   page_ends: List<read_back.PageEnd> = [],
+  leading_zeros: List<u8> = [],  // This is empty unless nulls are kept.
 }
 
-pub fn Packer.new(take pointers: Pointers, has_checksums: Bool) -> Packer {
+pub fn Packer.new(take pointers: Pointers, has_checksums: Bool, keeps_null: Bool) -> Packer {
   checksums: List<u32>? = if has_checksums { [] } else { none }
-  Packer { layout: Layout(pointers.geometry.pointer_size), pointers, checksums }
+  Packer { layout: Layout(pointers.geometry.pointer_size), pointers, checksums, keeps_null }
 }
 
 // Takes the bytes of the next page.
@@ -31,6 +33,10 @@ pub fn Packer.add_page(edit self, bytes: [u8]) {
   require bytes.size == @pointers.geometry.page_length(@page_layouts.size)
 
   if bytes.size == @pointers.geometry.page_size { @page_ends.push(read_back.end_of(bytes)) }
+  if @keeps_null {
+    @leading_zeros.push(read_back.leading_zeros_of(bytes))
+    @layout.set_nulls(Nulls { crosses_in: null_crosses_in(@layout, bytes) })
+  }
 
   page_start = @page_layouts.size * @pointers.geometry.page_size
   for offset in @pointers.offsets[@next_pointer..] {
@@ -50,12 +56,19 @@ pub fn Packer.add_page(edit self, bytes: [u8]) {
   @layout.restart(if crosses_out { bytes[@layout.end - @layout.pointer_size..] } else { [] })
 }
 
+fn null_crosses_in(layout: Layout, page: [u8]) -> Bool {
+  not layout.low_bytes.is_empty()
+    and layout.low_bytes.all(byte => byte == 0)
+    and page[..layout.crossing_size()].all(byte => byte == 0)
+}
+
 // Returns the table, for an image that was built to be loaded at `base`.
 pub fn Packer.finish(take self, base: u64) -> List<u8> {
   require @page_layouts.size == @pointers.geometry.page_count()
 
   // This holds because of the check at the end.
   claim read_back.describes(table_file.read(result), old @pointers, base, old @page_ends)
+  claim read_back.marks_nulls(table_file.read(result), old @keeps_null, old @leading_zeros)
 
   var pages = List<chooser.Page>()
   for layout, number in @layout_numbers {
@@ -76,10 +89,11 @@ pub fn Packer.finish(take self, base: u64) -> List<u8> {
     dictionary: choice.dictionary,
     entry_points,
     checksums: @checksums,
+    keeps_null: @keeps_null,
     programs,
   })
 
-  if not read_back.matches(bytes, @pointers, base, @page_ends) {
+  if not read_back.matches(bytes, @pointers, base, @page_ends, @keeps_null, @leading_zeros) {
     panic("the table doesn't match the list and the image")
   }
 

@@ -53,3 +53,23 @@ test "tables are byte for byte what they've always been" {
   expect codec.hex(sha256.sha256(tables))
     == "14c2b902dccdbda666e5508b4d7e819be734e7d242fdad210997a90719e2f626"
 }
+
+test "keeping nulls only changes the marks of crossing pointers" (seed: u64) {
+  sample = samples.generated(seed).with_zeros(seed)
+  (plain_bytes, keeping_bytes) = (sample.pack(), sample.keeping_nulls().pack())
+  (plain, keeping) = (table_file.read(plain_bytes), table_file.read(keeping_bytes))
+  for page in 0..sample.geometry.page_count() {
+    expect keeping.layout_of(page)?.starts == plain.layout_of(page)?.starts
+    edge = page * sample.geometry.page_size
+    expect keeping.null_crosses_into(page) == sample.offsets.any(offset => {
+      offset < edge < offset + sample.geometry.pointer_size and sample.is_null(offset)
+    })
+  }
+}
+
+test "nulls cost nothing in an array of aligned records" (seed: u64) {
+  geometry = Geometry { image_size: 48 * 200, page_size: 1024, pointer_size: 8 }
+  offsets = List.filled_by(200, i => [i * 48, i * 48 + 8, i * 48 + 32].list()).flatten()
+  sample = Sample(geometry, offsets)
+  expect sample.with_zeros(seed).keeping_nulls().pack().size == sample.pack().size
+}

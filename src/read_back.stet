@@ -13,6 +13,9 @@ pub fn end_of(page: [u8]) -> PageEnd {
   page.load_le64(page.size - 8).le_bytes()
 }
 
+// Counts the zeros that a page begins with, as far as a pointer that crosses into it could reach.
+pub fn leading_zeros_of(page: [u8]) -> u8 { u8(page.load_le64_padded().trailing_zeros() / 8) }
+
 // Whether the table has this base, exactly these pointers, and the image's own low bytes for each
 // one that crosses a boundary.
 pub spec fn describes(table: Table, listed: Pointers, base: u64, page_ends: [PageEnd]) -> Bool {
@@ -28,16 +31,48 @@ spec fn has_low_bytes(table: Table, page: Size, page_ends: [PageEnd]) -> Bool {
     and end.ends_with(low)
 }
 
-pub fn matches(bytes: [u8], listed: Pointers, base: u64, page_ends: [PageEnd]) -> Bool {
+// Whether the table keeps nulls just if it was asked to, and then marks just the crossing pointers
+// that are null.
+pub spec fn marks_nulls(table: Table, keeps_null: Bool, leading_zeros: [u8]) -> Bool {
+  table.keeps_null == keeps_null and every page in 0..table.geometry.page_count() {
+    if keeps_null { has_right_mark(table, page, leading_zeros) }
+  }
+}
+
+fn has_right_mark(table: Table, page: Size, leading_zeros: [u8]) -> Bool {
+  low = table.low_bytes_of(page) else return false
+  zeros = leading_zeros.get(page) else return false
+  is_null = not low.is_empty()
+    and low.all(byte => byte == 0)
+    and low.size + zeros >= table.geometry.pointer_size
+  table.null_crosses_into(page) == is_null
+}
+
+pub fn matches(
+  bytes: [u8],
+  listed: Pointers,
+  base: u64,
+  page_ends: [PageEnd],
+  keeps_null: Bool = false,
+  leading_zeros: [u8] = [],
+) -> Bool {
   claim if result { describes(table_file.read(bytes), listed, base, page_ends) }
+  claim if result {
+    marks_nulls(table_file.read(bytes), keeps_null, leading_zeros)
+  }
 
   table = table_file.read(bytes) catch _ { return false }
   if table.geometry != listed.geometry or table.base != base { return false }
+  if table.keeps_null != keeps_null { return false }
 
   var layout = Layout(table.geometry.pointer_size), seen = 0
   for page in 0..table.geometry.page_count() {
     invariant 0 <= seen <= listed.offsets.size
     invariant every earlier in 1..page { has_low_bytes(table, earlier, page_ends) }
+    invariant every earlier in 0..page {
+      if keeps_null { has_right_mark(table, earlier, leading_zeros) }
+    }
+
     invariant every i in 0..seen { table.has_pointer(listed.offsets[i]) }
     invariant every offset: Size {
       if offset / table.geometry.page_size < page and table.has_pointer(offset) {
@@ -47,6 +82,7 @@ pub fn matches(bytes: [u8], listed: Pointers, base: u64, page_ends: [PageEnd]) -
 
     table.decode_page(page, edit layout) catch _ { return false }
     if page > 0 and not page_ends[page - 1].ends_with(layout.low_bytes) { return false }
+    if keeps_null and not has_right_mark(table, page, leading_zeros) { return false }
     if layout.starts.size > listed.offsets.size - seen { return false }
     page_start = page * table.geometry.page_size
     for i, start in layout.starts {

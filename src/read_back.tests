@@ -4,7 +4,8 @@ import ./samples { Sample }
 const shape = Geometry { image_size: 64, page_size: 16, pointer_size: 8 }
 
 fn is_table_of(bytes: [u8], sample: Sample, base: u64 = 0) -> Bool {
-  matches(bytes, sample.listed(), base, sample.page_ends())
+  zeros = sample.image.chunks(sample.geometry.page_size).map(page => leading_zeros_of(page))
+  matches(bytes, sample.listed(), base, sample.page_ends(), sample.keeps_null, zeros)
 }
 
 test "reading a table back notices a missing, extra or misplaced pointer" {
@@ -35,4 +36,17 @@ test "it notices the wrong base or sizes, and a table that can't be used" {
 
   two_pages = Geometry { ..shape, image_size: 32 }
   expect not is_table_of(samples.two_page_table(two_pages, 13, []), Sample(two_pages, [13]))
+}
+
+test "it notices a table that's wrong about nulls" {
+  null = Sample { geometry: shape, image: List.filled(64, u8(0)), offsets: [13], keeps_null: true }
+  plain = Sample { ..null, keeps_null: false }
+  expect not is_table_of(null.pack(), plain) and not is_table_of(plain.pack(), null)
+
+  for at in 16..shape.image_size {
+    var other = copy null
+    other.image[at] = 0x80
+    expect is_table_of(null.pack(), other) == (at > 20)
+    expect is_table_of(other.pack(), null) == (at > 20)
+  }
 }

@@ -9,7 +9,12 @@ import ./program { Operation }
 import ./read_back
 import ./table_file
 
-pub data Sample { geometry: Geometry, image: List<u8>, offsets: List<Int> }
+pub data Sample {
+  geometry: Geometry,
+  image: List<u8>,
+  offsets: List<Int>,
+  keeps_null: Bool = false,
+}
 
 // Half of the bytes are 0xff, so that carries travel a long way.
 pub fn Sample.new(geometry: Geometry, offsets: [Int]) -> Sample {
@@ -58,6 +63,12 @@ pub fn Sample.with_zeros(take self, seed: u64) -> Sample {
   self
 }
 
+pub fn Sample.keeping_nulls(take self) -> Sample { Sample { ..self, keeps_null: true } }
+
+pub fn Sample.is_null(self, offset: Int) -> Bool {
+  @image[offset..offset + @geometry.pointer_size].all(byte => byte == 0)
+}
+
 pub fn Sample.listed(self) -> pointers.Pointers {
   var collector = pointers.Collector(@geometry)
   for offset in @offsets { collector.add(u64(offset)) }
@@ -70,7 +81,7 @@ pub fn Sample.page_ends(self) -> List<read_back.PageEnd> {
 }
 
 pub fn Sample.pack(self, base: u64 = 0, has_checksums: Bool = true) -> List<u8> {
-  var packer = Packer(@listed(), has_checksums)
+  var packer = Packer(@listed(), has_checksums, @keeps_null)
   for page in @image.chunks(@geometry.page_size) { packer.add_page(page) }
   packer.finish(base)
 }
