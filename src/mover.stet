@@ -57,6 +57,14 @@ ChecksumKept is Shown {
   }
 }
 
+pub data WouldBeNull { page: Size }
+
+WouldBeNull is Shown {
+  fn text(self) -> LogLine {
+    "a pointer on page {@page} would become null, so use another address, or pack without --keep-null"
+  }
+}
+
 pub fn Mover.new(table: Table, take route: Route, take chosen: Pages) -> Mover {
   claim succeeds == table.can_start(old chosen)
   claim if succeeds {
@@ -187,11 +195,14 @@ fn Mover.move_page(edit self, page: Size, edit bytes: [u8]) {
   checksum = @table.checksum_of(page)
   @table.decode_page(page, edit @layout)
   found = find_origin(page, @layout, checksum, bytes, @route, edit @scratch)
-  if found is not some(from) or not fits_low_bytes(@table, page, @layout, bytes, from) {
+  if found is not some(from)
+      or not fits_low_bytes(@table, page, @layout, bytes, from)
+      or not @layout.fits_nulls(bytes, from) {
     if @route.from == [0] { fail PageChanged { page } }
     fail PageElsewhere { page }
   }
 
+  if @layout.makes_null(bytes, from, @route.to) { fail WouldBeNull { page } }
   if checksum is none { return @layout.relocate(edit bytes, from, @route.to) }
   @unmoved.clear()
   @unmoved.extend(bytes)

@@ -134,6 +134,7 @@ pub fn with_bits_flipped(table: [u8], bits: [Int]) -> List<u8> {
 pub fn Sample.moved_by(self, distance: u64) -> List<u8> {
   var moved = copy @image
   for offset in @offsets {
+    if @keeps_null and @is_null(offset) { continue }
     var carry = 0
     for i in 0..@geometry.pointer_size {
       sum = Int(@image[offset + i]) + Int(distance.le_bytes()[i]) + carry
@@ -143,4 +144,10 @@ pub fn Sample.moved_by(self, distance: u64) -> List<u8> {
   }
 
   moved
+}
+
+// Returns the pointers that a move would lose among the nulls.
+pub fn Sample.lost_by(self, distance: u64) -> List<Int> {
+  moved = Sample { ..self, image: @moved_by(distance) }
+  @offsets.filter(offset => @keeps_null and moved.is_null(offset) and not @is_null(offset))
 }

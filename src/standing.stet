@@ -4,7 +4,7 @@
 // Here an address is given as its distance from the table's base.
 must not panic
 
-import ./layout { Layout, is_part_of, low_bytes_at, moves_add_up }
+import ./layout { Layout, is_part_of, low_bytes_at, moves_add_up, travel }
 import ./table_file { Table, page_checksum }
 
 // Whether all that the table records of a page agrees with its standing at a distance.
@@ -29,11 +29,15 @@ pub fn fits_checksum(
   claim result == checksum_fits(layout, checksum, bytes, distance)
 
   original = checksum else return true
+  if not layout.fits_nulls(bytes, distance) { return false }
   if distance == 0 { return page_checksum(bytes) == original }
   scratch.clear()
   scratch.extend(bytes)
   layout.relocate(edit scratch, distance, 0)
-  page_checksum(scratch) == original
+
+  // A pointer that's only null once it's moved back didn't come from a null, which would have
+  // stayed.
+  page_checksum(scratch) == original and not layout.makes_null(bytes, distance, 0)
 }
 
 pub spec fn checksum_fits(layout: Layout, checksum: u32?, bytes: [u8], distance: u64) -> Bool {
@@ -55,8 +59,8 @@ pub fn fits_low_bytes(
   low_size = layout.low_size_before(bytes.size)
   if low_size == 0 { return true }
   saved = table.low_bytes_of(page + 1) else return false
-  saved.size == low_size
-    and low_bytes_at(saved, distance)[..low_size] == bytes[bytes.size - low_size..]
+  expected = low_bytes_at(saved, travel(layout.nulls.crosses_out, distance))
+  saved.size == low_size and expected[..low_size] == bytes[bytes.size - low_size..]
 }
 
 // Whether a page holds just what moving the packed one by a distance would give it. The table has
