@@ -82,6 +82,7 @@ fn pack(image_path: Path, list_path: Path?, settings: options.Pack) {
   // Nothing is saved until the list has been accepted, and the table has been read back.
   claim before io.save_or_print(_, _) { Packer.finish returned _ }
   claim before Packer.finish(_, base) { base == settings.base.value }
+  claim before Packer.new(_, _, keeps_null) { keeps_null == settings.keep_null }
 
   check_address(settings.base, settings.pointer_size)
   check_not_input(settings.out.path(), image_path)
@@ -98,8 +99,11 @@ fn pack(image_path: Path, list_path: Path?, settings: options.Pack) {
     var collector = pointers.Collector(shape)
     io.reader_or_stdin(list_path).each_line(line => collector.add_line(line))
 
-    var packer =
-      Packer(collector.finish(), has_checksums: not settings.no_checksums, keeps_null: false)
+    var packer = Packer(
+      collector.finish(),
+      has_checksums: not settings.no_checksums,
+      keeps_null: settings.keep_null,
+    )
     each_chunk(image, 0, shape.image_size, (_, edit chunk) => {
       for page in chunk.chunks(shape.page_size) { packer.add_page(page) }
     })

@@ -19,7 +19,9 @@ fn with_sample(sample: Sample, scene: fn()) {
     write_file("image", sample.image)
     write_file("pointers", offset_lines(sample))
     sizes = "--page-size {sample.geometry.page_size} --pointer-size {sample.geometry.pointer_size}"
-    expect run_command("pack image pointers -o table --base 0x1000 {sizes}") == CommandResult {}
+    nulls = if sample.keeps_null { " --keep-null" } else { "" }
+    expect run_command("pack image pointers -o table --base 0x1000 {sizes}{nulls}")
+      == CommandResult {}
     scene()
   })
 }
@@ -466,11 +468,20 @@ fn Wanderer.start_of(self, page: Int) -> Int { min(page * @sample.geometry.page_
 
 fn Wanderer.stands_at(self, page: Int, address: u64) -> Bool {
   @image[@start_of(page)..@start_of(page + 1)] == @page_at(page, address)
+    and @can_reach(page, address)
 }
 
-// Returns false, and changes nothing, unless each page stands at one of the origins.
+// A page can't go where a pointer that ends in it would be lost among the nulls.
+fn Wanderer.can_reach(self, page: Int, address: u64) -> Bool {
+  shape = @sample.geometry
+  @sample.lost_by(address -% 0x1000)
+    .all(at => (at + shape.pointer_size - 1) / shape.page_size != page)
+}
+
+// Returns false, and changes nothing, unless each page stands at one of the origins, and can go on.
 fn Wanderer.move(edit self, pages: [Int], origins: [u64], to: u64) -> Bool {
   if not pages.all(page => origins.any(from => @stands_at(page, from))) { return false }
+  if not pages.all(page => @can_reach(page, to)) { return false }
   for page in pages {
     moved = @page_at(page, to)
     @image[@start_of(page)..@start_of(page + 1)].copy_from(moved)
@@ -523,7 +534,22 @@ test "any series of moves and checks matches the model" (seed: u64, far: u64) wi
   var rng = random.new(seed)
   sample = crowded_sample(edit rng)
   widest = if sample.geometry.pointer_size == 4 { far & 0xffff_ffff } else { far }
-  addresses: List<u64> = [0x1000, 0x1001, 0x100_1000, 0xfff, widest]
+  expect_wandering_matches(sample, [0x1000, 0x1001, 0x100_1000, 0xfff, widest], edit rng)
+}
+
+test "so does any series with nulls kept" (seed: u64) with scenarios {
+  var rng = random.new(seed)
+  sample = crowded_sample(edit rng).with_zeros(seed).keeping_nulls()
+  size = sample.geometry.pointer_size
+
+  // The last address makes the first pointer null, and the one before clears its two low bytes.
+  first = sample.image[sample.offsets[0]..][..size].load_le64_padded()
+  addresses = [0x1000, 0x1001, 0xfff, 0x1000 -% (first & 0xffff), 0x1000 -% first]
+  mask = u64.max_value() >> (64 - 8 * size)
+  expect_wandering_matches(sample, addresses.map(address => address & mask), edit rng)
+}
+
+fn expect_wandering_matches(sample: Sample, addresses: [u64], edit rng: random.Rng) {
   var model = Wanderer { sample, image: sample.image }
   with_sample(sample, () => {
     for _ in 0..8 {
@@ -617,6 +643,95 @@ test "check joins a range that's longer than a chunk" with scenarios {
       1,
       "0x8080808080808081: 1-6,9\n0x1000: 0,7-8\n",
     )
+  })
+}
+
+// Returns the bytes of a text in which _ stands for 0, ^ for 1 and ~ for 2.
+fn with_low_codes(text: Str) -> List<u8> {
+  text.bytes.map(byte => u8("_^~".bytes.find(byte) else Int(byte)))
+}
+
+// Four-byte pointers in 8-byte pages. Both of page 1's are null, and page 3 has none.
+const nulls_at_0x1000 = with_low_codes("abcd_______________ef___(no ptr)____ghij...\n")
+const nulls_at_0x1101 = with_low_codes("bccd____________^^_eg^__(no ptr)____hiij...\n")
+
+fn with_nulls(scene: fn()) {
+  geometry = Geometry { image_size: 44, page_size: 8, pointer_size: 4 }
+  offsets: List<Int> = [0, 4, 8, 12, 16, 20, 32, 36]
+  with_sample(Sample { geometry, image: nulls_at_0x1000, offsets, keeps_null: true }, () => {
+    write_file("moved", nulls_at_0x1101)
+    write_file("half", with_low_codes("bccd_______________ef___(no ptr)____hiij...\n"))
+    scene()
+  })
+}
+
+fn expect_move_gives_bytes(arguments: Str, expected: [u8]) {
+  expect run_command("move {arguments} -o result") == CommandResult {}
+  expect read_file_bytes("result") == expected.list()
+}
+
+test "a --keep-null table leaves nulls as they are, in every kind of move" with scenarios {
+  with_nulls(() => {
+    expect_move_gives_bytes("image table --to 0x1101", nulls_at_0x1101)
+    expect_move_gives_bytes(
+      "moved table --from 0x1101 --to 0x1202",
+      with_low_codes("cdcd____________~~_eh~__(no ptr)____ijij...\n"),
+    )
+    expect_move_gives_bytes(
+      "half table --to 0x1101 --finish --pages 0-2 --extract",
+      nulls_at_0x1101[..24],
+    )
+  })
+}
+
+test "a page of nulls is counted under the first address that check tries" with scenarios {
+  with_nulls(() => {
+    expect_report("half table --at 0x1101", 1, "0x1101: 0-1,4\n0x1000: 2\n")
+    expect_report("image table --at 7 --at 8", 1, "0x7: 1\n0x1000: 0,2,4\n")
+  })
+}
+
+test "nulls are listed, counted and checked like other pointers" with scenarios {
+  with_nulls(() => {
+    expect run_command("list table").stdout == "0\n4\n8\n12\n16\n20\n32\n36\n"
+    expect run_command("show table").stdout.lines()[1..3].join("\n")
+      == "pointers  8 of 4 bytes, with 0 across a page boundary\nnulls     left as they are"
+
+    write_file("zeros", List.filled(16, u8(0)))
+    expect run_command("pack zeros - --keep-null -o other", input: "0\n4\n")
+      == refusal(1, "the pointers at 0 and 4 overlap")
+    expect run_command("pack zeros - --keep-null -o other", input: "9\n")
+      == refusal(1, "the pointer at 9 doesn't fit inside the image")
+  })
+}
+
+test "--keep-null works without checksums, and looks at all 8 bytes" with scenarios {
+  with_nulls(() => {
+    write_file("wide", with_low_codes("____________abcdefgh____________\n"))
+    pack = "pack wide - --keep-null --no-checksums --base 0x1000 -o bare"
+    expect run_command(pack, input: "0\n8\n16\n24\n") == CommandResult {}
+    expect_move_gives_bytes(
+      "wide bare --to 0x100001001",
+      with_low_codes("________^___bbcdffgh^___________\n"),
+    )
+  })
+}
+
+test "a move that would make a pointer null is refused, unless nulls aren't kept" with scenarios {
+  // The image's only pointer is to its own first byte.
+  (offset, checksums) = (each(8, 6), each("", " --no-checksums"))
+  image = List.filled_by(16, at => u8(if at == offset + 1 { 0x10 } else { 0 }))
+  geometry = Geometry { image_size: 16, page_size: 8, pointer_size: 4 }
+  with_sample(Sample { geometry, image, offsets: [offset] }, () => {
+    expect_move_gives_bytes("image table --to 0", List.filled(16, u8(0)))
+
+    pack = "pack image pointers --base 0x1000 --page-size 8 --pointer-size 4 -o table"
+    expect run_command("{pack} --keep-null{checksums}") == CommandResult {}
+    expect run_command("move image table --to 0 --in-place") == refusal(
+      1,
+      "a pointer on page 1 would become null, so use another address, or pack without --keep-null",
+    )
+    expect read_file_bytes("image") == image
   })
 }
 

@@ -19,6 +19,7 @@ pub data Pack {
   pointer_size: PointerSize = 8,  // 4 or 8
   page_size: PageSize = 4096,  // a power of two from 8 to 65536
   no_checksums: Bool,  // save 4 bytes a page, and trust that no page is moved twice
+  keep_null: Bool,  // have moves leave null pointers as they are, and never make a new one
 }
 
 pub data Move {

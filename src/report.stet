@@ -20,6 +20,7 @@ pub fn summary(table: Table) -> Text {
   var text = "image     {shape.image_size} bytes at {base}, in {pages} of {shape.page_size}\n"
   text.add("pointers  {pointer_count} of {shape.pointer_size} bytes, ")
   text.add("with {crossing_count} across a page boundary\n")
+  if table.keeps_null { text.add("nulls     left as they are\n") }
   text.add("table     {sizes.total} bytes: {sizes.index} of entry points, ")
   text.add("{sizes.checksums} of checksums and {sizes.programs} of programs\n")
 
