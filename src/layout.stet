@@ -72,7 +72,9 @@ pub fn Layout.fits(self, length: Size) -> Bool {
 
 // Returns how far a pointer goes when its page is moved by a distance.
 pub fn travel(stays_null: Bool, distance: u64) -> u64 {
-  if stays_null { 0 } else { distance }
+  claim result == if stays_null { 0 } else { distance }
+
+  distance *% u64(Int(not stays_null))  // A branch would be mispredicted where nulls are scattered.
 }
 
 // Returns true if the pointer that starts here is a null that's kept.
@@ -172,6 +174,18 @@ pub fn Layout.relocate(self, edit page: [u8], from: u64, to: u64) {
     @crossing_size(),
     travel(@nulls.crosses_in, distance),
   )
+
+  // This makes two copies of the loop, so that a table that doesn't keep nulls pays nothing.
+  if @nulls.are_kept {
+    @add_to_starts(edit page, distance, true)
+  } else {
+    @add_to_starts(edit page, distance, false)
+  }
+}
+
+inline fn Layout.add_to_starts(self, edit page: [u8], distance: u64, keeps_null: Bool) {
+  require @fits(page.size), keeps_null == @nulls.are_kept
+
   for i, start in @starts {
     invariant every j in 0..i {
       is_adjusted(
@@ -188,7 +202,7 @@ pub fn Layout.relocate(self, edit page: [u8], from: u64, to: u64) {
       page[at] == (old page)[at] or any j in 0..i { @starts[j] <= at < @starts[j] + @pointer_size }
     }
 
-    stays_null = @stays_null(page, start)
+    stays_null = keeps_null and @stays_null(page, start)
     add_to_pointer(edit page, start, @pointer_size, travel(stays_null, distance))
   }
 }
