@@ -79,8 +79,9 @@ pub fn travel(stays_null: Bool, distance: u64) -> u64 {
 
 // Returns true if the pointer that starts here is a null that's kept.
 pub inline fn Layout.stays_null(self, page: [u8], start: Size) -> Bool {
+  if not @nulls.are_kept { return false }
   if start + @pointer_size > page.size { return @nulls.crosses_out }
-  @nulls.are_kept and holds(page, start, @pointer_size, 0)
+  holds(page, start, @pointer_size, 0)
 }
 
 // Returns false if a page at this distance contradicts what it's told of the pointer that crosses
@@ -103,15 +104,18 @@ pub fn Layout.makes_null(self, page: [u8], from: u64, to: u64) -> Bool {
     return true
   }
 
-  @starts.any(start => {
-    start + @pointer_size <= page.size
-      and holds(page, start, @pointer_size, doomed)
-      and not @stays_null(page, start)
-  })
+  @starts.any(start => @becomes_null(page, start, doomed))
+}
+
+// Returns true if a pointer that's all in this page has the doomed value, and isn't null already.
+inline fn Layout.becomes_null(self, page: [u8], start: Size, doomed: u64) -> Bool {
+  start + @pointer_size <= page.size
+    and holds(page, start, @pointer_size, doomed)
+    and not @stays_null(page, start)
 }
 
 // Returns true if the pointer that crosses into a page at this distance has the value.
-fn Layout.crossing_holds(self, page: [u8], distance: u64, value: u64) -> Bool {
+pub fn Layout.crossing_holds(self, page: [u8], distance: u64, value: u64) -> Bool {
   require @fits(page.size), not @low_bytes.is_empty()
 
   low_size = @low_bytes.size
@@ -149,7 +153,7 @@ pub fn Layout.relocate(self, edit page: [u8], from: u64, to: u64) {
   }
 
   claim is_adjusted(
-    low_bytes_at(@low_bytes, from)[..@low_bytes.size],
+    low_bytes_at(@low_bytes, travel(@nulls.crosses_in, from))[..@low_bytes.size],
     old page,
     page,
     0,
@@ -166,7 +170,7 @@ pub fn Layout.relocate(self, edit page: [u8], from: u64, to: u64) {
 
   if from == to { return }
   distance = to -% from
-  below = low_bytes_at(@low_bytes, from)
+  below = low_bytes_at(@low_bytes, travel(@nulls.crosses_in, from))
   add_to_part(
     below[..@low_bytes.size],
     edit page,
@@ -185,6 +189,20 @@ pub fn Layout.relocate(self, edit page: [u8], from: u64, to: u64) {
 
 inline fn Layout.add_to_starts(self, edit page: [u8], distance: u64, keeps_null: Bool) {
   require @fits(page.size), keeps_null == @nulls.are_kept
+  claim every start in @starts {
+    is_adjusted(
+      [],
+      old page,
+      page,
+      start,
+      min(start + @pointer_size, page.size),
+      travel(@stays_null(old page, start), distance),
+    )
+  }
+
+  claim every at in 0..page.size {
+    page[at] == (old page)[at] or any start in @starts { start <= at < start + @pointer_size }
+  }
 
   for i, start in @starts {
     invariant every j in 0..i {
@@ -198,11 +216,13 @@ inline fn Layout.add_to_starts(self, edit page: [u8], distance: u64, keeps_null:
       )
     }
 
-    invariant every at in @crossing_size()..page.size {
+    invariant every at in 0..page.size {
       page[at] == (old page)[at] or any j in 0..i { @starts[j] <= at < @starts[j] + @pointer_size }
     }
 
     stays_null = keeps_null and @stays_null(page, start)
+    prove every at in start..page.size { page[at] == (old page)[at] }
+    prove stays_null == @stays_null(old page, start)
     add_to_pointer(edit page, start, @pointer_size, travel(stays_null, distance))
   }
 }
@@ -269,32 +289,134 @@ pub proof fn moves_add_up(layout: Layout, first: [u8], second: [u8], from: u64, 
   require layout.relocated(first, from, via) == second
   claim layout.relocated(second, via, to) == layout.relocated(first, from, to)
 
+  prove every start in layout.starts {
+    layout.stays_null(second, start) == layout.stays_null(first, start)
+      and (not layout.nulls.are_kept
+        or layout.becomes_null(second, start, via -% to)
+          == layout.becomes_null(first, start, from -% to))
+  } by {
+    start_keeps_step(layout, first, second, from, via, to, start)
+  }
+
+  if not layout.low_bytes.is_empty() { crossing_keeps_step(layout, first, second, from, via, to) }
+  prove layout.fits_nulls(second, via)
+  prove layout.makes_null(second, via, to) == layout.makes_null(first, from, to)
+
   indirect = layout.relocated(second, via, to) else return
   direct = layout.relocated(first, from, to) else return
   low = layout.low_bytes
   prove every at in 0..first.size { indirect[at] == direct[at] } by {
     if at < layout.crossing_size() {
-      below = low_bytes_at(low, from)[..low.size]
+      is_null = layout.nulls.crosses_in
+      (there, onward) = (travel(is_null, via -% from), travel(is_null, to -% via))
+      whole_way = travel(is_null, to -% from)
+      below = low_bytes_at(low, travel(is_null, from))[..low.size]
       pointer = some_pointer(below, first, 0, layout.crossing_size())
-      low_bytes_follow(low, pointer, from, via)
-      prove is_part_of(pointer +% (via -% from), low.size, second, 0, layout.crossing_size())
-      prove pointer +% (via -% from) +% (to -% via) == pointer +% (to -% from)
+      low_bytes_follow(low, pointer, travel(is_null, from), travel(is_null, via))
+      prove travel(is_null, via) -% travel(is_null, from) == there
+      prove is_part_of(pointer +% there, low.size, second, 0, layout.crossing_size())
+      prove pointer +% there +% onward == pointer +% whole_way
 
       // Both ways leave the same part of one sum.
-      prove is_part_of(pointer +% (to -% from), low.size, indirect, 0, layout.crossing_size())
-      prove is_part_of(pointer +% (to -% from), low.size, direct, 0, layout.crossing_size())
+      prove is_part_of(pointer +% whole_way, low.size, indirect, 0, layout.crossing_size())
+      prove is_part_of(pointer +% whole_way, low.size, direct, 0, layout.crossing_size())
     } else if layout.starts.first_where(start => start <= at < start + layout.pointer_size)
         is some(start) {
+      is_null = layout.stays_null(first, start)
+      (there, onward) = (travel(is_null, via -% from), travel(is_null, to -% via))
+      whole_way = travel(is_null, to -% from)
       end = min(start + layout.pointer_size, first.size)
       pointer = some_pointer([], first, start, end)
-      prove is_part_of(pointer +% (via -% from), 0, second, start, end)
-      prove pointer +% (via -% from) +% (to -% via) == pointer +% (to -% from)
+      prove is_part_of(pointer +% there, 0, second, start, end)
+      prove pointer +% there +% onward == pointer +% whole_way
 
       // The same goes for a pointer that starts in the page.
-      prove is_part_of(pointer +% (to -% from), 0, indirect, start, end)
-      prove is_part_of(pointer +% (to -% from), 0, direct, start, end)
+      prove is_part_of(pointer +% whole_way, 0, indirect, start, end)
+      prove is_part_of(pointer +% whole_way, 0, direct, start, end)
     }
   }
+}
+
+// A move changes neither whether a pointer is null, nor the address at which it would become so.
+proof fn start_keeps_step(
+  layout: Layout,
+  first: [u8],
+  second: [u8],
+  from: u64,
+  via: u64,
+  to: u64,
+  start: u16,
+) {
+  require layout.relocated(first, from, via) == second, layout.starts.has(start)
+  claim layout.stays_null(second, start) == layout.stays_null(first, start)
+  claim if layout.nulls.are_kept {
+    layout.becomes_null(second, start, via -% to) == layout.becomes_null(first, start, from -% to)
+  }
+
+  size = layout.pointer_size
+  if start + size > first.size { return }
+  distance = travel(layout.stays_null(first, start), via -% from)
+  pointer = some_pointer([], first, start, start + size)
+  prove is_part_of(pointer +% distance, 0, second, start, start + size)
+  value_of_bytes(pointer, first, start, size)
+  value_of_bytes(pointer +% distance, second, start, size)
+}
+
+// The same goes for the pointer that crosses in.
+proof fn crossing_keeps_step(
+  layout: Layout,
+  first: [u8],
+  second: [u8],
+  from: u64,
+  via: u64,
+  to: u64,
+) {
+  require layout.relocated(first, from, via) == second, not layout.low_bytes.is_empty()
+  claim layout.fits_nulls(second, via)
+  claim if not layout.nulls.crosses_in {
+    layout.crossing_holds(second, via, via -% to) == layout.crossing_holds(first, from, from -% to)
+  }
+
+  low = layout.low_bytes
+  is_null = layout.nulls.crosses_in
+  (start, end) = (travel(is_null, from), travel(is_null, via))
+  pointer = some_pointer(low_bytes_at(low, start)[..low.size], first, 0, layout.crossing_size())
+  moved = pointer +% (end -% start)
+  prove end -% start == travel(is_null, via -% from)
+  low_bytes_follow(low, pointer, start, end)
+  prove is_part_of(moved, low.size, second, 0, layout.crossing_size())
+  crossing_is(layout, first, start, pointer, 0)
+  crossing_is(layout, first, start, pointer, from -% via)
+  crossing_is(layout, first, start, pointer, from -% to)
+  crossing_is(layout, second, end, moved, 0)
+  crossing_is(layout, second, end, moved, via -% to)
+}
+
+// `crossing_holds` compares a value with the whole pointer.
+pub proof fn crossing_is(layout: Layout, page: [u8], distance: u64, pointer: u64, value: u64) {
+  spec low = layout.low_bytes
+
+  require layout.fits(page.size), not low.is_empty()
+  require is_part_of(pointer, 0, low_bytes_at(low, distance), 0, low.size)
+  require is_part_of(pointer, low.size, page, 0, layout.crossing_size())
+
+  claim layout.crossing_holds(page, distance, value) == is_same(pointer, value, layout.pointer_size)
+
+  prove layout.crossing_holds(page, distance, value)
+      == agree(pointer, value, layout.pointer_size) by {
+    cases low.size
+  }
+}
+
+// Whether two numbers are the same as pointers of a size.
+pub spec fn is_same(a: u64, b: u64, pointer_size: Int) -> Bool {
+  if pointer_size == 8 { a == b } else { u32.wrap(a) == u32.wrap(b) }
+}
+
+pub proof fn value_of_bytes(value: u64, bytes: [u8], offset: Size, size: Int) {
+  require is_part_of(value, 0, bytes, offset, offset + size)
+  claim if size == 8 { bytes.load_le64(offset) == value }
+  claim if size == 4 { bytes.load_le32(offset) == u32.wrap(value) }
 }
 
 // A pointer whose lowest bytes are `below`, and then those from start to end.

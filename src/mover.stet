@@ -3,7 +3,10 @@ must not panic
 
 part mover_rules
 
-import ./layout { Layout, is_adjusted, is_part_of, low_bytes_at, moves_add_up }
+import ./layout {
+  Layout, crossing_is, is_adjusted, is_part_of, is_same, low_bytes_at, moves_add_up, travel,
+  value_of_bytes,
+}
 import ./pages { Pages, covers }
 import ./standing {
   checksum_fits, fits_checksum, fits_low_bytes, seems_to_stand, standing_is_noticed, stands_at,
@@ -176,7 +179,7 @@ pub spec fn could_become_other(
   bytes: [u8],
   origins: [u64],
   to: u64,
-  expected: [u8],
+  expected: List<u8>?,
 ) -> Bool {
   any from in origins {
     checksum_fits(layout, checksum, bytes, from) and layout.relocated(bytes, from, to) != expected
@@ -235,14 +238,27 @@ fn find_origin(
   claim if succeeds { result == first_found }
   claim fails
     == (first_found is some(first)
-      and layout.relocated(bytes, first, route.to) is some(after)
-      and could_become_other(layout, checksum, bytes, route.from, route.to, after))
+      and could_become_other(
+        layout,
+        checksum,
+        bytes,
+        route.from,
+        route.to,
+        layout.relocated(bytes, first, route.to),
+      ))
 
   var found: u64? = none
   for i, from in route.from {
     invariant found == first_fit(layout, checksum, bytes, route.from[..i])
-    invariant if found is some(first) and layout.relocated(bytes, first, route.to) is some(after) {
-      not could_become_other(layout, checksum, bytes, route.from[..i], route.to, after)
+    invariant if found is some(first) {
+      not could_become_other(
+        layout,
+        checksum,
+        bytes,
+        route.from[..i],
+        route.to,
+        layout.relocated(bytes, first, route.to),
+      )
     }
 
     if found == from or not fits_checksum(layout, checksum, bytes, from, edit scratch) { continue }
@@ -265,7 +281,7 @@ fn looks_unmoved(
   to: u64,
   edit scratch: List<u8>,
 ) -> Bool {
-  require layout.fits(bytes.size)
+  require layout.fits(bytes.size), checksum is not none
   claim result == could_become_other(layout, checksum, bytes, origins, to, bytes)
 
   for from in origins {

@@ -3,7 +3,7 @@
 part of mover
 
 // A pointer gets its old value plus the distance, once the one or two pages that it's on are moved
-// from one address.
+// from one address. If the table keeps nulls, a null stays as it is, and no other becomes one.
 pub proof fn each_pointer_is_adjusted(
   table: Table,
   chosen: Pages,
@@ -13,8 +13,13 @@ pub proof fn each_pointer_is_adjusted(
   offset: Size,
   from: u64,
 ) {
-  spec distance = route.to -% from
   spec size = table.geometry.pointer_size
+  spec distance = if table.keeps_null and is_null(before, offset, size) {
+    0
+  } else {
+    route.to -% from
+  }
+
   spec page_size = table.geometry.page_size
 
   require before.size == table.geometry.image_size
@@ -33,11 +38,16 @@ pub proof fn each_pointer_is_adjusted(
     after.load_le32(offset) == before.load_le32(offset) +% u32.wrap(distance)
   }
 
+  claim if table.keeps_null {
+    is_null(after, offset, size) == is_null(before, offset, size)
+  }
+
   page = offset / page_size
   start = offset % page_size
   pointer = before[offset..offset + size].load_le64_padded()
   page_is_moved(table, chosen, route, before, after, page)
   low_size = min(size, page_size - start)
+  null_is_zero(pointer, before, offset, size)
   low_part_is_adjusted(
     table,
     page,
@@ -67,6 +77,67 @@ pub proof fn each_pointer_is_adjusted(
   prove is_part_of(pointer +% distance, 0, after, offset, offset + size)
   value_of_bytes(pointer, before, offset, size)
   value_of_bytes(pointer +% distance, after, offset, size)
+  null_is_zero(pointer +% distance, after, offset, size)
+}
+
+// If the table keeps nulls, no move changes one, whichever pages it takes and wherever they stand.
+// One that crosses a boundary has to have been null when it was packed.
+pub proof fn no_null_changes(
+  table: Table,
+  chosen: Pages,
+  route: Route,
+  before: [u8],
+  after: [u8],
+  offset: Size,
+) {
+  spec size = table.geometry.pointer_size
+  spec page_size = table.geometry.page_size
+
+  require before.size == table.geometry.image_size
+  require is_move(table, chosen, route, 0, before, after)
+  require table.keeps_null, table.has_pointer(offset), is_null(before, offset, size)
+  require offset % page_size + size <= page_size or table.null_crosses_into(offset / page_size + 1)
+
+  claim is_null(after, offset, size)
+
+  page = offset / page_size
+  start = offset % page_size
+  low_size = min(size, page_size - start)
+  page_is_moved(table, chosen, route, before, after, page)
+  if covers(chosen.ranges, page) {
+    low_part_stays_null(
+      table,
+      page,
+      page_in(before, page, table),
+      page_in(after, page, table),
+      route,
+      start,
+    )
+  }
+
+  prove is_part_of(0, 0, page_in(after, page, table), start, start + low_size)
+  prove is_null(after, offset, low_size)
+  if low_size == size { return }
+  page_is_moved(table, chosen, route, before, after, page + 1)
+  if covers(chosen.ranges, page + 1) {
+    high_part_stays_null(
+      table,
+      page + 1,
+      page_in(before, page + 1, table),
+      page_in(after, page + 1, table),
+      route,
+      low_size,
+    )
+  }
+
+  prove is_part_of(0, low_size, page_in(after, page + 1, table), 0, size - low_size)
+  prove is_null(after, offset + low_size, size - low_size)
+}
+
+pub spec fn is_null(image: [u8], offset: Int, size: Int) -> Bool {
+  0 <= offset
+    and offset + size <= image.size
+    and every at in offset..offset + size { image[at] == 0 }
 }
 
 // A byte only changes if it's on a chosen page, and is part of a pointer.
@@ -314,6 +385,13 @@ pub spec fn times_chosen(steps: [Pages], page: Int) -> Int {
 
 // Helpers
 
+proof fn null_is_zero(pointer: u64, image: [u8], offset: Size, size: Int) {
+  require size == 4 or size == 8, is_part_of(pointer, 0, image, offset, offset + size)
+  claim is_null(image, offset, size) == is_same(pointer, 0, size)
+
+  value_of_bytes(pointer, image, offset, size)
+}
+
 proof fn same_page_same_result(
   layout: Layout,
   checksum: u32?,
@@ -357,28 +435,41 @@ proof fn page_is_moved(
 
 proof fn low_part_is_adjusted(
   table: Table,
-  page: Int,
+  page: Size,
   before: [u8],
   after: [u8],
   route: Route,
-  start: Int,
+  start: Size,
   pointer: u64,
   from: u64,
 ) {
-  spec distance = route.to -% from
-  spec end = min(start + table.geometry.pointer_size, before.size)
+  spec size = table.geometry.pointer_size
+  spec end = min(start + size, before.size)
+  spec crosses = start + size > before.size
+  spec stays = if crosses {
+    table.null_crosses_into(page + 1)
+  } else {
+    table.keeps_null and is_same(pointer, 0, size)
+  }
 
+  spec moved = pointer +% travel(stays, route.to -% from)
+
+  require table.layout_of(page) is some(layout) and any each in layout.starts { each == start }
   require moved_page(table, page, before, route) == after
   require every each in route.from { each == from }
-  require table.layout_of(page) is some(layout) and any each in layout.starts { each == start }
   require is_part_of(pointer, 0, before, start, end)
 
-  claim is_part_of(pointer +% distance, 0, after, start, end)
-  claim if start + table.geometry.pointer_size > before.size {
+  claim is_part_of(moved, 0, after, start, end)
+  claim if table.keeps_null and not crosses and not stays { not is_same(moved, 0, size) }
+  claim if crosses {
     table.low_bytes_of(page + 1) is some(low)
       and low.size == before.size - start
-      and is_part_of(pointer, 0, low_bytes_at(low, from), 0, low.size)
+      and is_part_of(pointer, 0, low_bytes_at(low, travel(stays, from)), 0, low.size)
   }
+
+  layout = table.layout_of(page) else return
+  if not crosses { value_of_bytes(pointer, before, start, size) }
+  prove layout.stays_null(before, start) == stays
 }
 
 proof fn high_part_is_adjusted(
@@ -391,23 +482,66 @@ proof fn high_part_is_adjusted(
   pointer: u64,
   from: u64,
 ) {
-  spec distance = route.to -% from
-  spec end = table.geometry.pointer_size - low_size
+  spec size = table.geometry.pointer_size
+  spec stays = table.null_crosses_into(page)
+  spec moved = pointer +% travel(stays, route.to -% from)
 
   require moved_page(table, page, before, route) == after
   require every each in route.from { each == from }
   require table.low_bytes_of(page) is some(low)
     and low.size == low_size > 0
-    and is_part_of(pointer, 0, low_bytes_at(low, from), 0, low_size)
-  require is_part_of(pointer, low_size, before, 0, end)
+    and is_part_of(pointer, 0, low_bytes_at(low, travel(stays, from)), 0, low_size)
+  require is_part_of(pointer, low_size, before, 0, size - low_size)
 
-  claim is_part_of(pointer +% distance, low_size, after, 0, end)
+  claim is_part_of(moved, low_size, after, 0, size - low_size)
+  claim stays == (table.keeps_null and is_same(pointer, 0, size))
+  claim if table.keeps_null and not stays { not is_same(moved, 0, size) }
+
+  layout = table.layout_of(page) else return
+  crossing_is(layout, before, travel(stays, from), pointer, 0)
+  crossing_is(layout, before, travel(stays, from), pointer, from -% route.to)
 }
 
-proof fn value_of_bytes(value: u64, bytes: [u8], offset: Size, size: Int) {
-  require is_part_of(value, 0, bytes, offset, offset + size)
-  claim if size == 8 { bytes.load_le64(offset) == value }
-  claim if size == 4 { bytes.load_le32(offset) == u32.wrap(value) }
+// Each page leaves its part of a null as it is, whatever address it's moved from.
+proof fn low_part_stays_null(
+  table: Table,
+  page: Size,
+  before: [u8],
+  after: [u8],
+  route: Route,
+  start: Size,
+) {
+  spec size = table.geometry.pointer_size
+  spec end = min(start + size, before.size)
+
+  require moved_page(table, page, before, route) == after, table.keeps_null
+  require table.layout_of(page) is some(layout) and any each in layout.starts { each == start }
+  require is_part_of(0, 0, before, start, end)
+  require start + size <= before.size or table.null_crosses_into(page + 1)
+
+  claim is_part_of(0, 0, after, start, end)
+
+  layout = table.layout_of(page) else return
+  if start + size <= before.size { value_of_bytes(0, before, start, size) }
+  prove layout.stays_null(before, start)
+}
+
+proof fn high_part_stays_null(
+  table: Table,
+  page: Size,
+  before: [u8],
+  after: [u8],
+  route: Route,
+  low_size: Int,
+) {
+  require moved_page(table, page, before, route) == after, table.null_crosses_into(page)
+  require table.low_bytes_of(page) is some(low) and low.size == low_size > 0
+  claim is_part_of(0, low_size, after, 0, table.geometry.pointer_size - low_size)
+
+  layout = table.layout_of(page) else return
+  prove layout.crossing_holds(before, 0, 0)
+  prove is_part_of(0, 0, low_bytes_at(layout.low_bytes, 0)[..low_size], 0, low_size)
+  prove is_part_of(0, low_size, before, 0, layout.crossing_size())
 }
 
 proof fn changed_byte_is_in_layout(

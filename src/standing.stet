@@ -92,5 +92,11 @@ pub proof fn standing_is_noticed(
   pointer = saved.load_le64_padded()
   prove layout.starts.last() is some(last) and last == start
   prove is_part_of(pointer, 0, packed, start, packed.size)
-  prove is_part_of(pointer +% distance, 0, bytes, start, bytes.size)
+  prove is_part_of(
+    pointer +% travel(layout.nulls.crosses_out, distance),
+    0,
+    bytes,
+    start,
+    bytes.size,
+  )
 }
