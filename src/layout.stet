@@ -221,8 +221,6 @@ inline fn Layout.add_to_starts(self, edit page: [u8], distance: u64, keeps_null:
     }
 
     stays_null = keeps_null and @stays_null(page, start)
-    prove every at in start..page.size { page[at] == (old page)[at] }
-    prove stays_null == @stays_null(old page, start)
     add_to_pointer(edit page, start, @pointer_size, travel(stays_null, distance))
   }
 }
@@ -357,7 +355,6 @@ proof fn start_keeps_step(
   if start + size > first.size { return }
   distance = travel(layout.stays_null(first, start), via -% from)
   pointer = some_pointer([], first, start, start + size)
-  prove is_part_of(pointer +% distance, 0, second, start, start + size)
   value_of_bytes(pointer, first, start, size)
   value_of_bytes(pointer +% distance, second, start, size)
 }
@@ -402,10 +399,7 @@ pub proof fn crossing_is(layout: Layout, page: [u8], distance: u64, pointer: u64
 
   claim layout.crossing_holds(page, distance, value) == is_same(pointer, value, layout.pointer_size)
 
-  prove layout.crossing_holds(page, distance, value)
-      == agree(pointer, value, layout.pointer_size) by {
-    cases low.size
-  }
+  prove layout.crossing_holds(page, distance, value) == agree(pointer, value, layout.pointer_size)
 }
 
 // Whether two numbers are the same as pointers of a size.

@@ -77,7 +77,6 @@ pub proof fn each_pointer_is_adjusted(
   prove is_part_of(pointer +% distance, 0, after, offset, offset + size)
   value_of_bytes(pointer, before, offset, size)
   value_of_bytes(pointer +% distance, after, offset, size)
-  null_is_zero(pointer +% distance, after, offset, size)
 }
 
 // If the table keeps nulls, no move changes one, whichever pages it takes and wherever they stand.
@@ -116,7 +115,6 @@ pub proof fn no_null_changes(
   }
 
   prove is_part_of(0, 0, page_in(after, page, table), start, start + low_size)
-  prove is_null(after, offset, low_size)
   if low_size == size { return }
   page_is_moved(table, chosen, route, before, after, page + 1)
   if covers(chosen.ranges, page + 1) {
@@ -129,9 +127,6 @@ pub proof fn no_null_changes(
       low_size,
     )
   }
-
-  prove is_part_of(0, low_size, page_in(after, page + 1, table), 0, size - low_size)
-  prove is_null(after, offset + low_size, size - low_size)
 }
 
 pub spec fn is_null(image: [u8], offset: Int, size: Int) -> Bool {
@@ -202,7 +197,6 @@ pub proof fn order_makes_no_difference(
 
   last = images[steps.size]
   page_size = table.geometry.page_size
-  prove last.size == together.size
 
   prove every at in 0..together.size { last[at] == together[at] } by {
     page = at / page_size
