@@ -40,6 +40,11 @@ reloc move image table --from 0x500000 --to 0x400000 --in-place   # back to the 
   default is 8) and `--page-size N` (4096).
 - **Moving** adds `--to` minus `--from` to each pointer. `--pages` moves only those pages, counted
   from 0, and copies the rest. With `--extract`, only those pages are read and written.
+- **`pack --keep-null`** makes a table whose moves leave a pointer alone if all of its bytes are
+  zero. List the nulls too, since they cost nothing and keep the patterns whole. The table remembers
+  the choice, and a page whose pointers are all null stands at every address. A move that would turn
+  another pointer into a null is refused, since no later move could bring it back: an image that
+  points at its own first byte can't go to address 0. Without the option, zero is adjusted too.
 - **`--from`** says where the pages stand now, which is the table's base if you leave it out. A page
   *stands at* an address if it holds just what moving the packed image there would give it. Repeat
   `--from`, and each page is moved from whichever it stands at. The base then counts only if you
@@ -78,16 +83,21 @@ about 30 bytes for each page, which is 4 GB for 1 GiB of 8-byte pages. `move` st
 `--in-place` holds about three times its size in memory. A move from an address other than the base
 takes about half as long again, and each further address adds up to as much. `check` streams the
 image too, takes about as long as a move, and keeps some 20 bytes for each range in its report.
+With a `--keep-null` table, moves and checks take up to a third longer.
 
 ## What's proved, checked and tested
 
 **Proved of a move,** for any table that can be read and an image in memory
 ([src/mover_rules.stet](src/mover_rules.stet))
 - Each of the table's pointers gets its old value plus `--to` minus `--from` (or the base), when the
-  one or two pages that it's on are moved from that one address.
+  one or two pages that it's on are moved from that one address. With `--keep-null`, one that was
+  null stays so instead, and no other becomes null.
+- With `--keep-null`, no move changes a null, whichever pages it takes and wherever they stand. For
+  one that crosses a boundary, this takes the table to mark it as null.
 - A page that stands at one of the addresses that it may be moved from, and isn't refused, ends up
   with what one move of the packed page gives, wherever the other pages stand. If it stood at `--to`
-  already, it's unchanged. This takes the table's checksum and low bytes to be the packed page's.
+  already, it's unchanged. This takes the table's checksum, low bytes and null marks to be the
+  packed page's.
 - A byte only changes if it's on a chosen page and is part of one of those pointers.
 - Sharing the pages out among separate moves, in any order, gives the same image as moving them
   together. No page is refused because others were moved first.
@@ -99,7 +109,8 @@ image too, takes about as long as a move, and keeps some 20 bytes for each range
   the page's checksum afterward too.
 - With checksums, a page that stands at one of those addresses is only refused if the decoder
   rejects it or the page before, or if a checksum collides. Without them, one that stands at the one
-  address is only refused by the decoder.
+  address is only refused by the decoder. With `--keep-null`, it may also be refused for making a
+  pointer null. That this refuses no other move is only tested.
 - No table, however damaged, can crash the code that decodes it and moves pages, put a pointer
   outside the image, or make two pointers of a page overlap. Two neighboring pages can't both be
   decoded unless they agree on how a pointer crosses between them.
@@ -120,7 +131,9 @@ image too, takes about as long as a move, and keeps some 20 bytes for each range
 
 **Checked on every run**
 - `pack` reads its table back. It's proved that a table only passes if it has the given base and
-  sizes, exactly the listed offsets, and low bytes that match the page ends that `pack` kept.
+  sizes, exactly the listed offsets, and low bytes that match the page ends that `pack` kept. It
+  also has to keep nulls just if `--keep-null` was given, and then mark just the crossing pointers
+  that are null, going by those low bytes and the zeros that `pack` counted at each page's start.
 - Every command that reads a table checks its checksum and its index. `move` and `check` check the
   image's size, and each chosen page as above. `--pages` decodes only those pages and the one before
   each range, and a crossing pointer's saved low bytes are only compared when its first page is
@@ -130,9 +143,12 @@ image too, takes about as long as a move, and keeps some 20 bytes for each range
 - Reading numbers, lists and options from text, and reading and writing the image in chunks. Whole
   images, ranges of pages and `--extract` are compared with plain addition, and so are random series
   of moves and checks.
-- The pages and the order of addresses that `check` tries, its report and its exit code.
-- `pack` makes a table for every valid list, keeps the right page ends and gives each page with
-  pointers its checksum. The bytes of a table mean what FORMAT.md says.
+- The pages and the order of addresses that `check` tries, its report and its exit code, and that a
+  page of nulls stands at every address.
+- `pack` makes a table for every valid list, keeps the right page ends and counts of zeros, and
+  gives each page with pointers its checksum. The bytes of a table mean what FORMAT.md says.
+- Without `--keep-null`, `pack` writes the same bytes as before there was such an option. With it,
+  the table for a million records, a third of whose pointers are null, is at most 1% larger.
 - Each page's program is as short as an exhaustive search finds, with the table's patterns and a
   unit that divides all of the page's gaps. Detecting the patterns is a heuristic.
 - The table's file would be larger without any one of its patterns, even with the others used
