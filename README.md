@@ -87,47 +87,53 @@ With a `--keep-null` table, moves and checks take up to a third longer.
 
 ## What's proved, checked and tested
 
+The rules about where a page stands take the table to have been packed from that image. They rest on
+a 32-bit checksum, so it isn't proved that a page which passes for an address really stands there.
+Most pages pass for a wrong one about once in 2^32 tries, but one can be built that nearly always
+does ([REVIEWS.md](REVIEWS.md)).
+
 **Proved of a move,** for any table that can be read and an image in memory
-([src/mover_rules.stet](src/mover_rules.stet))
-- Each of the table's pointers gets its old value plus `--to` minus `--from` (or the base), when the
-  one or two pages that it's on are moved from that one address. With `--keep-null`, one that was
-  null stays so instead, and no other becomes null.
+([src/mover_rules.stet](src/mover_rules.stet)). A move's *origins* are its `--from` addresses, or
+the base if there's none, and with `--finish` its `--to` as well.
+- A move with one origin adds `--to` minus that origin to each pointer whose pages are all chosen.
+  With `--keep-null`, those that are null stay so instead, and none of the others becomes null.
 - With `--keep-null`, no move changes a null, whichever pages it takes and wherever they stand. For
-  one that crosses a boundary, this takes the table to mark it as null.
-- A page that stands at one of the addresses that it may be moved from, and isn't refused, ends up
-  with what one move of the packed page gives, wherever the other pages stand. If it stood at `--to`
-  already, it's unchanged. This takes the table's checksum, low bytes and null marks to be the
-  packed page's.
-- A byte only changes if it's on a chosen page and is part of one of those pointers.
+  a pointer that crosses a boundary, that's only proved if it was null when it was packed. If you
+  set one to null later, a move of just one of its pages may change it.
+- A page that stands at an origin, and isn't refused, ends up just as if the packed page had been
+  moved straight to `--to`, wherever the other pages stand. If it stood there already, it's
+  unchanged.
+- A byte only changes if it's on a chosen page and is part of one of the table's pointers.
 - Sharing the pages out among separate moves, in any order, gives the same image as moving them
   together. No page is refused because others were moved first.
-- A page is only moved if its checksum and saved low bytes fit one of those addresses, and all of
-  them that its checksum fits give the same result.
-- For a page that has a checksum, running a move again on its own result is refused or changes
-  nothing. Once a move has changed such a page from where it really stood, a move without `--from`
-  or `--finish` refuses it, unless it's the packed page again. These hold because each move checks
-  the page's checksum afterward too.
-- With checksums, a page that stands at one of those addresses is only refused if the decoder
-  rejects it or the page before, or if a checksum collides. Without them, one that stands at the one
-  address is only refused by the decoder. With `--keep-null`, it may also be refused for making a
-  pointer null. That this refuses no other move is only tested.
+- A page is only moved if it passes for an origin. If its checksum fits several, they all give the
+  same result. To *pass*, it has to fit its checksum, and the low bytes that the table saved of a
+  pointer that crosses out of it.
+- With checksums, running a move again on its own result is refused or changes nothing. Once a page
+  has been moved from where it really stood, and differs from the packed one, a move without
+  `--from` or `--finish` refuses it. These two hold because each move checks its result, and refuses
+  a page that would break them.
+- A page that stands at an origin is only refused if the table is damaged, or a checksum fits by
+  accident. With `--keep-null`, it's also refused if a pointer would become null. That this last
+  check stops no other move is only tested.
 - No table, however damaged, can crash the code that decodes it and moves pages, put a pointer
   outside the image, or make two pointers of a page overlap. Two neighboring pages can't both be
   decoded unless they agree on how a pointer crosses between them.
 
 **Proved of `check`**
-- It picks for a page the first address that its checksum and saved low bytes fit, and they always
-  fit an address that it stands at. It picks none for a page with no part of a pointer.
+- It picks for a page the first address that the page passes for, and a page always passes for an
+  address that it stands at. It picks none for a page with no part of a pointer.
 - It only reads files.
 
 **Proved of the inputs and files,** once the text has been read as numbers
 - A list is refused just if a pointer is outside the image or overlaps another. Otherwise its
   offsets are put in order, each once, and none is lost or added.
 - `move` chooses the pages that were named, in order, each once, or all of them if none was.
-- `move` takes pages from just the `--from` addresses, or the base if there's none, and from `--to`
-  with `--finish`. A table without checksums refuses `--finish` and differing `--from` addresses.
+- `move` uses just the origins and the `--to` that it was given. A table without checksums refuses
+  `--finish` and differing `--from` addresses.
 - `pack` saves nothing until the table has been read back, and `move` doesn't succeed if a page was
-  refused. Files are only written by the library's two calls that replace a whole file.
+  refused. Files are only written by the library's two calls that replace a whole file. A pipe or
+  `/dev/stdout` is written as the move goes, so it may get some pages before one is refused.
 
 **Checked on every run**
 - `pack` reads its table back. It's proved that a table only passes if it has the given base and
