@@ -88,3 +88,73 @@ with one pointer at 6, packed with `--keep-null --pointer-size 4 --page-size 8 -
 - Lists with CR LF, a byte-order mark, a 100 MB comment or UTF-16, which is refused. Leading zeros
   are decimal, so hexadecimal without `0x` is misread if it has no letters. A lone CR doesn't end a
   comment.
+
+## 2027-01-09, second review, at c5afb2e
+
+The code hasn't changed since the review above, so its two bugs are still open. I didn't repeat them.
+
+### Bugs, worst first
+
+**1. `pack` takes over eight minutes on 1 GiB of plain pointer arrays, with 64 KiB pages.**
+Each array has a one-word header and 3 to 255 pointers, like a heap of tuples or vtables. No pointer
+is left out of the list, and there are no arrays of records.
+
+```sh
+truncate -s 1G image
+python3 -c "
+import random; r = random.Random(1); at = 0
+while at < 2**30 - 65536:
+  n = r.randrange(3, 256)
+  print(*range(at + 8, at + 8 + 8 * n, 8), sep='\n')
+  at += 8 + 8 * n" > list
+time reloc pack image list --out table
+time reloc pack image list --out table --page-size 65536
+```
+
+It should take seconds, since each array is just one run. README.md gives 1 to 15 s for 1 GiB, and
+up to three times that with 64 KiB pages. The tables were right. These times are for a release build
+on four cores. The last row is README.md's slowest, which ran at half its stated speed here.
+
+| 1 GiB image | Pointers | 4 KiB pages | 64 KiB pages |
+|-|-:|-:|-:|
+| These arrays, run twice | 133 million | **68 s, 70 s** | **504 s, 508 s** |
+| Nine words in ten, at random | 121 million | 32 s | 66 s |
+
+A small trial gives no warning: the first 32 MiB take under 2 s with either page size. With 4-byte
+pointers and headers, 256 MiB hadn't finished after 100 s with either. For a quicker case, use 32 MiB
+and `randrange(3, 121)`, which takes 16 s with 64 KiB pages. This looks like the first bug above, but
+it's a different input and four times as slow, so time a cure for that one on this too.
+
+### For the owner to decide
+
+README.md or NOTES.md names each of the first three, and I saw all four.
+
+- **A 4-byte image can be moved to where it doesn't fit.** Take 8,192 bytes with 0x2ff0 in a pointer
+  at 0, packed with `--pointer-size 4 --base 0x1000`. `move --to 0xfffff000` exits 0 and leaves 0xff0
+  there, and `check` passes it. The sum wraps as NOTES.md says, but the image now ends past 4 GiB.
+- **A refused move can leave a short file through `/dev/stdout`.** Take 1 MiB with a pointer on each
+  page, and move page 255 in place. A whole move with `--out /dev/stdout > moved` then exits 1, and
+  leaves 786,432 bytes in `moved`. Only a reader that looks at the exit code or the size can tell.
+- **Without checksums, the same move in place succeeds twice,** and adds the distance twice.
+- **Permissions.** `--in-place` drops a setgid bit too (2750 became 750), though README.md and the
+  help name only setuid. A new `--out` file takes no mode from the image, so a private image (600)
+  gave a copy that anyone could read (644).
+
+### Tried, with nothing wrong
+- 1,900 images of 0.25 to 1.4 MB, with pages of 256 bytes to 64 KiB, and gaps, runs and records at
+  the format's limits. A decoder written from FORMAT.md alone read the right offsets from each table.
+  Four moves of ranges of each, by `--out`, `--extract` and `--in-place`, agreed with plain addition,
+  and so did `check` after each.
+- For 980 of those tables, my own exhaustive search without patterns. Each page that used a pattern
+  was shorter than it found, the others were just as short, and the patterns together paid for their
+  definitions.
+- 1,500 long arrays of records with up to 256 pointers, nested ones too: each got a table as small
+  as a pattern would give. A dictionary filled to all 65,536 steps gave the right offsets, and the
+  same bytes on one core or from a reversed list.
+- 21 shapes of 32 MiB, such as unions, hash tables, B-trees and slabs, each with three page sizes.
+  All were listed back rightly. Short pointer arrays, as in the bug, were the slowest.
+- 900 tables from three older builds (81d259e, 926450b and 3043746): `list`, `show` and `move` gave
+  what those builds give.
+- A list cut short or rewritten during `pack`, a limit on file sizes, closed streams, `/dev/fd` names,
+  a dangling link and a 255-byte name. Options before operands or after `--`, 2,000 `--from` or
+  `--at` addresses, 60,000 `--pages` options, 27 odd ways to write a number, and README.md's example.
