@@ -457,6 +457,34 @@ test "a move doesn't guess between two addresses that a checksum fits" with scen
   })
 }
 
+// Flipping one bit in each of these pointers leaves a page's checksum as it was.
+const blind_offsets: [Int] = [
+  0, 32, 40, 48, 56, 72, 80, 96, 104, 112, 144, 152, 168, 176, 184, 192, 208, 256,
+]
+
+test "an image that was never moved isn't taken for a moved one" with scenarios {
+  var image = List.filled(264, u8('.'))
+  for offset in blind_offsets {
+    image.store_le64(offset, if offset == 0 { 0x1047 } else { 0x1045 })
+  }
+
+  geometry = Geometry { image_size: 264, page_size: 4096, pointer_size: 8 }
+  sample = Sample { geometry, image, offsets: blind_offsets.list() }
+  with_sample(sample, () => {
+    expect_report("image table --at 0x1001", 1, "0x1000: 0\n")
+    for route in ["--from 0x1001 --to 0x1000", "--from 0x2000 --to 0x1001 --finish"] {
+      expect run_command("move image table {route} --in-place") == elsewhere(0)
+    }
+
+    expect run_command("move image table --to 0x1001 --finish --in-place").exit_code == 1
+    expect read_file_bytes("image") == image
+
+    // It can still go to that address, and is found there.
+    expect_move_gives_bytes("image table --to 0x1001", sample.moved_by(1))
+    expect_report("result table --at 0x1001", 0, "0x1001: 0\n")
+  })
+}
+
 // The model of pages that are moved about, which goes by the bytes and knows nothing of checksums.
 data Wanderer { sample: Sample, image: List<u8> }
 
