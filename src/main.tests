@@ -609,6 +609,42 @@ fn expect_wandering_matches(sample: Sample, addresses: [u64], edit rng: random.R
   })
 }
 
+// Returns a sample with a page whose checksum also fits the address that's returned with it.
+fn deceptive_sample(edit rng: random.Rng) -> (Sample, u64) {
+  (start, value) = (rng.below(600), u64(rng.below(1 << 62)))
+  page_size = 512 << rng.below(2)
+  if rng.below(2) == 0 {
+    // The two addresses give one pointer values that differ by the checksum's polynomial.
+    var sample = Sample(Geometry { image_size: 1024, page_size, pointer_size: 8 }, [start])
+    sample.image.store_le64(start, value)
+    return (sample, 0x1000 +% value -% (value ^ (0x1_05ec_76f1 << rng.below(31))))
+  }
+
+  // Any move flips the same bits in each of these, since they're equal.
+  geometry = Geometry { image_size: 1024, page_size, pointer_size: [4, 8][rng.below(2)] }
+  var sample = Sample(geometry, blind_offsets.map(offset => start + offset))
+  for offset in sample.offsets { sample.image.store_le64(offset, value) }
+  (sample, u64(rng.below(1 << 31)))
+}
+
+test "a packed page is only found, or moved from, where it would hold the same bytes" (
+  seed: u64,
+  keeps_null: Bool,
+) with scenarios {
+  var rng = random.new(seed)
+  (drawn, address) = deceptive_sample(edit rng)
+  sample = Sample { ..drawn, keeps_null }
+  var model = Wanderer { sample, image: sample.image }
+  with_sample(sample, () => {
+    expect run_command("check image table --at {address}") == model.survey([address, 0x1000])
+    for page in 0..sample.geometry.page_count() {
+      command = "move image table --in-place --pages {page} --from {address} --to 0x1000"
+      expect run_command(command).exit_code == Int(not model.move([page], [address], 0x1000))
+      expect read_file_bytes("image") == sample.image
+    }
+  })
+}
+
 fn expect_report(arguments: Str, exit_code: Int, stdout: Str) {
   expect run_command("check {arguments}") == CommandResult { exit_code, stdout }
 }

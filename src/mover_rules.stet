@@ -280,8 +280,28 @@ pub proof fn any_way_there_gives_the_same(
   moves_add_up(layout, packed, before, 0, from, route.to)
 }
 
-// Such a page is only refused if a checksum collides: seen from an origin or from the base, the
-// page or its result has the packed page's checksum, and isn't that page.
+// With a checksum, a page that's still as it was packed is only moved from an address where it
+// would hold the same bytes. So no choice of origins can spoil it, whatever its checksum fits.
+pub proof fn packed_page_is_never_spoiled(
+  table: Table,
+  page: Size,
+  packed: [u8],
+  after: [u8],
+  route: Route,
+) {
+  require page < table.geometry.page_count(), table.checksum_of(page) returns some(_)
+  require seems_to_stand(table, page, packed, 0), moved_page(table, page, packed, route) == after
+  claim any from in route.from { stands_at(table, page, packed, packed, from) }
+  claim stands_at(table, page, packed, after, route.to)
+
+  layout = table.layout_of(page) else return
+  from = first_fit(layout, table.checksum_of(page), packed, route.from) else return
+  prove stands_at(table, page, packed, packed, from)
+  any_way_there_gives_the_same(table, page, packed, packed, after, route, from)
+}
+
+// A page that stands at an origin is only refused if a checksum collides: seen from an origin or
+// from the base, the page or its result has the packed page's checksum, and isn't that page.
 pub proof fn only_a_collision_refuses(
   table: Table,
   page: Size,

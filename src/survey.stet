@@ -2,7 +2,7 @@
 import ./layout { Layout }
 import ./numbers { Address }
 import ./pages { Pages }
-import ./standing { fits_checksum, fits_low_bytes, seems_to_stand }
+import ./standing { fits_checksum, fits_low_bytes, seems_to_stand, stands_at }
 import ./table_file { Table }
 
 pub type Survey {
@@ -49,6 +49,12 @@ fn Survey.group_of(edit self, page: Size, bytes: [u8]) -> Size? {
         seems_to_stand(@table, page, bytes, @table.distance_to(address.value)) == (i == group)
       }
     }
+  }
+
+  // A page that's still as it was packed is only counted where it would hold the same bytes.
+  claim if succeeds and result is some(group) and seems_to_stand(@table, page, bytes, 0) {
+    @addresses.get(group) is not some(address)
+      or stands_at(@table, page, bytes, bytes, @table.distance_to(address.value))
   }
 
   checksum = @table.checksum_of(page)
