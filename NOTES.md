@@ -1,11 +1,7 @@
 # Notes
 
 ## Open questions about the spec
-- **With `--keep-null`, may a move turn a pointer into a null?** Here it's refused, though the
-  ticket says to adjust the others as today. It happens if an image that points at its own first
-  byte is moved to address 0. The table doesn't list the nulls, so no later move could tell that
-  pointer from one, and rule 6 or rule 10 would have to break. Such a move needs a table that was
-  packed without the option.
+None.
 
 ## Rules that must always hold
 A page *stands at* an address if it holds just what moving the packed image there would give it.
@@ -29,6 +25,8 @@ addresses its bytes mean nothing, and it's null just if it was in the packed ima
 10. With `--keep-null`, no move changes a null pointer, and none makes another pointer null.
 11. Without `--keep-null`, `pack` writes the table that it wrote before there was such an option,
     and tables from then give the same answers.
+12. With checksums, a page that's still as I packed it is never reported at, or moved from, an
+    address where it would hold other bytes.
 
 ## Other rules
 - Pointers are little-endian, and all of an image's have one size. The list is text.
@@ -53,8 +51,11 @@ addresses its bytes mean nothing, and it's null just if it was in the packed ima
 - A move takes each chosen page from whichever `--from` it stands at, or from the base if there's no
   `--from`. `--finish` also accepts a page that stands at `--to`, and leaves it as it is. With
   `--from`, the base is only tried if it's named.
-- A page passes for an address that it doesn't stand at about once in 2^32 tries, in `move` and in
-  `check`. The owner accepts that so long as users are told, which README.md and the help do.
+- With checksums, a page that passes for the base never counts as standing at an address where it
+  would hold other bytes. `check` passes over that address, and a move from it or a `--finish` to it
+  is refused, even if another program did move the page there.
+- A page that has been moved passes for an address that it doesn't stand at about once in 2^32
+  tries, and for a few layouts nearly always. The owner accepts that so long as users are told.
 - A move doesn't look at other pages to see where they stand, so an image's pages may be moved to
   different addresses. `check` shows that, and a repeated `--from` brings them together.
 - A move that a checksum couldn't tell from no move is refused: one that changes a page, after which

@@ -58,7 +58,11 @@ reloc move image table --from 0x500000 --to 0x400000 --in-place   # back to the 
 - **A page is never moved twice.** The table has a checksum for each page with pointers, and `move`
   refuses one that doesn't stand where you said, or whose checksum fits two of your addresses that
   give different results. It also refuses the rare move that a checksum couldn't tell from no move.
-  A page passes for a wrong address by chance about once in 2^32 tries.
+- **A page that's still as you packed it** is never reported at, or moved from, an address where it
+  would hold other bytes, since a page that passes for the base is taken to be the packed one. A
+  page that has been moved has only its checksum to go by. It passes for a wrong address about once
+  in 2^32 tries, or nearly always if its pointers lie in just the wrong places, and a move from that
+  address would spoil it.
 - **`pack --no-checksums`** saves those 4 bytes a page, and leaves it to you to keep track. One
   `--from` is then trusted, and `check`, `--finish` and differing `--from` addresses are refused.
 - **Exit codes** are 1 for a list, table, image or move that's refused, 2 for a wrong command line,
@@ -88,8 +92,8 @@ With a `--keep-null` table, moves and checks take up to a third longer.
 ## What's proved, checked and tested
 
 The rules about where a page stands take the table to have been packed from that image. They rest on
-a 32-bit checksum, so it isn't proved that a page which passes for an address really stands there.
-Most pages pass for a wrong one about once in 2^32 tries, but one can be built that nearly always
+a 32-bit checksum, so it isn't proved that a moved page which passes for an address really stands
+there. Most pass for a wrong one about once in 2^32 tries, but one can be built that nearly always
 does ([REVIEWS.md](REVIEWS.md)).
 
 **Proved of a move,** for any table that can be read and an image in memory
@@ -109,6 +113,8 @@ the base if there's none, and with `--finish` its `--to` as well.
 - A page is only moved if it passes for an origin. If its checksum fits several, they all give the
   same result. To *pass*, it has to fit its checksum, and the low bytes that the table saved of a
   pointer that crosses out of it.
+- With checksums, a page that's still as it was packed is only moved if it would hold the same bytes
+  at one of the origins, and ends up as a move from the base would leave it.
 - With checksums, running a move again on its own result is refused or changes nothing. Once a page
   has been moved from where it really stood, and differs from the packed one, a move without
   `--from` or `--finish` refuses it. These two hold because each move checks its result, and refuses
@@ -122,7 +128,9 @@ the base if there's none, and with `--finish` its `--to` as well.
 
 **Proved of `check`**
 - It picks for a page the first address that the page passes for, and a page always passes for an
-  address that it stands at. It picks none for a page with no part of a pointer.
+  address that it stands at. But if the page passes for the base, as a packed one does, only an
+  address where it would hold the same bytes counts. It picks none for a page with no part of a
+  pointer.
 - It only reads files.
 
 **Proved of the inputs and files,** once the text has been read as numbers

@@ -450,8 +450,15 @@ test "a move doesn't guess between two addresses that a checksum fits" with scen
         == refusal(1, "the checksum of page 0 fits two addresses that give different results")
     }
 
+    // The page passes for the base, so naming just the other address doesn't help.
+    expect run_command("move image table --from 0x105ec86f1 --to 0x2000 -o result") == elsewhere(0)
     expect read_file("result") is none
-    expect run_command("move image table --from 0x105ec86f1 --to 0x2000 -o result")
+
+    // It does help where neither of the two is the base.
+    write_file("image", sample.moved_by(0x1_05ec_76f3))
+    expect run_command("move image table --from 0x1002 --from 0x105ec86f3 --to 0x2000 -o result")
+      == refusal(1, "the checksum of page 0 fits two addresses that give different results")
+    expect run_command("move image table --from 0x105ec86f3 --to 0x2000 -o result")
       == CommandResult {}
     expect read_file_bytes("result") == sample.moved_by(0x1000)
   })
@@ -472,7 +479,7 @@ test "an image that was never moved isn't taken for a moved one" with scenarios 
   sample = Sample { geometry, image, offsets: blind_offsets.list() }
   with_sample(sample, () => {
     expect_report("image table --at 0x1001", 1, "0x1000: 0\n")
-    for route in ["--from 0x1001 --to 0x1000", "--from 0x2000 --to 0x1001 --finish"] {
+    for route in ["--from 0x1001 --to 0x1000", "--from 0x1002 --to 0x1001 --finish"] {
       expect run_command("move image table {route} --in-place") == elsewhere(0)
     }
 

@@ -9,7 +9,8 @@ import ./layout {
 }
 import ./pages { Pages, covers }
 import ./standing {
-  checksum_fits, fits_checksum, fits_low_bytes, seems_to_stand, standing_is_noticed, stands_at,
+  checksum_fits, fits_checksum, fits_low_bytes, is_only_at_base, seems_to_stand,
+  standing_is_noticed, stands_at,
 }
 import ./table_file { Table, page_checksum }
 
@@ -159,6 +160,7 @@ pub spec fn moved_page(table: Table, page: Int, before: [u8], route: Route) -> [
   from = try first_fit(layout, checksum, before, route.from)
   after = try layout.relocated(before, from, route.to)
   if not fits_low_bytes(table, page, layout, before, from) { return none }
+  if is_only_at_base(table, page, layout, checksum, before, from) { return none }
   if could_become_other(layout, checksum, before, route.from, route.to, after) { return none }
   if checksum is not none and after != before {
     if could_become_other(layout, checksum, after, route.from, route.to, after) { return none }
@@ -200,7 +202,8 @@ fn Mover.move_page(edit self, page: Size, edit bytes: [u8]) {
   found = find_origin(page, @layout, checksum, bytes, @route, edit @scratch)
   if found is not some(from)
       or not fits_low_bytes(@table, page, @layout, bytes, from)
-      or not @layout.fits_nulls(bytes, from) {
+      or not @layout.fits_nulls(bytes, from)
+      or is_only_at_base(@table, page, @layout, checksum, bytes, from) {
     if @route.from == [0] { fail PageChanged { page } }
     fail PageElsewhere { page }
   }

@@ -317,7 +317,8 @@ pub proof fn only_a_collision_refuses(
     and table.checksum_of(page) returns checksum
     and not could_become_other(layout, checksum, before, route.from, 0, packed)
     and (checksum is none
-      or (not could_become_other(layout, checksum, after, route.from, 0, packed)
+      or (not could_become_other(layout, checksum, before, [0], 0, packed)
+        and not could_become_other(layout, checksum, after, route.from, 0, packed)
         and not could_become_other(layout, checksum, after, [0], 0, packed)))
   claim moved_page(table, page, before, route) == after
 

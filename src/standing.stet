@@ -63,6 +63,33 @@ pub fn fits_low_bytes(
   saved.size == low_size and expected[..low_size] == bytes[bytes.size - low_size..]
 }
 
+// Returns true if a page passes for the base, and would hold other bytes at a distance. Then it's
+// taken to be the packed page, and doesn't count as standing there, whatever else agrees.
+pub fn is_only_at_base(
+  table: Table,
+  page: Size,
+  layout: Layout,
+  checksum: u32?,
+  bytes: [u8],
+  distance: u64,
+) -> Bool {
+  require page < table.geometry.page_count(), layout.fits(bytes.size)
+
+  distance != 0
+    and checksum == page_checksum(bytes)
+    and layout.fits_nulls(bytes, 0)
+    and fits_low_bytes(table, page, layout, bytes, 0)
+    and layout.relocated(bytes, 0, distance) != bytes
+}
+
+// Whether a page passes for an address, and if it passes for the base too, is the same at both.
+pub spec fn counts_as_standing(table: Table, page: Int, bytes: [u8], distance: u64) -> Bool {
+  seems_to_stand(table, page, bytes, distance)
+    and (table.checksum_of(page) returns none
+      or not seems_to_stand(table, page, bytes, 0)
+      or stands_at(table, page, bytes, bytes, distance))
+}
+
 // Whether a page holds just what moving the packed one by a distance would give it. The table has
 // to have been made from that packed page.
 pub spec fn stands_at(table: Table, page: Int, packed: [u8], bytes: [u8], distance: u64) -> Bool {

@@ -2,7 +2,9 @@
 import ./layout { Layout }
 import ./numbers { Address }
 import ./pages { Pages }
-import ./standing { fits_checksum, fits_low_bytes, seems_to_stand, stands_at }
+import ./standing {
+  counts_as_standing, fits_checksum, fits_low_bytes, is_only_at_base, seems_to_stand, stands_at,
+}
 import ./table_file { Table }
 
 pub type Survey {
@@ -42,19 +44,20 @@ fn Survey.group_of(edit self, page: Size, bytes: [u8]) -> Size? {
     @table.layout_of(page) is some(layout) and (result is none) == (layout.end == 0)
   }
 
-  // It's the first address that the page passes for, or one past the last.
+  // It's the first address that the page counts as standing at, or one past the last.
   claim if succeeds and result is some(group) {
     group <= @addresses.size and every i, address in @addresses {
       if i <= group {
-        seems_to_stand(@table, page, bytes, @table.distance_to(address.value)) == (i == group)
+        counts_as_standing(@table, page, bytes, @table.distance_to(address.value)) == (i == group)
       }
     }
   }
 
   // A page that's still as it was packed is only counted where it would hold the same bytes.
-  claim if succeeds and result is some(group) and seems_to_stand(@table, page, bytes, 0) {
-    @addresses.get(group) is not some(address)
-      or stands_at(@table, page, bytes, bytes, @table.distance_to(address.value))
+  claim if succeeds and result is some(group) and @addresses.get(group) is some(address) {
+    if @table.checksum_of(page) returns some(_) and seems_to_stand(@table, page, bytes, 0) {
+      stands_at(@table, page, bytes, bytes, @table.distance_to(address.value))
+    }
   }
 
   checksum = @table.checksum_of(page)
@@ -64,7 +67,8 @@ fn Survey.group_of(edit self, page: Size, bytes: [u8]) -> Size? {
   for i, address in @addresses {
     distance = @table.distance_to(address.value)
     if fits_low_bytes(@table, page, @layout, bytes, distance)
-        and fits_checksum(@layout, checksum, bytes, distance, edit @scratch) {
+        and fits_checksum(@layout, checksum, bytes, distance, edit @scratch)
+        and not is_only_at_base(@table, page, @layout, checksum, bytes, distance) {
       return i
     }
   }
