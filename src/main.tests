@@ -209,6 +209,26 @@ test "move refuses what doesn't match the table, and writes nothing" with scenar
   })
 }
 
+const too_high = "the image doesn't fit at --to, since its pointers couldn't reach its last byte"
+
+test "an image isn't moved to where it doesn't fit" with scenarios {
+  var image = List.filled(8192, u8(0))
+  image.store_le32(0, 0x2ff0)
+  geometry = Geometry { image_size: 8192, page_size: 4096, pointer_size: 4 }
+  with_sample(Sample { geometry, image, offsets: [0] }, () => {
+    expect run_command("move image table --to 0xfffff000 -o moved") == refusal(2, too_high)
+    expect read_file_bytes("moved") is none
+
+    write_file("short", "ABCD....EFGH...\n")
+    pack = "pack short - --pointer-size 4 --page-size 8 --base 0xffffffe0 -o table"
+    expect run_command(pack, input: "0\n8\n") == CommandResult {}
+    expect run_command("move short table --to 0xfffffff0 -o /dev/stdout")
+      == CommandResult { stdout: "QBCD....UFGH...\n" }
+    expect run_command("move short table --to 0xfffffff1 --pages 0 --extract -o /dev/stdout")
+      == refusal(2, too_high)
+  })
+}
+
 // Expects every way of using the table to be refused, and no file to change.
 fn expect_damaged(table: [u8], image: [u8]) {
   write_file("table", table)
