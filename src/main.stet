@@ -117,6 +117,12 @@ fn pack(image_path: Path, list_path: Path?, settings: options.Pack) {
 fn move(image_path: Path, table_path: Path, settings: options.Move) {
   claim before Mover.new(used_table, route, _) { is_route_of(settings, used_table, route) }
 
+  // Each byte of the image is going to an address that its pointers can hold.
+  claim before Mover.new(used_table, _, _) {
+    settings.to.value + used_table.geometry.image_size
+      <= if used_table.geometry.pointer_size == 4 { 1 << 32 } else { 1 << 64 }
+  }
+
   // It moves the pages that any --pages names, or all of them if there's none.
   claim before Mover.new(used_table, _, moved) {
     every page in 0..used_table.geometry.page_count() {

@@ -229,6 +229,41 @@ test "an image isn't moved to where it doesn't fit" with scenarios {
   })
 }
 
+// Whether a pointer could hold the address of each of the image's bytes.
+fn Sample.fits_at(self, address: u64) -> Bool {
+  i128(address) + @image.size <= i128(1) << (8 * @geometry.pointer_size)
+}
+
+test "near the top, a move of any kind is refused just if the image wouldn't fit" (seed: u64)
+    with scenarios {
+  var rng = random.new(seed)
+  sample = crowded_sample(edit rng)
+  top = u64.max_value() >> (64 - 8 * sample.geometry.pointer_size)
+  last_fit = top - u64(sample.image.size - 1)
+  options = [
+    "-o moved",
+    "--pages 0 --extract -o moved",
+    "--pages 0 --in-place",
+    "--finish -o moved",
+  ]
+  to = [last_fit - 1, last_fit, last_fit + 1, top - u64(rng.below(sample.image.size))][rng.below(4)]
+  with_sample(sample, () => {
+    result = run_command("move image table --to {to} {options[rng.below(4)]}")
+    expect result == if sample.fits_at(to) { CommandResult {} } else { refusal(2, too_high) }
+    if not sample.fits_at(to) {
+      expect read_file_bytes("image") == sample.image and read_file_bytes("moved") is none
+    }
+
+    // An image that stands too high can be found there, packed there, and brought back.
+    write_file("high", sample.moved_by(top - 0x1000))
+    expect run_command("check high table --at {top}").exit_code == 0
+    expect_move_gives_bytes("high table --from {top} --to 0x1000", sample.image)
+    pack = "pack high pointers --pointer-size {sample.geometry.pointer_size} --base {top} -o other"
+    expect run_command(pack) == CommandResult {}
+    expect_move_gives_bytes("high other --to 0x1000", sample.image)
+  })
+}
+
 // Expects every way of using the table to be refused, and no file to change.
 fn expect_damaged(table: [u8], image: [u8]) {
   write_file("table", table)
