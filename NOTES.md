@@ -47,6 +47,9 @@ addresses its bytes mean nothing, and it's null just if it was in the packed ima
   checksums, a move of its pages is refused if it has become null since, or has stopped being so.
   Moving just one of the two pages may not notice.
 - With 4-byte pointers, `--base`, `--to`, `--from` and `--at` have to fit in 32 bits.
+- A `--to` is refused if the image's last byte would be at 2^32 or above, or at 2^64 with 8-byte
+  pointers, whichever pages are chosen, and even if it's the base. So an image of over 4 GiB with
+  4-byte pointers can't be moved at all. `--base`, `--from` and `--at` may be that high.
 - A page size is a power of two from 8 to 65,536. The last page may be short.
 - A move takes each chosen page from whichever `--from` it stands at, or from the base if there's no
   `--from`. `--finish` also accepts a page that stands at `--to`, and leaves it as it is. With

@@ -39,7 +39,9 @@ reloc move image table --from 0x500000 --to 0x400000 --in-place   # back to the 
 - **Pointers** are little-endian, and may start at any byte. `pack` takes `--pointer-size 4` (the
   default is 8) and `--page-size N` (4096).
 - **Moving** adds `--to` minus `--from` to each pointer. `--pages` moves only those pages, counted
-  from 0, and copies the rest. With `--extract`, only those pages are read and written.
+  from 0, and copies the rest. With `--extract`, only those pages are read and written. The whole
+  image has to fit at `--to`: below 2^32 with 4-byte pointers, or 2^64 with 8-byte ones. `--base`,
+  `--from` and `--at` may be higher, so that you can bring such an image back.
 - **`pack --keep-null`** makes a table whose moves leave a pointer alone if all of its bytes are
   zero. List the nulls too, since they cost nothing and keep the patterns whole. The table remembers
   the choice, and a page whose pointers are all null stands at every address. A move that would turn
@@ -66,8 +68,9 @@ reloc move image table --from 0x500000 --to 0x400000 --in-place   # back to the 
 - **`pack --no-checksums`** saves those 4 bytes a page, and leaves it to you to keep track. One
   `--from` is then trusted, and `check`, `--finish` and differing `--from` addresses are refused.
 - **Exit codes** are 1 for a list, table, image or move that's refused, 2 for a wrong command line,
-  and 3 for a file that can't be read or written. `check` also exits 1, after its report, unless
-  every page that it counts stands at the first address that it tries.
+  such as a `--to` where the image doesn't fit, and 3 for a file that can't be read or written.
+  `check` also exits 1, after its report, unless every page that it counts stands at the first
+  address that it tries.
 
 ## Size and speed
 
@@ -139,6 +142,8 @@ the base if there's none, and with `--finish` its `--to` as well.
 - `move` chooses the pages that were named, in order, each once, or all of them if none was.
 - `move` uses just the origins and the `--to` that it was given. A table without checksums refuses
   `--finish` and differing `--from` addresses.
+- `move` moves no page unless the whole image fits at `--to`. That it accepts each address where the
+  image does fit is only tested.
 - `pack` saves nothing until the table has been read back, and `move` doesn't succeed if a page was
   refused. Files are only written by the library's two calls that replace a whole file. A pipe or
   `/dev/stdout` is written as the move goes, so it may get some pages before one is refused.

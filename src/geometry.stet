@@ -32,6 +32,13 @@ pub fn Geometry.is_page_edge(self, offset: Int) -> Bool {
   offset == @image_size or (0 <= offset < @image_size and offset % @page_size == 0)
 }
 
+// Returns true if a pointer could hold the address of each byte of an image that began there.
+pub fn Geometry.fits_at(self, address: u64) -> Bool {
+  claim result == (address + @image_size <= if @pointer_size == 4 { 1 << 32 } else { 1 << 64 })
+
+  i128(address) + @image_size <= i128(1) << (8 * @pointer_size)
+}
+
 pub fn can_hold(pointer_size: PointerSize, address: u64) -> Bool {
   pointer_size == 8 or address <= u32.max_value()
 }

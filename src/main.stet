@@ -16,12 +16,13 @@ import ./table_file { Table }
 // A whole number of pages of any size, which is small enough to stay in the processor's cache.
 const chunk_size = 4 * geometry.max_page_size
 
-type Misuse = address_too_wide | no_such_page(Size) | output_is_input
+type Misuse = address_too_wide | image_too_high | no_such_page(Size) | output_is_input
 
 Misuse is Shown {
   fn text(self) -> LogLine {
     match self {
       :address_too_wide => "the address doesn't fit in a 4-byte pointer"
+      :image_too_high => "the image doesn't fit at --to, since its pointers couldn't reach its end"
       :no_such_page(page) => "the image has no page {page}"
       :output_is_input => "--out would overwrite an input"
     }
@@ -139,6 +140,7 @@ fn move(image_path: Path, table_path: Path, settings: options.Move) {
     check_address(address, table.geometry.pointer_size)
   }
 
+  if not table.geometry.fits_at(settings.to.value) { fail Misuse.image_too_high }
   chosen = chosen_pages(settings.pages, table.geometry)
   var mover = Mover(table, route_of(settings, table), chosen)
 

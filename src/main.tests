@@ -73,8 +73,14 @@ test "pack refuses what it can't describe, and leaves the files alone" with scen
 test "moving the whole image matches the model" (seed: u64, address: u32) with scenarios {
   sample = samples.generated(seed)
   with_sample(sample, () => {
-    expect run_command("move image table --to {address} -o moved") == CommandResult {}
-    expect read_file_bytes("moved") == sample.moved_by(u64(address) -% 0x1000)
+    result = run_command("move image table --to {address} -o moved")
+    if sample.fits_at(address) {
+      expect result == CommandResult {}
+      expect read_file_bytes("moved") == sample.moved_by(u64(address) -% 0x1000)
+    } else {
+      expect result == refusal(2, too_high) and read_file_bytes("moved") is none
+    }
+
     expect read_file_bytes("image") == sample.image
   })
 }
@@ -209,7 +215,7 @@ test "move refuses what doesn't match the table, and writes nothing" with scenar
   })
 }
 
-const too_high = "the image doesn't fit at --to, since its pointers couldn't reach its last byte"
+const too_high = "the image doesn't fit at --to, since its pointers couldn't reach its end"
 
 test "an image isn't moved to where it doesn't fit" with scenarios {
   var image = List.filled(8192, u8(0))
@@ -231,7 +237,9 @@ test "an image isn't moved to where it doesn't fit" with scenarios {
 
 // Whether a pointer could hold the address of each of the image's bytes.
 fn Sample.fits_at(self, address: u64) -> Bool {
-  i128(address) + @image.size <= i128(1) << (8 * @geometry.pointer_size)
+  if @image.is_empty() { return true }
+  last = u64(@image.size - 1).checked_add(address) else return false
+  @geometry.pointer_size == 8 or last <= 0xffff_ffff
 }
 
 test "near the top, a move of any kind is refused just if the image wouldn't fit" (seed: u64)
@@ -656,8 +664,8 @@ fn expect_wandering_matches(sample: Sample, addresses: [u64], edit rng: random.R
         origins.push(to)
       }
 
-      is_accepted = model.move(pages, origins, to)
-      expect run_command(command).exit_code == if is_accepted { 0 } else { 1 }
+      exit_code = if sample.fits_at(to) { Int(not model.move(pages, origins, to)) } else { 2 }
+      expect run_command(command).exit_code == exit_code
       expect read_file_bytes("image") == model.image
 
       // The same move again is refused, or changes nothing.
