@@ -50,3 +50,10 @@ expect_exit 1 "$PROGRAM" check link table --at 1
 expect_text out '0x0: 0-1'
 test -x image
 test ! -u image
+
+# The moved copy of a private image is private.
+umask 022
+chmod 600 link
+expect_exit 0 "$PROGRAM" move link table --to 1 --out copy
+ls -l copy > out
+expect_text out '-rw-------'
