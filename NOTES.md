@@ -1,7 +1,9 @@
 # Notes
 
 ## Open questions about the spec
-None.
+- **Should a private image's table be private too?** Here only a moved copy takes its access from
+  the image, and `pack` gives a new table the usual mode. But a table holds a checksum of each page,
+  and up to seven bytes of each pointer that crosses a boundary.
 
 ## Rules that must always hold
 A page *stands at* an address if it holds just what moving the packed image there would give it.
@@ -72,7 +74,11 @@ addresses its bytes mean nothing, and it's null just if it was in the packed ima
   and differing `--from` addresses are refused, even if the table has no pointers.
 - Even without checksums, a page doesn't stand at an address unless the low bytes of a pointer that
   crosses out of it are the packed ones, moved to that address.
-- `--in-place` replaces the file, so other hard links keep the old image, and a setuid bit is lost.
+- `--in-place` replaces the file, so other hard links keep the old image, and the setuid and setgid
+  bits are lost. Any move fills in the holes of a sparse image.
+- A file that `move --out` makes gives nobody access that the image doesn't, even while it's being
+  written. It has the image's read and write bits less the umask, or fewer where a group or an access
+  list calls for that. So a read-only image gives a read-only copy. A file that exists keeps its mode.
 - If one chosen page is refused, no file is written. A pipe may already have had the pages before it.
 - A run that's interrupted may leave a hidden, partly written file beside its output.
 - `--extract` writes pages in ascending order, however they were named.

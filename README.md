@@ -56,7 +56,10 @@ reloc move image table --from 0x500000 --to 0x400000 --in-place   # back to the 
   part of a pointer, takes `--pages`, and changes no file. A move doesn't look at pages that it
   wasn't asked for, so use `check` to see that all of them have arrived.
 - **`--in-place`** replaces the image's file, so that a crash can't leave a page half moved. Other
-  hard links to it keep the old image, and a setuid bit is lost.
+  hard links to it keep the old image, and the setuid and setgid bits are lost. With `--in-place` or
+  `--out`, a move fills in a sparse image, so the result takes its full size on disk.
+- **A new `--out` file** of a move gives nobody access that the image doesn't, even while it's being
+  written, and isn't executable. A file that exists keeps its mode. A new table has the usual mode.
 - **A page is never moved twice.** The table has a checksum for each page with pointers, and `move`
   refuses one that doesn't stand where you said, or whose checksum fits two of your addresses that
   give different results. It also refuses the rare move that a checksum couldn't tell from no move.
@@ -145,8 +148,9 @@ the base if there's none, and with `--finish` its `--to` as well.
 - `move` moves no page unless the whole image fits at `--to`. That it accepts each address where the
   image does fit is only tested.
 - `pack` saves nothing until the table has been read back, and `move` doesn't succeed if a page was
-  refused. Files are only written by the library's two calls that replace a whole file. A pipe or
-  `/dev/stdout` is written as the move goes, so it may get some pages before one is refused.
+  refused. Files are only written by the library's two calls that replace a whole file, and by one
+  function that makes a move's new file, whose own steps are only tested. A pipe or `/dev/stdout` is
+  written as the move goes, so it may get some pages before one is refused.
 
 **Checked on every run**
 - `pack` reads its table back. It's proved that a table only passes if it has the given base and
@@ -175,5 +179,6 @@ the base if there's none, and with `--finish` its `--to` as well.
   of a pattern. A different set of patterns may still give a smaller table.
 - The bytes that are saved are the table that was read back, or the pages that were moved, and never
   replace an input unless `--in-place` asks for that.
+- A move's new file gives nobody access that the image doesn't.
 - A refusal leaves the files as they were. A crash or a failing disk leaves the old file or the new
   one, and runs that move one image in place take turns.

@@ -1,8 +1,8 @@
 // These tests run the real main on a simulated machine.
 import random
 import server/scenarios {
-  CommandResult, check_all_or_nothing, check_concurrent, read_file, read_file_bytes, run_command,
-  write_file,
+  CommandResult, check_all_or_nothing, check_concurrent, main_host, read_file, read_file_bytes,
+  run_command, write_file,
 }
 import ./samples { Sample }
 
@@ -885,10 +885,30 @@ test "moves at once from other addresses act as if one ran after the other" with
   )
 }
 
+test "a new file that isn't finished leaves nothing behind" with scenarios {
+  with_sample(small_sample(), () => {
+    before = io.list_names(".")
+    expect run_command("move image table --from 0x1001 --to 0 -o moved") == elsewhere(0)
+    expect run_command("move image table --to 0 -o moved/")
+      == refusal(3, "\"moved/\": the path or the operation is invalid")
+
+    main_host().edit_disk(disk => { disk.free_bytes = 0 })
+    expect run_command("move image table --to 0 -o moved")
+      == refusal(3, "\"moved\": the disk is full")
+    expect io.list_names(".") == before
+  })
+}
+
+test "two moves at once to one new file act as if one ran after the other" with scenarios {
+  command = "move image table -o moved --to"
+  with_sample(small_sample(), () => check_concurrent("{command} 0x2000", "{command} 0x3000"))
+}
+
 test "whatever fails, a file is the old one or the new one" with scenarios {
   command = each(
     "pack image pointers -o table",
     "move image table --to 0x2000 -o moved",
+    "move image table --to 0x2000 -o pointers",  // This file exists.
     "move image table --to 0x2000 --in-place",
   )
 

@@ -26,11 +26,12 @@ pub data Move {
   to: Address,  // the address that the image will be loaded at
   // where the pages stand now, if not at the base; one page in 2^32 passes for a wrong address
   from: List<Address>,
-  finish: Bool,  // also accept pages that already stand at --to, and leave them as they are
+  finish: Bool,    // also accept pages that already stand at --to, and leave them as they are
   out: cli.File?,  // where to write the result
-  in_place: Bool,  // replace the image's file; other hard links keep the old one, setuid is lost
+  // replace the image's file; other hard links keep the old one, setuid and setgid are lost
+  in_place: Bool,
   pages: List<Pages>,  // move only these pages, such as 0,4-7
-  extract: Bool,  // read and write only the pages that are moved
+  extract: Bool,       // read and write only the pages that are moved
 }
   where in_place != (out is not none), "give either --out or --in-place",
     not (in_place and extract), "--extract needs --out"

@@ -41,8 +41,8 @@ expect_exit 2 "$PROGRAM" pack image - -o list < list
 expect_text err 'would overwrite an input'
 cmp list pointers
 
-# --in-place replaces the file, so another hard link keeps the old bytes, and setuid is lost.
-chmod 4755 image
+# --in-place replaces the file, so another hard link keeps the old bytes, and set-id bits are lost.
+chmod 6755 image
 ln image link
 expect_exit 0 "$PROGRAM" move image table --to 1 --in-place
 expect_exit 0 "$PROGRAM" check image table --at 1
@@ -50,6 +50,7 @@ expect_exit 1 "$PROGRAM" check link table --at 1
 expect_text out '0x0: 0-1'
 test -x image
 test ! -u image
+test ! -g image
 
 # The moved copy of a private image is private.
 umask 022
