@@ -25,8 +25,8 @@ addresses its bytes mean nothing, and it's null just if it was in the packed ima
    and they give different results, it's refused.
 9. No command but `pack` writes a table, and none keeps a record of moves. `check` changes no file.
 10. With `--keep-null`, no move changes a null pointer, and none makes another pointer null.
-11. Without `--keep-null`, `pack` writes the table that it wrote before there was such an option,
-    and tables from then give the same answers.
+11. The tables that I already have give the same answers as before, except where rule 12 or an image
+    that doesn't fit calls for a refusal. `pack` may write other bytes, but only in the same format.
 12. With checksums, a page that's still as I packed it is never reported at, or moved from, an
     address where it would hold other bytes.
 
@@ -83,6 +83,8 @@ addresses its bytes mean nothing, and it's null just if it was in the packed ima
 - A run that's interrupted may leave a hidden, partly written file beside its output.
 - `--extract` writes pages in ascending order, however they were named.
 - `--out` may not be one of the command's input files, by any name, or as its standard input.
+- On pointer arrays, and on records whose list has a few holes, `pack` takes at most twice as long as
+  on nine words in ten at random, with the same sizes of image, page and pointer.
 - A record is usually detected if it has 2 to 256 pointers and repeats at least twice in a row. It
   may be missed if the array is very short, or begins as the array before it goes on. A record with
   one pointer is a stride.

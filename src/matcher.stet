@@ -1,16 +1,14 @@
 // Finds everywhere that a dictionary's patterns fit a page's gaps, whether or not they repeat
 // there.
-//
-// From each step, a pattern gives an endless series of gaps. The steps are sorted by those, so the
-// one that fits a page furthest is next to where the page's own gaps would be sorted.
-import ./dictionary { Dictionary, Step }
+import ./dictionary { Dictionary }
 import ./planner { Match }
+import ./series { Series }
 
 pub type Matcher {
-  steps: [Step],
   spans: List<Span>,   // For each pattern, its steps.
   owners: List<Size>,  // For each step, its pattern.
-  sorted: List<u16> = [],
+  forward: Series,
+  backward: Series,  // This has each pattern reversed.
 }
 
 data Span { first_step: u16, length: Size }
@@ -22,86 +20,41 @@ pub fn Matcher.new(patterns: Dictionary) -> Matcher {
     owners.grow_by(gaps.size, pattern)
   }
 
-  var matcher = Matcher { steps: patterns.steps, spans, owners }
-  for pattern in 0..patterns.patterns.size { matcher.allow(pattern) }
-  matcher
+  backward = Series(patterns.patterns.map(gaps => gaps.reversed()))
+  Matcher { spans, owners, forward: Series(patterns.patterns), backward }
 }
 
 pub fn Matcher.pattern_of(self, step: u16) -> Size { @owners[step] }
 
 // Stops finding a pattern.
-pub fn Matcher.forbid(edit self, pattern: Size) {
-  Span { first_step, length } = @spans[pattern]
-  for step in Int(first_step)..first_step + length {
-    _ = @sorted.remove(@sorted.find(u16(step)) else panic("the pattern was allowed"))
-  }
+pub fn Matcher.remove(edit self, pattern: Size) {
+  @forward.remove(pattern)
+  @backward.remove(pattern)
 }
 
-// Undoes `forbid`.
-pub fn Matcher.allow(edit self, pattern: Size) {
-  Span { first_step, length } = @spans[pattern]
-  for step in Int(first_step)..first_step + length {
-    @sorted.insert(@sorted.partition_point(other => @is_before(other, u16(step))), u16(step))
-  }
-}
-
-// Two cycles that agree for as long as both their lengths together agree forever.
-fn Matcher.is_before(self, first: u16, second: u16) -> Bool {
-  var a = @steps[first], b = @steps[second]
-  for _ in 0..2 * dictionary.max_pattern_length {
-    if a.gap != b.gap { return a.gap < b.gap }
-    (a, b) = (@steps[a.next], @steps[b.next])
-  }
-
-  false
-}
-
-// Returns matches for the planner. From each gap, one of them goes as far as any pattern can.
-pub fn Matcher.matches(self, gaps: [u16]) -> List<Match> {
-  var found = List<Match>()
-  for at in reverse 0..gaps.size {
-    // If the longest match from the next gap fits this one too, no other can be longer.
-    if edit found.last() is some(latest) and latest.start == at + 1 {
-      phase = (if latest.phase == 0 { latest.length } else { latest.phase }) - 1
-      if @steps[latest.first_step + phase].gap == gaps[at] {
-        (latest.start, latest.phase) = (at, phase)
-        continue
-      }
+// Returns matches for the planner. From each gap, one of them goes as far as any pattern but
+// `without` can, unless a run or a stride does as well.
+pub fn Matcher.matches(self, gaps: [u16], without: Size? = none) -> List<Match> {
+  reversed = gaps.reversed()
+  var found = List<Match>(), at = gaps.size - 1
+  while at >= 0 {
+    end = at + (@forward.longest(gaps[at..], without)?.count else 0)
+    gap = gaps[at]
+    if end == at or planner.is_even(gaps[at..end]) {
+      // No pattern does any better from the equal gaps before this one.
+      while at >= 0 and gaps[at] == gap { at -= 1 }
+      continue
     }
 
-    if @longest_from(gaps, at) is some(longest) { found.push(longest) }
+    // Many patterns may fit as far as that. Taking the one that begins earliest saves a search at
+    // each gap on the way there.
+    back = @backward.longest(reversed[gaps.size - end..], without) else panic("one ends there")
+    Span { first_step, length } = @spans[back.pattern]
+    phase = (-back.phase - back.count).floor_mod(length)
+    found.push(Match { start: end - back.count, end, first_step, length, phase })
+    at = end - back.count - 1
   }
 
   found.reverse()
   found
-}
-
-fn Matcher.longest_from(self, gaps: [u16], start: Size) -> Match? {
-  rest = gaps[start..]
-  place = @sorted.partition_point(step => {
-    (count, next_gap) = @follow(step, rest)
-    count < rest.size and next_gap < rest[count]
-  })
-
-  var longest: Match? = none
-  for step in @sorted[max(place - 1, 0)..].first_items(2) {
-    end = start + @follow(step, rest).0
-    if end > (longest?.end else start) {
-      Span { first_step, length } = @spans[@owners[step]]
-      longest = Match { start, end, first_step, length, phase: step - first_step }
-    }
-  }
-
-  longest
-}
-
-// Returns how many of the gaps a pattern gives from this step on, and the gap that it gives next.
-fn Matcher.follow(self, first: u16, gaps: [u16]) -> (Size, u16) {
-  var step = @steps[first], count = 0
-  while count < gaps.size and gaps[count] == step.gap {
-    step = @steps[step.next]
-    count += 1
-  }
-
-  (count, step.gap)
 }

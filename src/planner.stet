@@ -65,6 +65,11 @@ pub fn gaps_of(layout: Layout) -> List<u16> {
   })
 }
 
+// Returns true if a run or a stride gives these gaps in no more bytes than a pattern could.
+pub fn is_even(gaps: [u16]) -> Bool {
+  gaps.all(gap => gap == gaps[0] and varint_size(gap) * byte_cost < step_cost)
+}
+
 // Returns the number of the step that gives the gap before a pointer. As in `solve`, that's from
 // the last match to start there or earlier, which reaches furthest.
 fn step_before(pointer: Size, matches: [Match]) -> u16 {

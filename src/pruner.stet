@@ -66,30 +66,26 @@ fn Pruner.drop_patterns(edit self) -> Dictionary {
 
 fn Pruner.try_dropping(edit self, pattern: Size) -> Bool {
   users = @users[pattern].keys()
-  @matcher.forbid(pattern)
-
   var saved_bytes = 0, without_it = List<List<u8>>()
   for batch in users.chunks(batch_size) {
-    for i, planned in take @replan(batch) {
+    for i, planned in take @replan(batch, without: pattern) {
       saved_bytes += planned.size - @programs[batch[i]].size
       without_it.push(planned)
     }
 
     // No program gets shorter without the pattern, so the other pages can only add to this.
-    if saved_bytes > dictionary.definition_size(@patterns[pattern]) {
-      @matcher.allow(pattern)
-      return false
-    }
+    if saved_bytes > dictionary.definition_size(@patterns[pattern]) { return false }
   }
 
+  @matcher.remove(pattern)
   for i, planned in take without_it { @keep(users[i], planned) }
   true
 }
 
-fn Pruner.replan(self, numbers: [Size]) -> List<List<u8>> {
+fn Pruner.replan(self, numbers: [Size], without: Size? = none) -> List<List<u8>> {
   parallel.map(numbers, number => {
     layout = @pages[number].layout
-    planner.plan(layout, @matcher.matches(planner.gaps_of(layout)))
+    planner.plan(layout, @matcher.matches(planner.gaps_of(layout), without))
   })
 }
 
