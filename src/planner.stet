@@ -83,7 +83,7 @@ fn largest_unit(gaps: [u16]) -> UnitShift {
   all_bits.trailing_zeros()
 }
 
-// Returns a suffix for each pointer, and an empty one after them.
+// Returns a suffix for each pointer that's worth starting at, and an empty one after them all.
 fn solve(layout: Layout, gaps: [u16], unit_shift: UnitShift, matches: [Match]) -> List<Suffix> {
   count = gaps.size
   starts = layout.starts[..count]
@@ -102,10 +102,13 @@ fn solve(layout: Layout, gaps: [u16], unit_shift: UnitShift, matches: [Match]) -
   // How far a stride and a bitmap can reach from the current pointer.
   var stride_reach = count, bitmap_reach = count
   var matches_left = matches.size
-  for at in reverse 0..count {
-    next = at + 1
+
+  // These are the last two indexes that were given a suffix.
+  var next = count, after_next = count + 1
+  while next > 0 {
+    var at = next - 1
     suffixes[next].bitmap_key = i32(starts[at]) + ((suffixes[next].cost / byte_cost) << span_shift)
-    var next_end = next + 1
+    var next_end = after_next
     while next_end <= count
         and ends_bitmap_as_well(suffixes[next], suffixes[next_end], span_shift) {
       next_end = suffixes[next_end].next_end
@@ -139,7 +142,25 @@ fn solve(layout: Layout, gaps: [u16], unit_shift: UnitShift, matches: [Match]) -
       }
     }
 
-    cost = best.cost + varint_size((Int(gaps[at]) >> unit_shift) * 2) * byte_cost
+    // One more pointer never makes the best tail cheaper. So while this one can take in earlier
+    // pointers for nothing, it's the best for them too, and only the first needs a suffix.
+    head_size = head_size_of(gaps[at], unit_shift)
+    if best.kind is :run | :stride | :pattern {
+      is_pattern = best.kind is :pattern
+      match_start = if is_pattern { matches[matches_left - 1].start } else { 0 }
+      first_gap = max(max(1, match_start), best.end - most_for_tag(best.end - next))
+      while at >= first_gap and head_size_of(gaps[at - 1], unit_shift) == head_size {
+        if gaps[at] != gaps[at + 1] {
+          if not is_pattern { break }
+          stride_reach = at + 1
+        }
+
+        if gaps[at] & (pointer_size - 1) != 0 { bitmap_reach = at }
+        at -= 1
+      }
+    }
+
+    cost = best.cost + head_size * byte_cost
     var cheaper = next
     while cheaper <= count and suffixes[cheaper].cost >= cost {
       cheaper = suffixes[cheaper].cheaper
@@ -148,6 +169,7 @@ fn solve(layout: Layout, gaps: [u16], unit_shift: UnitShift, matches: [Match]) -
     edit suffix = suffixes[at]
     (suffix.cost, suffix.cheaper) = (i32(cost), i32(cheaper))
     (suffix.kind, suffix.end) = (best.kind, i32(best.end))
+    (next, after_next) = (at, next)
   }
 
   suffixes
@@ -186,7 +208,15 @@ inline fn Choice.try_repeats(
 // No number in a program needs more than three bytes.
 fn varint_size(n: Int) -> Int { 1 + Int(n >= 1 << 7) + Int(n >= 1 << 14) }
 
+// Returns the size of the number that begins an operation.
+fn head_size_of(gap: u16, unit_shift: UnitShift) -> Int {
+  varint_size((Int(gap) >> unit_shift) * 2)
+}
+
 fn tag_size(count: Int) -> Int { varint_size((count - 1) * 4) }
+
+// Returns the largest count whose tag is no larger than this one's.
+fn most_for_tag(count: Int) -> Int { (1 << (7 * tag_size(count))) / 4 }
 
 // Sets a bit for each pointer but the first.
 fn fill_bitmap(starts: [u16], pointer_size: Int, edit bits: List<u8>) {

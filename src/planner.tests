@@ -115,6 +115,16 @@ test "a plan describes its page, and no plan is shorter" (
   expect (operations_size(planned), 0) == cheapest(layout)
 }
 
+test "no plan is shorter for an array whose length is near where a count needs another byte" {
+  set_time_limit(120s)
+  length = each(32, 33, 34, 35, 66, 67, 4097, 4098, 4099)
+  record: List<Int> = each([0], [4], [0, 3])
+  layout = layout_with(4, [300, 1] + record.repeat(length).first_items(length).list() + [7])
+  matches = samples.longest_matches(gaps_of(layout), [[0, 3]]).filter(each => each.start <= 2)
+  planned = plan(layout, matches)
+  expect (operations_size(planned), pattern_uses(planned)) == cheapest(layout, matches)
+}
+
 test "the largest page, when it's full or nearly empty" {
   full = layout_with(4, [0].repeat(16384))
   expect operations_size(plan(full)) == 4
