@@ -11,6 +11,9 @@ import ./planner { Match }
 import ./pruner
 import ./repeats { Repeats, Stretch }
 
+// A few pages usually show that a pattern pays, so this many are planned at first.
+const first_batch_size = 4
+
 // A page's layout, and the place of its first pointer among all of the image's.
 pub data Page { layout: Layout, first_pointer: Size }
 
@@ -18,10 +21,11 @@ pub data Page { layout: Layout, first_pointer: Size }
 pub data Choice { dictionary: Dictionary, programs: List<List<u8>> }
 
 pub fn choose(pages: [Page], found: Repeats) -> Choice {
-  var chooser = Chooser(pages, found)
+  plain = parallel.map(pages, page => planner.plan(page.layout))
+  var chooser = Chooser(pages, found, plain)
   candidates = chooser.add_patterns()
   if not candidates.patterns.is_empty() { return pruner.prune(pages, candidates) }
-  Choice { dictionary: candidates, programs: take chooser.programs }
+  Choice { dictionary: candidates, programs: plain }
 }
 
 type Chooser {
@@ -32,10 +36,11 @@ type Chooser {
   // For each pattern, the pages that could use it.
   users: List<List<Size>>,
   is_added: List<Bool>,
-  programs: List<List<u8>>,
+  // For each page, the size of its program with the patterns that have been added, if that's known.
+  sizes: List<Size?>,
 }
 
-fn Chooser.new(pages: [Page], found: Repeats) -> Chooser {
+fn Chooser.new(pages: [Page], found: Repeats, plain: [List<u8>]) -> Chooser {
   var users = List.filled(found.patterns.size, List<Size>())
   var stretches = List<[Stretch]>()
   for number, page in pages {
@@ -45,8 +50,8 @@ fn Chooser.new(pages: [Page], found: Repeats) -> Chooser {
     }
   }
 
-  programs = parallel.map(pages, page => planner.plan(page.layout))
-  Chooser { pages, found, stretches, is_added: List.filled(users.size, false), users, programs }
+  sizes: List<Size?> = plain.map(program => program.size)
+  Chooser { pages, found, stretches, is_added: List.filled(users.size, false), users, sizes }
 }
 
 // Tries the patterns that cover the most pointers first, since the dictionary may fill up.
@@ -66,28 +71,50 @@ fn Chooser.add_patterns(edit self) -> Dictionary {
 }
 
 fn Chooser.try_adding(edit self, pattern: Size) -> Bool {
-  @is_added[pattern] = true
-  users = @users[pattern]
-  with_it = @replan(users)
-  saved_bytes = users.sum(number => @programs[number].size) - with_it.sum(program => program.size)
-  pays = saved_bytes > dictionary.definition_size(@found.patterns[pattern])
-  if pays {
-    for i, program in take with_it { @programs[users[i]] = program }
+  var saved_bytes = 0, with_it = List<Size>()
+  for batch in batches(@users[pattern]) {
+    planned = parallel.map(batch, number => {
+      (@sizes[number] else @planned_size(number), @planned_size(number, pattern))
+    })
+
+    for i, (before, after) in planned {
+      @sizes[batch[i]] = before
+      saved_bytes += before - after
+      with_it.push(after)
+    }
+
+    // No program gets longer with the pattern, so the other pages can only add to this.
+    if saved_bytes > dictionary.definition_size(@found.patterns[pattern]) {
+      @is_added[pattern] = true
+      for i, number in @users[pattern] { @sizes[number] = with_it.get(i) }
+      return true
+    }
   }
 
-  @is_added[pattern] = pays
-  pays
+  false
 }
 
-// Plans some pages with the patterns that have been added.
-fn Chooser.replan(self, numbers: [Size]) -> List<List<u8>> {
-  parallel.map(numbers, number => planner.plan(@pages[number].layout, @matches_in(number)))
+// Splits some pages into batches to be planned on all cores. Later ones are larger.
+pub fn batches(numbers: [Size]) -> List<[Size]> {
+  var parts = List<[Size]>(), done = 0
+  while done < numbers.size {
+    part = numbers[done..].first_items(first_batch_size * (1 + done / 16))
+    parts.push(part)
+    done += part.size
+  }
+
+  parts
 }
 
-fn Chooser.matches_in(self, number: Size) -> List<Match> {
+// Plans a page with the patterns that have been added, and perhaps one more.
+fn Chooser.planned_size(self, number: Size, extra: Size? = none) -> Size {
+  planner.plan(@pages[number].layout, @matches_in(number, extra)).size
+}
+
+fn Chooser.matches_in(self, number: Size, extra: Size?) -> List<Match> {
   page = @pages[number]
   @stretches[number].filter_map(stretch => {
-    if not @is_added[stretch.pattern] { return none }
+    if not @is_added[stretch.pattern] and stretch.pattern != extra { return none }
     length = @found.patterns[stretch.pattern].size
     start = max(stretch.start, page.first_pointer)
     Match {

@@ -9,9 +9,6 @@ import ./matcher { Matcher }
 import ./planner
 import ./program
 
-// A few pages usually show that a pattern pays, so they're planned this many at a time.
-const batch_size = 4
-
 // Dropping one pattern changes what the others save, so this goes on until none is dropped.
 pub fn prune(pages: [Page], take candidates: Dictionary) -> Choice {
   var patterns = candidates
@@ -67,7 +64,7 @@ fn Pruner.drop_patterns(edit self) -> Dictionary {
 fn Pruner.try_dropping(edit self, pattern: Size) -> Bool {
   users = @users[pattern].keys()
   var saved_bytes = 0, without_it = List<List<u8>>()
-  for batch in users.chunks(batch_size) {
+  for batch in chooser.batches(users) {
     for i, planned in take @replan(batch, without: pattern) {
       saved_bytes += planned.size - @programs[batch[i]].size
       without_it.push(planned)
