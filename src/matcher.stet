@@ -2,9 +2,11 @@
 // there.
 import ./dictionary { Dictionary }
 import ./planner { Match }
+import ./program { Count }
 import ./series { Series }
 
 pub type Matcher {
+  patterns: [List<u16>],
   spans: List<Span>,   // For each pattern, its steps.
   owners: List<Size>,  // For each step, its pattern.
   forward: Series,
@@ -21,10 +23,26 @@ pub fn Matcher.new(patterns: Dictionary) -> Matcher {
   }
 
   backward = Series(patterns.patterns.map(gaps => gaps.reversed()))
-  Matcher { spans, owners, forward: Series(patterns.patterns), backward }
+  Matcher {
+    patterns: patterns.patterns,
+    spans,
+    owners,
+    forward: Series(patterns.patterns),
+    backward,
+  }
 }
 
 pub fn Matcher.pattern_of(self, step: u16) -> Size { @owners[step] }
+
+// Returns a step that gives the same first `count` gaps as this one, and isn't of the pattern
+// `without`.
+pub fn Matcher.stand_in(self, step: u16, count: Count, without: Size) -> u16? {
+  if @owners[step] != without { return step }
+  (cycle, phase) = (@patterns[without], Int(step) - @spans[without].first_step)
+  gaps = cycle.repeat(count / cycle.size + 2)
+  fit = try @forward.longest(gaps[phase..phase + count], without)
+  if fit.count == count { u16(Int(@spans[fit.pattern].first_step) + fit.phase) } else { none }
+}
 
 // Stops finding a pattern.
 pub fn Matcher.remove(edit self, pattern: Size) {

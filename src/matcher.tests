@@ -38,3 +38,31 @@ test "the matches fit, and reach as far as trying every step does" (seed: u64) {
     }
   }
 }
+
+test "a stand-in gives the same gaps, and is found if any step does" (seed: u64) {
+  var rng = random.new(seed), patterns = Dictionary()
+  for _ in 0..4 {
+    _ = patterns.add(List.filled_by(2 + rng.below(4), _ => u16(rng.below(2))))
+  }
+
+  matcher = Matcher(patterns)
+  (count, without) = (1 + rng.below(12), rng.below(4))
+  steps = List.filled_by(patterns.steps.size, step => u16(step))
+  others = steps.filter(step => matcher.pattern_of(step) != without)
+  for step in steps {
+    gaps = gaps_from(patterns, step, count)
+    fitting = others.filter(other => gaps_from(patterns, other, count) == gaps)
+    found = matcher.stand_in(step, count, without)
+    expect if found is some(other) { fitting.has(other) } else { fitting.is_empty() }
+  }
+}
+
+fn gaps_from(patterns: Dictionary, first: u16, count: Int) -> List<u16> {
+  var gaps = List<u16>(), step = patterns.steps[first]
+  for _ in 0..count {
+    gaps.push(step.gap)
+    step = patterns.steps[step.next]
+  }
+
+  gaps
+}

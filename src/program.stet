@@ -154,14 +154,20 @@ fn take_bytes(bytes: [u8], edit at: Int, size: Int) -> [u8] {
   bytes[at - size..at]
 }
 
-// Returns the step that each use of a pattern begins with.
-pub fn pattern_steps(bytes: [u8]) -> List<u16> {
-  var reader = Reader(bytes), steps = List<u16>()
+// An operation that places `count` pointers by a pattern. Its step is written at `offset`.
+pub data PatternUse { step: u16, count: Count, offset: Int }
+
+// Takes one program, with nothing after it.
+pub fn pattern_uses(bytes: [u8]) -> List<PatternUse> {
+  var reader = Reader(bytes), found = List<PatternUse>()
   while reader.next() is some(operation) {
-    if operation.tail is :pattern(_, step) { steps.push(step) }
+    if operation.tail is :pattern(count, step) {
+      bytes_left = reader.operations.size - reader.at
+      found.push(PatternUse { step, count, offset: bytes.size - bytes_left - 2 })
+    }
   }
 
-  steps
+  found
 }
 
 // Replaces the layout with the one that a program describes. Fails unless each of its pointers

@@ -7,7 +7,7 @@ import ./chooser { Choice, Page }
 import ./dictionary { Dictionary }
 import ./matcher { Matcher }
 import ./planner
-import ./program
+import ./program { PatternUse }
 
 // Dropping one pattern changes what the others save, so this goes on until none is dropped.
 pub fn prune(pages: [Page], take candidates: Dictionary) -> Choice {
@@ -41,8 +41,8 @@ fn Pruner.new(pages: [Page], candidates: Dictionary) -> Pruner {
     programs: List.filled(pages.size, List<u8>()),
   }
 
-  numbers: List<Size> = List.filled_by(pages.size, number => number)
-  for number, planned in take pruner.replan(numbers) { pruner.keep(number, planned) }
+  programs = parallel.filled_by(pages.size, number => pruner.plan(number))
+  for number, planned in take programs { pruner.keep(number, planned) }
   pruner
 }
 
@@ -65,7 +65,7 @@ fn Pruner.try_dropping(edit self, pattern: Size) -> Bool {
   users = @users[pattern].keys()
   var saved_bytes = 0, without_it = List<List<u8>>()
   for batch in chooser.batches(users) {
-    for i, planned in take @replan(batch, without: pattern) {
+    for i, planned in take parallel.map(batch, number => @plan_without(pattern, number)) {
       saved_bytes += planned.size - @programs[batch[i]].size
       without_it.push(planned)
     }
@@ -79,15 +79,29 @@ fn Pruner.try_dropping(edit self, pattern: Size) -> Bool {
   true
 }
 
-fn Pruner.replan(self, numbers: [Size], without: Size? = none) -> List<List<u8>> {
-  parallel.map(numbers, number => {
-    layout = @pages[number].layout
-    planner.plan(layout, @matcher.matches(planner.gaps_of(layout), without))
-  })
+fn Pruner.plan(self, number: Size, without: Size? = none) -> List<u8> {
+  layout = @pages[number].layout
+  planner.plan(layout, @matcher.matches(planner.gaps_of(layout), without))
+}
+
+// Where patterns are much alike, others can usually take over each use, and that needs no new plan.
+fn Pruner.plan_without(self, pattern: Size, number: Size) -> List<u8> {
+  with_steps(@programs[number], use => @matcher.stand_in(use.step, use.count, without: pattern))
+    else @plan(number, without: pattern)
 }
 
 fn Pruner.keep(edit self, number: Size, take planned: List<u8>) {
-  steps = program.pattern_steps(planned) catch _ { panic("the planner writes whole programs") }
-  for step in steps { @users[@matcher.pattern_of(step)].add(number) }
+  for use in uses_in(planned) { @users[@matcher.pattern_of(use.step)].add(number) }
   @programs[number] = planned
+}
+
+// Returns a program with a new step for each use of a pattern, or none if one of them has none.
+fn with_steps(planned: [u8], new_step: fn(PatternUse) -> u16?) -> List<u8>? {
+  var changed = copy planned
+  for use in uses_in(planned) { changed.store_le16(use.offset, try new_step(use)) }
+  changed
+}
+
+fn uses_in(planned: [u8]) -> List<PatternUse> {
+  program.pattern_uses(planned) catch _ { panic("the planner writes whole programs") }
 }
