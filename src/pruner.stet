@@ -9,17 +9,18 @@ import ./matcher { Matcher }
 import ./planner
 import ./program { PatternUse }
 
-// Dropping one pattern changes what the others save, so this goes on until none is dropped.
-pub fn prune(pages: [Page], take candidates: Dictionary) -> Choice {
-  var patterns = candidates
-  loop {
-    var pruner = Pruner(pages, patterns)
-    kept = pruner.drop_patterns()
-    if kept.patterns.size == patterns.patterns.size {
-      return Choice { dictionary: kept, programs: take pruner.programs }
-    }
+pub fn prune(pages: [Page], candidates: Dictionary) -> Choice {
+  var pruner = Pruner(pages, candidates)
 
-    patterns = kept
+  // Where a long one and a short one can do each other's work, the short one should stay, so the
+  // longest are tried first.
+  var left = candidates.patterns.sorted_indexes((a, b) => a.size > b.size)
+
+  // Dropping one pattern changes what the others save, so this goes on until none is dropped.
+  loop {
+    count = left.size
+    left.retain(pattern => not pruner.try_dropping(pattern))
+    if left.size == count { return pruner.choice_of(Set.of(left)) }
   }
 }
 
@@ -29,6 +30,9 @@ type Pruner {
   matcher: Matcher,
   // For each pattern, the pages that use it or have done.
   users: List<Set<Size>>,
+  // For each pattern, the sizes that some of those pages' programs had without it. Others may have
+  // been dropped since, but that makes no program shorter.
+  sizes_without: List<Map<Size, Size>>,
   programs: List<List<u8>>,
 }
 
@@ -38,6 +42,7 @@ fn Pruner.new(pages: [Page], candidates: Dictionary) -> Pruner {
     patterns: candidates.patterns,
     matcher: Matcher(candidates),
     users: List.filled(candidates.patterns.size, Set<Size>()),
+    sizes_without: List.filled(candidates.patterns.size, Map<Size, Size>()),
     programs: List.filled(pages.size, List<u8>()),
   }
 
@@ -46,37 +51,36 @@ fn Pruner.new(pages: [Page], candidates: Dictionary) -> Pruner {
   pruner
 }
 
-// Returns the patterns that are left. Where a long one and a short one can do each other's work,
-// the short one should stay, so the longest are tried first.
-fn Pruner.drop_patterns(edit self) -> Dictionary {
-  var is_dropped = List.filled(@patterns.size, false), kept = Dictionary()
-  for pattern in @patterns.sorted_indexes((a, b) => a.size > b.size) {
-    is_dropped[pattern] = @try_dropping(pattern)
-  }
-
-  for pattern, gaps in @patterns {
-    if not is_dropped[pattern] { _ = kept.add(gaps) }
-  }
-
-  kept
-}
-
+// No program gets shorter without the pattern, so it pays as soon as some of its pages show that.
 fn Pruner.try_dropping(edit self, pattern: Size) -> Bool {
-  users = @users[pattern].keys()
-  var saved_bytes = 0, without_it = List<List<u8>>()
+  cost = dictionary.definition_size(@patterns[pattern])
+  var saved_bytes = @sizes_without[pattern].keys().sum(number => @known_saving(pattern, number))
+  if saved_bytes > cost { return false }
+
+  // The pages that haven't been tried yet have the most to add.
+  users = @users[pattern].keys().sorted_by(number => @sizes_without[pattern].has(number))
+  var without_it = List<List<u8>>()
   for batch in chooser.batches(users) {
     for i, planned in take parallel.map(batch, number => @plan_without(pattern, number)) {
-      saved_bytes += planned.size - @programs[batch[i]].size
+      saved_bytes -= @known_saving(pattern, batch[i])
+      @sizes_without[pattern][batch[i]] = planned.size
+      saved_bytes += @known_saving(pattern, batch[i])
       without_it.push(planned)
     }
 
-    // No program gets shorter without the pattern, so the other pages can only add to this.
-    if saved_bytes > dictionary.definition_size(@patterns[pattern]) { return false }
+    if saved_bytes > cost { return false }
   }
 
   @matcher.remove(pattern)
+  (@users[pattern], @sizes_without[pattern]) = (Set(), Map())
   for i, planned in take without_it { @keep(users[i], planned) }
   true
+}
+
+// Returns the least that a pattern is known to save on a page.
+fn Pruner.known_saving(self, pattern: Size, number: Size) -> Size {
+  size_without = @sizes_without[pattern].get(number) else return 0
+  max(size_without - @programs[number].size, 0)
 }
 
 fn Pruner.plan(self, number: Size, without: Size? = none) -> List<u8> {
@@ -93,6 +97,21 @@ fn Pruner.plan_without(self, pattern: Size, number: Size) -> List<u8> {
 fn Pruner.keep(edit self, number: Size, take planned: List<u8>) {
   for use in uses_in(planned) { @users[@matcher.pattern_of(use.step)].add(number) }
   @programs[number] = planned
+}
+
+// Numbers the steps again, for a dictionary that has only the patterns that are left.
+fn Pruner.choice_of(self, left: Set<Int>) -> Choice {
+  var kept = Dictionary(), new_steps = List<u16?>()
+  for pattern, gaps in @patterns {
+    first: u16? = if left.has(pattern) { kept.add(gaps) } else { none }
+    for phase in 0..gaps.size { new_steps.push(first.map(step => u16(step + phase))) }
+  }
+
+  programs = parallel.map(@programs, planned => {
+    with_steps(planned, use => new_steps[use.step]) else panic("no page uses a dropped pattern")
+  })
+
+  Choice { dictionary: kept, programs }
 }
 
 // Returns a program with a new step for each use of a pattern, or none if one of them has none.

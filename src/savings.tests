@@ -164,6 +164,21 @@ fn nested(seed: u64) -> Sample {
   Sample(Geometry { image_size: end, page_size: 256 << rng.below(8), pointer_size }, offsets)
 }
 
+// Returns arrays of one record with a field missing between them. The arrays have only a few
+// lengths, which repeat, so that there are many patterns that are much alike.
+fn alike(seed: u64) -> Sample {
+  var rng = random.new(seed), offsets = List<Int>(), end = 0
+  record = List.filled_by(1 + rng.below(2), _ => rng.below(3) * 3)
+  for _ in 0..12 + rng.below(24) {
+    for gap in (record.repeat(2 + rng.below(6)) + [11]).repeat(1 + rng.below(5)) {
+      offsets.push(end + gap)
+      end += gap + 8
+    }
+  }
+
+  Sample(Geometry { image_size: end, page_size: 256 << rng.below(4), pointer_size: 8 }, offsets)
+}
+
 test "the file is larger without any one pattern or use of one, and without all" (seed: u64) {
   _ = expect_patterns_save(samples.generated(seed))
   for i in 0..20 { _ = expect_patterns_save(marginal(seed *% 20 +% u64(i))) }
@@ -171,6 +186,10 @@ test "the file is larger without any one pattern or use of one, and without all"
 
 test "the same holds where one pattern could do another's work" (seed: u64) {
   for i in 0..5 { _ = expect_patterns_save(nested(seed *% 5 +% u64(i))) }
+}
+
+test "the same holds among many patterns that are much alike" (seed: u64) {
+  _ = expect_patterns_save(alike(seed))
 }
 
 test "the samples use patterns after a crossing pointer, with pointers of both sizes" {
