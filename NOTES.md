@@ -77,14 +77,16 @@ addresses its bytes mean nothing, and it's null just if it was in the packed ima
 - `--in-place` replaces the file, so other hard links keep the old image, and the setuid and setgid
   bits are lost. Any move fills in the holes of a sparse image.
 - A file that `move --out` makes gives nobody access that the image doesn't, even while it's being
-  written. It has the image's read and write bits less the umask, or fewer where a group or an access
-  list calls for that. So a read-only image gives a read-only copy. A file that exists keeps its mode.
-- If one chosen page is refused, no file is written. A pipe may already have had the pages before it.
+  written. It has the image's read and write bits less the umask, or fewer where a group or an
+  access list calls for that. So a read-only image gives a read-only copy. A file that exists keeps
+  its mode.
+- If one chosen page is refused, no file is written. A pipe may already have had the pages before
+  it.
 - A run that's interrupted may leave a hidden, partly written file beside its output.
 - `--extract` writes pages in ascending order, however they were named.
 - `--out` may not be one of the command's input files, by any name, or as its standard input.
-- On pointer arrays, and on records whose list has a few holes, `pack` takes at most twice as long as
-  on nine words in ten at random, with the same sizes of image, page and pointer.
+- On pointer arrays, and on records whose list has a few holes, `pack` takes at most twice as long
+  as on nine words in ten at random, with the same sizes of image, page and pointer.
 - A record is usually detected if it has 2 to 256 pointers and repeats at least twice in a row. It
   may be missed if the array is very short, or begins as the array before it goes on. A record with
   one pointer is a stride.

@@ -77,23 +77,31 @@ reloc move image table --from 0x500000 --to 0x400000 --in-place   # back to the 
 
 ## Size and speed
 
-These are for 1 GiB images with 4 KiB pages, on four cores. The time to move leaves out writing the
-result. A plain bitmap would take 16.8 MB, and couldn't describe unaligned pointers.
+These are for 1 GiB images with 8-byte pointers, on four cores, and with 4 KiB pages unless it says
+otherwise. The time to move leaves out writing the result. A plain bitmap would take 16.8 MB, and
+couldn't describe unaligned pointers.
 
-| Image | Pointers | Table | Pack | Move |
-|-|-:|-:|-:|-:|
-| Long arrays of 50 record types | 43 million | 1.7 MB | 1 s | 0.2 s |
-| Arrays of 2 to 60 records, of 2,000 types | 45 million | 4.5 MB | 3 s | 0.3 s |
-| Nine words in ten, at random | 121 million | 18.2 MB | 15 s | 0.5 s |
+| Image | Pointers | Table | Pack | Pack, 64 KiB pages | Move |
+|-|-:|-:|-:|-:|-:|
+| Long arrays of 50 record types | 43 million | 1.7 MB | 2 s | 3 s | 0.4 s |
+| Arrays of 2 to 60 records, of 2,000 types | 45 million | 4.5 MB | 4 s | 5 s | 0.4 s |
+| Nine words in ten, at random | 121 million | 18.2 MB | 18 s | 28 s | 0.7 s |
+| Arrays of a header and 3 to 255 pointers | 133 million | 4.7 MB | 14 s | 17 s | 0.7 s |
+| 48-byte records, less 1 pointer in 100 | 66 million | 4.0 MB | 6 s | 6 s | 0.5 s |
 
-For these, `pack` takes 10 to 16 bytes of memory for each pointer, and is up to three times slower
-with 64 KiB pages. It's much slower where each page has very many record types: 128 MiB of
-three-record arrays of 20,000 types takes 17 s, or two minutes with 64 KiB pages. It also needs
-about 30 bytes for each page, which is 4 GB for 1 GiB of 8-byte pages. `move` streams the image, but
-`--in-place` holds about three times its size in memory. A move from an address other than the base
-takes about half as long again, and each further address adds up to as much. `check` streams the
-image too, takes about as long as a move, and keeps some 20 bytes for each range in its report.
-With a `--keep-null` table, moves and checks take up to a third longer.
+With 4-byte words, nine in ten take 42 s to pack, or 68 s with 64 KiB pages, and the arrays of
+pointers take 24 s or 30 s. In a smaller image with 64 KiB pages, they take about as long as nine
+in ten.
+
+`pack` is still slow where each page has very many record types. 128 MiB of three-record arrays of
+20,000 types takes 2.5 s, but 27 s with 64 KiB pages, which is ten times as long as nine in ten.
+
+For these, `pack` takes 10 to 16 bytes of memory for each pointer. It also needs about 30 bytes for
+each page, which is 4 GB for 1 GiB of 8-byte pages. `move` streams the image, but `--in-place` holds
+about three times its size in memory. A move from an address other than the base takes about half as
+long again, and each further address adds up to as much. `check` streams the image too, takes about
+as long as a move, and keeps some 20 bytes for each range in its report. With a `--keep-null` table,
+moves and checks take up to a third longer.
 
 ## What's proved, checked and tested
 
@@ -170,8 +178,10 @@ the base if there's none, and with `--finish` its `--to` as well.
   page of nulls stands at every address.
 - `pack` makes a table for every valid list, keeps the right page ends and counts of zeros, and
   gives each page with pointers its checksum. The bytes of a table mean what FORMAT.md says.
-- Without `--keep-null`, `pack` writes the same bytes as before there was such an option. With it,
-  the table for a million records, a third of whose pointers are null, is at most 1% larger.
+- With `--keep-null`, the table for a million records, a third of whose pointers are null, is at
+  most 1% larger than without it.
+- On arrays of pointers and on records with holes, `pack` takes at most twice as long as on nine
+  words in ten. [slow/speed.py](slow/speed.py) tries that at 1 GiB, and is only run by hand.
 - Each page's program is as short as an exhaustive search finds, with the table's patterns and a
   unit that divides all of the page's gaps. Detecting the patterns is a heuristic.
 - The table's file would be larger without any one of its patterns, even with the others used

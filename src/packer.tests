@@ -42,8 +42,9 @@ test "the largest pages, with gaps that are too large for a pattern" {
   expect table_file.read(sample.pack()).dictionary.patterns == [[95, 989, 65535, 192, 692]]
 }
 
-// The digest was taken before there was a way to keep nulls.
-test "tables are byte for byte what they've always been" {
+// The digest was taken before there was a way to keep nulls, so it pins the format. A larger image
+// may now get another of several equally short programs.
+test "small tables are byte for byte what they've always been" {
   var tables = List<u8>()
   for seed in 0..100 {
     sample = samples.generated(u64(seed)).with_zeros(u64(seed))
