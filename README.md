@@ -34,10 +34,13 @@ reloc move image table --from 0x7f0000000000 --to 0x500000 --finish --in-place
 reloc move image table --from 0x500000 --to 0x400000 --in-place   # back to the base
 ```
 
-- **The list** has one offset on each line, in decimal or with `0x`, in any order. `-` reads it from
-  standard input.
+- **The list** has one offset on each line, in decimal or with `0x`, in any order. Leading zeros
+  are decimal, so `0010` is ten. It may have blank lines, and comments that begin with `#`. `-` reads
+  it from standard input.
 - **Pointers** are little-endian, and may start at any byte. `pack` takes `--pointer-size 4` (the
-  default is 8) and `--page-size N` (4096).
+  default is 8) and `--page-size N` (4096), a power of two from 8 to 65,536. The last page may be
+  short. With 4-byte pointers, every address has to fit in 32 bits, and an image of over 4 GiB can't
+  be moved.
 - **Moving** adds `--to` minus `--from` to each pointer. `--pages` moves only those pages, counted
   from 0, and copies the rest. With `--extract`, only those pages are read and written. The whole
   image has to fit at `--to`: below 2^32 with 4-byte pointers, or 2^64 with 8-byte ones. `--base`,
@@ -59,10 +62,15 @@ reloc move image table --from 0x500000 --to 0x400000 --in-place   # back to the 
   hard links to it keep the old image, and the setuid and setgid bits are lost. With `--in-place` or
   `--out`, a move fills in a sparse image, so the result takes its full size on disk.
 - **A new `--out` file** of a move gives nobody access that the image doesn't, even while it's being
-  written, and isn't executable. A file that exists keeps its mode. A new table has the usual mode.
+  written, and isn't executable. A file that exists keeps its mode. A run that's interrupted may
+  leave a hidden, partly written file beside its output.
+- **A new table has the usual mode,** even if its image is private. It holds a checksum of each page
+  and a few bytes of the image: up to seven of each pointer that crosses a page boundary.
 - **A page is never moved twice.** The table has a checksum for each page with pointers, and `move`
   refuses one that doesn't stand where you said, or whose checksum fits two of your addresses that
   give different results. It also refuses the rare move that a checksum couldn't tell from no move.
+  A page with equal pointers in just the wrong places is refused for nearly every `--to`, and then
+  only `--no-checksums` helps.
 - **A page that's still as you packed it** is never reported at, or moved from, an address where it
   would hold other bytes, since a page that passes for the base is taken to be the packed one. A
   page that has been moved has only its checksum to go by. It passes for a wrong address about once
@@ -108,7 +116,7 @@ moves and checks take up to a third longer.
 The rules about where a page stands take the table to have been packed from that image. They rest on
 a 32-bit checksum, so it isn't proved that a moved page which passes for an address really stands
 there. Most pass for a wrong one about once in 2^32 tries, but one can be built that nearly always
-does ([REVIEWS.md](REVIEWS.md)).
+does.
 
 **Proved of a move,** for any table that can be read and an image in memory
 ([src/mover_rules.stet](src/mover_rules.stet)). A move's *origins* are its `--from` addresses, or
