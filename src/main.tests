@@ -941,3 +941,49 @@ test "show explains a table" with scenarios {
     expect run_command("show table --pages 2") == refusal(2, "the image has no page 2")
   })
 }
+
+test "a list with comments, repeats and leading zeros is packed, listed, moved and shown"
+    with scenarios {
+  scenarios.run(main, autostart: false, () => {
+    write_file("image", "abcdefgh.....ijklmnop...qrstuvwx.....abcdefgh\n")
+    list = "# offsets, in any order\n37\n0x18  # the third\n\n0013\n0\n24\n"
+    expect run_command("pack image - --page-size 16 --base 0x1000 -o table", input: list)
+      == CommandResult {}
+
+    write_file("overlap", "13\n0\n20\n")
+    expect run_command("pack image overlap -o table")
+      == refusal(1, "the pointers at 13 and 20 overlap")
+
+    expect run_command("list table") == CommandResult { stdout: "0\n13\n24\n37\n" }
+    expect run_command("move image table --to 0xe01000 --pages 1 -o /dev/stdout")
+      == CommandResult { stdout: "abcdefgh.....ijkmmnop...qrSuuvwx.....abcdefgh\n" }
+
+    shown = """
+      image     46 bytes at 0x1000, in 3 pages of 16
+      pointers  4 of 8 bytes, with 1 across a page boundary
+      table     61 bytes: 19 of entry points, 12 of checksums and 11 of programs
+      page 1
+        the end of a pointer, which has 3 of its bytes on the page before
+        gap 3: one pointer
+
+      """
+
+    expect run_command("show table --pages 1") == CommandResult { stdout: shown }
+  })
+}
+
+test "without checksums, a crossing pointer still can't become null, and check is refused"
+    with scenarios {
+  scenarios.run(main, autostart: false, () => {
+    write_file("image", "abcdef\0\u{10}\0\0ghijk\n")
+    write_file("list", "6\n")
+    sizes = "--pointer-size 4 --page-size 8"
+    expect run_command("pack image list --keep-null --no-checksums {sizes} --base 0x1000 -o table")
+      == CommandResult {}
+    expect run_command("move image table --to 0 --in-place") == refusal(
+      1,
+      "a pointer on page 1 would become null, so use another address, or pack without --keep-null",
+    )
+    expect run_command("check image table") == needs_checksums("check")
+  })
+}
