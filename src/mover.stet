@@ -9,7 +9,7 @@ import ./layout {
 }
 import ./pages { Pages, covers }
 import ./standing {
-  checksum_fits, fits_checksum, fits_low_bytes, is_only_at_base, seems_to_stand,
+  checksum_fits, restores_checksum, fits_low_bytes, is_only_at_base, passes_for,
   standing_is_noticed, stands_at,
 }
 import ./table_file { Table, page_checksum }
@@ -264,7 +264,10 @@ fn find_origin(
       )
     }
 
-    if found == from or not fits_checksum(layout, checksum, bytes, from, edit scratch) { continue }
+    if found == from or not restores_checksum(layout, checksum, bytes, from, edit scratch) {
+      continue
+    }
+
     if found is not some(first) {
       found = from
     } else if layout.relocated(bytes, from, route.to) != layout.relocated(bytes, first, route.to) {
@@ -289,7 +292,7 @@ fn looks_unmoved(
 
   for from in origins {
     if from != to
-        and fits_checksum(layout, checksum, bytes, from, edit scratch)
+        and restores_checksum(layout, checksum, bytes, from, edit scratch)
         and layout.relocated(bytes, from, to) != bytes {
       return true
     }

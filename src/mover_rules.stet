@@ -290,7 +290,7 @@ pub proof fn packed_page_is_never_spoiled(
   route: Route,
 ) {
   require page < table.geometry.page_count(), table.checksum_of(page) returns some(_)
-  require seems_to_stand(table, page, packed, 0), moved_page(table, page, packed, route) == after
+  require passes_for(table, page, packed, 0), moved_page(table, page, packed, route) == after
   claim any from in route.from { stands_at(table, page, packed, packed, from) }
   claim stands_at(table, page, packed, after, route.to)
 
@@ -339,7 +339,7 @@ pub proof fn only_a_collision_refuses(
 // Whichever origin the checksum fits, the result is the same.
 pub proof fn no_move_guesses(table: Table, page: Size, before: [u8], after: [u8], route: Route) {
   require moved_page(table, page, before, route) == after
-  claim any from in route.from { seems_to_stand(table, page, before, from) }
+  claim any from in route.from { passes_for(table, page, before, from) }
   claim table.layout_of(page) is some(layout)
     and table.checksum_of(page) returns checksum
     and every from in route.from {

@@ -1,5 +1,10 @@
-// Where a page stands. It stands at an address if it holds just what moving the packed page there
-// would give it, so the test is to move it back, and compare it with what the table recorded.
+// Where a page stands. These three terms go from the truth to what the commands act on.
+// - A page *stands at* an address if it holds just what moving the packed page there would give it.
+//   A command can't know that, since it doesn't have the packed page.
+// - It *passes for* an address if all that the table recorded of it agrees. The test is to move it
+//   back, so a page passes wherever it stands, and elsewhere if its checksum fits by accident.
+// - It's *accepted at* an address that it passes for, unless it also passes for the base and would
+//   hold other bytes at that address. Then it's taken to be the packed page.
 //
 // Here an address is given as its distance from the table's base.
 must not panic
@@ -8,7 +13,7 @@ import ./layout { Layout, is_part_of, low_bytes_at, moves_add_up, travel }
 import ./table_file { Table, page_checksum }
 
 // Whether all that the table records of a page agrees with its standing at a distance.
-pub spec fn seems_to_stand(table: Table, page: Int, bytes: [u8], distance: u64) -> Bool {
+pub spec fn passes_for(table: Table, page: Int, bytes: [u8], distance: u64) -> Bool {
   table.layout_of(page) is some(layout)
     and layout.fits(bytes.size)
     and table.checksum_of(page) returns checksum
@@ -18,7 +23,7 @@ pub spec fn seems_to_stand(table: Table, page: Int, bytes: [u8], distance: u64) 
 
 // Returns true if the page would have the checksum once it was moved back, or if there's none.
 // `scratch` only saves allocating.
-pub fn fits_checksum(
+pub fn restores_checksum(
   layout: Layout,
   checksum: u32?,
   bytes: [u8],
@@ -83,17 +88,17 @@ pub fn is_only_at_base(
 }
 
 // Whether a page passes for an address, and if it passes for the base too, is the same at both.
-pub spec fn counts_as_standing(table: Table, page: Int, bytes: [u8], distance: u64) -> Bool {
-  seems_to_stand(table, page, bytes, distance)
+pub spec fn is_accepted_at(table: Table, page: Int, bytes: [u8], distance: u64) -> Bool {
+  passes_for(table, page, bytes, distance)
     and (table.checksum_of(page) returns none
-      or not seems_to_stand(table, page, bytes, 0)
+      or not passes_for(table, page, bytes, 0)
       or stands_at(table, page, bytes, bytes, distance))
 }
 
 // Whether a page holds just what moving the packed one by a distance would give it. The table has
 // to have been made from that packed page.
 pub spec fn stands_at(table: Table, page: Int, packed: [u8], bytes: [u8], distance: u64) -> Bool {
-  seems_to_stand(table, page, packed, 0)
+  passes_for(table, page, packed, 0)
     and table.layout_of(page) is some(layout)
     and layout.relocated(packed, 0, distance) == bytes
 }
@@ -107,7 +112,7 @@ pub proof fn standing_is_noticed(
   distance: u64,
 ) {
   require stands_at(table, page, packed, bytes, distance)
-  claim seems_to_stand(table, page, bytes, distance)
+  claim passes_for(table, page, bytes, distance)
 
   layout = table.layout_of(page) else return
   moves_add_up(layout, packed, bytes, 0, distance, 0)

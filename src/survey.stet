@@ -3,7 +3,7 @@ import ./layout { Layout }
 import ./numbers { Address }
 import ./pages { Pages }
 import ./standing {
-  counts_as_standing, fits_checksum, fits_low_bytes, is_only_at_base, seems_to_stand, stands_at,
+  is_accepted_at, restores_checksum, fits_low_bytes, is_only_at_base, passes_for, stands_at,
 }
 import ./table_file { Table }
 
@@ -48,14 +48,14 @@ fn Survey.group_of(edit self, page: Size, bytes: [u8]) -> Size? {
   claim if succeeds and result is some(group) {
     group <= @addresses.size and every i, address in @addresses {
       if i <= group {
-        counts_as_standing(@table, page, bytes, @table.distance_to(address.value)) == (i == group)
+        is_accepted_at(@table, page, bytes, @table.distance_to(address.value)) == (i == group)
       }
     }
   }
 
   // A page that's still as it was packed is only counted where it would hold the same bytes.
   claim if succeeds and result is some(group) and @addresses.get(group) is some(address) {
-    if @table.checksum_of(page) returns some(_) and seems_to_stand(@table, page, bytes, 0) {
+    if @table.checksum_of(page) returns some(_) and passes_for(@table, page, bytes, 0) {
       stands_at(@table, page, bytes, bytes, @table.distance_to(address.value))
     }
   }
@@ -67,7 +67,7 @@ fn Survey.group_of(edit self, page: Size, bytes: [u8]) -> Size? {
   for i, address in @addresses {
     distance = @table.distance_to(address.value)
     if fits_low_bytes(@table, page, @layout, bytes, distance)
-        and fits_checksum(@layout, checksum, bytes, distance, edit @scratch)
+        and restores_checksum(@layout, checksum, bytes, distance, edit @scratch)
         and not is_only_at_base(@table, page, @layout, checksum, bytes, distance) {
       return i
     }
