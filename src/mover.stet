@@ -9,8 +9,7 @@ import ./layout {
 }
 import ./pages { Pages, covers }
 import ./standing {
-  checksum_fits, restores_checksum, fits_low_bytes, is_only_at_base, passes_for,
-  standing_is_noticed, stands_at,
+  Judge, checksum_fits, is_accepted_at, passes_for, standing_is_noticed, stands_at,
 }
 import ./table_file { Table, page_checksum }
 
@@ -22,12 +21,10 @@ pub type Mover {
   pub readonly table: Table,
   pub readonly chosen: Pages,
   pub readonly route: Route,
-  // These are for the page that's being moved, and are only kept to save allocating.
-  layout: Layout,
-  unmoved: List<u8> = [],
-  scratch: List<u8> = [],
+  judge: Judge,
+  unmoved: List<u8> = [],  // This is only kept to save allocating.
 }
-  claim @layout.pointer_size == @table.geometry.pointer_size
+  claim identical(@judge.table, @table)
 
 pub data PageChanged { page: Size }
 
@@ -76,7 +73,7 @@ pub fn Mover.new(table: Table, take route: Route, take chosen: Pages) -> Mover {
   }
 
   table.check_start(chosen)
-  Mover { table, chosen, route, layout: Layout(table.geometry.pointer_size) }
+  Mover { table, chosen, route, judge: Judge(table) }
 }
 
 // Adjusts the chosen pages among some whole ones, which begin at an offset in the image.
@@ -159,8 +156,7 @@ pub spec fn moved_page(table: Table, page: Int, before: [u8], route: Route) -> [
   checksum = table.checksum_of(page) catch _ { return none }
   from = try first_fit(layout, checksum, before, route.from)
   after = try layout.relocated(before, from, route.to)
-  if not fits_low_bytes(table, page, layout, before, from) { return none }
-  if is_only_at_base(table, page, layout, checksum, before, from) { return none }
+  if not is_accepted_at(table, page, before, from) { return none }
   if could_become_other(layout, checksum, before, route.from, route.to, after) { return none }
   if checksum is not none and after != before {
     if could_become_other(layout, checksum, after, route.from, route.to, after) { return none }
@@ -197,45 +193,40 @@ fn Mover.move_page(edit self, page: Size, edit bytes: [u8]) {
   claim if succeeds { moved_page(@table, page, old bytes, @route) == bytes }
   claim if fails { bytes == old bytes }
 
-  checksum = @table.checksum_of(page)
-  @table.decode_page(page, edit @layout)
-  found = find_origin(page, @layout, checksum, bytes, @route, edit @scratch)
-  if found is not some(from)
-      or not fits_low_bytes(@table, page, @layout, bytes, from)
-      or not @layout.fits_nulls(bytes, from)
-      or is_only_at_base(@table, page, @layout, checksum, bytes, from) {
-    if @route.from == [0] { fail PageChanged { page } }
-    fail PageElsewhere { page }
-  }
+  @judge.turn_to(page)
+  from = find_origin(edit @judge, bytes, @route)
+  if @judge.layout.makes_null(bytes, from, @route.to) { fail WouldBeNull { page } }
+  if @judge.checksum is none { return @judge.layout.relocate(edit bytes, from, @route.to) }
 
-  if @layout.makes_null(bytes, from, @route.to) { fail WouldBeNull { page } }
-  if checksum is none { return @layout.relocate(edit bytes, from, @route.to) }
   @unmoved.clear()
   @unmoved.extend(bytes)
-  @layout.relocate(edit bytes, from, @route.to)
-  if bytes == @unmoved { return }
-
-  // No 32-bit checksum can change for every distance. A page that still seemed to stand where this
-  // move takes pages from, or at the base, could be moved again.
-  if looks_unmoved(@layout, checksum, bytes, @route.from, @route.to, edit @scratch)
-      or (not @route.from.has(0)
-        and looks_unmoved(@layout, checksum, bytes, [0], @route.to, edit @scratch)) {
+  @judge.layout.relocate(edit bytes, from, @route.to)
+  if bytes != @unmoved and could_move_again(edit @judge, bytes, @route) {
     bytes.copy_from(@unmoved)
     fail ChecksumKept { page }
   }
 }
 
+// Returns the origin that the page is moved from, or fails with the reason that there's none.
+fn find_origin(edit judge: Judge, bytes: [u8], route: Route) -> u64 {
+  proved require judge.is_ready_for(bytes)
+
+  if sole_fit(edit judge, bytes, route) is some(from)
+      and judge.accepts(bytes, from, has_seen_fit: true) {
+    return from
+  }
+
+  // Someone who named no address but the base has most likely run the move before.
+  if route.from == [0] { fail PageChanged { page: judge.page } }
+  fail PageElsewhere { page: judge.page }
+}
+
 // Returns the first of the route's origins that the page's checksum fits. Fails if it fits another
 // that would give a different result.
-fn find_origin(
-  page: Size,
-  layout: Layout,
-  checksum: u32?,
-  bytes: [u8],
-  route: Route,
-  edit scratch: List<u8>,
-) -> u64? {
-  require layout.fits(bytes.size)
+fn sole_fit(edit judge: Judge, bytes: [u8], route: Route) -> u64? {
+  spec layout = (old judge).layout
+  spec checksum = (old judge).checksum
+  proved require judge.layout.fits(bytes.size)
 
   spec first_found = first_fit(layout, checksum, bytes, route.from)
   claim if succeeds { result == first_found }
@@ -264,36 +255,36 @@ fn find_origin(
       )
     }
 
-    if found == from or not restores_checksum(layout, checksum, bytes, from, edit scratch) {
-      continue
-    }
-
+    if found == from or not judge.restores_checksum(bytes, from) { continue }
     if found is not some(first) {
       found = from
-    } else if layout.relocated(bytes, from, route.to) != layout.relocated(bytes, first, route.to) {
-      fail Ambiguous { page }
+    } else if judge.layout.relocated(bytes, from, route.to)
+        != judge.layout.relocated(bytes, first, route.to) {
+      fail Ambiguous { page: judge.page }
     }
   }
 
   found
 }
 
+// No 32-bit checksum can change for every distance. Returns true if that of a page which has been
+// moved still fits one of the route's origins, or the base, so that another move would change it.
+fn could_move_again(edit judge: Judge, bytes: [u8], route: Route) -> Bool {
+  proved require judge.layout.fits(bytes.size), judge.checksum is not none
+
+  looks_unmoved(edit judge, bytes, route.from, route.to)
+    or (not route.from.has(0) and looks_unmoved(edit judge, bytes, [0], route.to))
+}
+
 // Returns true if a page that has reached `to` would be changed by a move from one of the origins.
-fn looks_unmoved(
-  layout: Layout,
-  checksum: u32?,
-  bytes: [u8],
-  origins: [u64],
-  to: u64,
-  edit scratch: List<u8>,
-) -> Bool {
-  require layout.fits(bytes.size), checksum is not none
-  claim result == could_become_other(layout, checksum, bytes, origins, to, bytes)
+fn looks_unmoved(edit judge: Judge, bytes: [u8], origins: [u64], to: u64) -> Bool {
+  proved require judge.layout.fits(bytes.size), judge.checksum is not none
+  claim result == could_become_other(judge.layout, judge.checksum, bytes, origins, to, bytes)
 
   for from in origins {
     if from != to
-        and restores_checksum(layout, checksum, bytes, from, edit scratch)
-        and layout.relocated(bytes, from, to) != bytes {
+        and judge.restores_checksum(bytes, from)
+        and judge.layout.relocated(bytes, from, to) != bytes {
       return true
     }
   }

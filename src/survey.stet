@@ -1,10 +1,7 @@
 // Sorts an image's pages by the address that each stands at.
-import ./layout { Layout }
 import ./numbers { Address }
 import ./pages { Pages }
-import ./standing {
-  is_accepted_at, restores_checksum, fits_low_bytes, is_only_at_base, passes_for, stands_at,
-}
+import ./standing { Judge, is_accepted_at, passes_for, stands_at }
 import ./table_file { Table }
 
 pub type Survey {
@@ -12,11 +9,9 @@ pub type Survey {
   addresses: List<Address>,  // in the order that they're tried
   // The pages that are counted under each address, and then those that stand at none.
   groups: List<Pages>,
-  // These are for the page that's being tried, and are only kept to save allocating.
-  layout: Layout,
-  scratch: List<u8> = [],
+  judge: Judge,
 }
-  claim @layout.pointer_size == @table.geometry.pointer_size
+  claim identical(@judge.table, @table)
 
 // It will try each of the addresses, and then the table's base.
 pub fn Survey.new(table: Table, addresses: [Address]) -> Survey {
@@ -24,7 +19,7 @@ pub fn Survey.new(table: Table, addresses: [Address]) -> Survey {
 
   tried = addresses + [Address { value: table.base }]
   groups = List.filled(tried.size + 1, Pages.empty())
-  Survey { table, addresses: tried, groups, layout: Layout(table.geometry.pointer_size) }
+  Survey { table, addresses: tried, groups, judge: Judge(table) }
 }
 
 // Counts some whole pages, which begin at an offset in the image, after all the pages so far.
@@ -44,7 +39,7 @@ fn Survey.group_of(edit self, page: Size, bytes: [u8]) -> Size? {
     @table.layout_of(page) is some(layout) and (result is none) == (layout.end == 0)
   }
 
-  // It's the first address that the page counts as standing at, or one past the last.
+  // It's the first address that the page is accepted at, or one past the last.
   claim if succeeds and result is some(group) {
     group <= @addresses.size and every i, address in @addresses {
       if i <= group {
@@ -60,17 +55,11 @@ fn Survey.group_of(edit self, page: Size, bytes: [u8]) -> Size? {
     }
   }
 
-  checksum = @table.checksum_of(page)
-  @table.decode_page(page, edit @layout)
-  if @layout.end == 0 { return none }
+  @judge.turn_to(page)
+  if @judge.layout.end == 0 { return none }
 
   for i, address in @addresses {
-    distance = @table.distance_to(address.value)
-    if fits_low_bytes(@table, page, @layout, bytes, distance)
-        and restores_checksum(@layout, checksum, bytes, distance, edit @scratch)
-        and not is_only_at_base(@table, page, @layout, checksum, bytes, distance) {
-      return i
-    }
+    if @judge.accepts(bytes, @table.distance_to(address.value)) { return i }
   }
 
   @addresses.size
