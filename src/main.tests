@@ -4,7 +4,7 @@ import server/scenarios {
   CommandResult, check_all_or_nothing, check_concurrent, main_host, read_file, read_file_bytes,
   run_command, write_file,
 }
-import ./samples { Sample }
+import ./samples { Sample, blind }
 
 // With 16-byte pages, the pointer at 13 crosses from page 0 to page 1.
 fn small_sample() -> Sample {
@@ -28,6 +28,41 @@ fn with_sample(sample: Sample, scene: fn()) {
 
 fn refusal(exit_code: Int, message: Str) -> CommandResult {
   CommandResult { exit_code, stderr: "reloc: {message}\n" }
+}
+
+fn moved_already(page: Int) -> CommandResult {
+  refusal(
+    1,
+    "page {page} has been moved already, or isn't from the image that the table was made for",
+  )
+}
+
+fn ambiguous(page: Int) -> CommandResult {
+  refusal(1, "the checksum of page {page} fits two addresses that give different results")
+}
+
+fn would_be_null(page: Int) -> CommandResult {
+  refusal(
+    1,
+    "a pointer on page {page} would become null, so use another address, or pack without --keep-null",
+  )
+}
+
+fn elsewhere(page: Int) -> CommandResult {
+  refusal(
+    1,
+    "page {page} doesn't stand at an address that it may be moved from, so try reloc check",
+  )
+}
+
+fn needs_checksums(what: Str) -> CommandResult {
+  refusal(1, "{what} needs checksums, and the table was packed with --no-checksums")
+}
+
+fn damaged() -> CommandResult { refusal(1, "the table is damaged") }
+
+fn too_high() -> CommandResult {
+  refusal(2, "the image doesn't fit at --to, since its pointers couldn't reach its end")
 }
 
 test "a table lists the pointers that it was made from" (seed: u64) with scenarios {
@@ -78,7 +113,7 @@ test "moving the whole image matches the model" (seed: u64, address: u32) with s
       expect result == CommandResult {}
       expect read_file_bytes("moved") == sample.moved_by(u64(address) -% 0x1000)
     } else {
-      expect result == refusal(2, too_high) and read_file_bytes("moved") is none
+      expect result == too_high() and read_file_bytes("moved") is none
     }
 
     expect read_file_bytes("image") == sample.image
@@ -184,10 +219,7 @@ test "if the last page is refused, no file changes" with scenarios {
     write_file("image", patched)
     write_file("moved", "earlier")
     for output in ["-o moved", "--in-place"] {
-      expect run_command("move image table --to 0 {output}") == refusal(
-        1,
-        "page 9 has been moved already, or isn't from the image that the table was made for",
-      )
+      expect run_command("move image table --to 0 {output}") == moved_already(9)
     }
 
     expect read_file_bytes("image") == patched
@@ -209,20 +241,18 @@ test "move refuses what doesn't match the table, and writes nothing" with scenar
 
     table = read_file_bytes("table") else panic("pack wrote it")
     write_file("table", table[..table.size - 1])
-    expect run_command("move image table --to 0 -o moved") == refusal(1, "the table is damaged")
-    expect run_command("check image table") == refusal(1, "the table is damaged")
+    expect run_command("move image table --to 0 -o moved") == damaged()
+    expect run_command("check image table") == damaged()
     expect read_file_bytes("moved") is none
   })
 }
-
-const too_high = "the image doesn't fit at --to, since its pointers couldn't reach its end"
 
 test "an image isn't moved to where it doesn't fit" with scenarios {
   var image = List.filled(8192, u8(0))
   image.store_le32(0, 0x2ff0)
   geometry = Geometry { image_size: 8192, page_size: 4096, pointer_size: 4 }
   with_sample(Sample { geometry, image, offsets: [0] }, () => {
-    expect run_command("move image table --to 0xfffff000 -o moved") == refusal(2, too_high)
+    expect run_command("move image table --to 0xfffff000 -o moved") == too_high()
     expect read_file_bytes("moved") is none
 
     write_file("short", "ABCD....EFGH...\n")
@@ -231,7 +261,7 @@ test "an image isn't moved to where it doesn't fit" with scenarios {
     expect run_command("move short table --to 0xfffffff0 -o /dev/stdout")
       == CommandResult { stdout: "QBCD....UFGH...\n" }
     expect run_command("move short table --to 0xfffffff1 --pages 0 --extract -o /dev/stdout")
-      == refusal(2, too_high)
+      == too_high()
   })
 }
 
@@ -257,7 +287,7 @@ test "near the top, a move of any kind is refused just if the image wouldn't fit
   to = [last_fit - 1, last_fit, last_fit + 1, top - u64(rng.below(sample.image.size))][rng.below(4)]
   with_sample(sample, () => {
     result = run_command("move image table --to {to} {options[rng.below(4)]}")
-    expect result == if sample.fits_at(to) { CommandResult {} } else { refusal(2, too_high) }
+    expect result == if sample.fits_at(to) { CommandResult {} } else { too_high() }
     if not sample.fits_at(to) {
       expect read_file_bytes("image") == sample.image and read_file_bytes("moved") is none
     }
@@ -265,10 +295,10 @@ test "near the top, a move of any kind is refused just if the image wouldn't fit
     // An image that stands too high can be found there, packed there, and brought back.
     write_file("high", sample.moved_by(top - 0x1000))
     expect run_command("check high table --at {top}").exit_code == 0
-    expect_move_gives_bytes("high table --from {top} --to 0x1000", sample.image)
+    expect_move_gives("high table --from {top} --to 0x1000", sample.image)
     pack = "pack high pointers --pointer-size {sample.geometry.pointer_size} --base {top} -o other"
     expect run_command(pack) == CommandResult {}
-    expect_move_gives_bytes("high other --to 0x1000", sample.image)
+    expect_move_gives("high other --to 0x1000", sample.image)
   })
 }
 
@@ -276,12 +306,11 @@ test "near the top, a move of any kind is refused just if the image wouldn't fit
 fn expect_damaged(table: [u8], image: [u8]) {
   write_file("table", table)
   write_file("moved", "earlier")
-  damaged = refusal(1, "the table is damaged")
-  expect run_command("list table") == damaged
-  expect run_command("show table") == damaged
+  expect run_command("list table") == damaged()
+  expect run_command("show table") == damaged()
   for pages in ["", " --pages 0", " --pages 1"] {
     for output in ["-o moved", "--extract -o moved", "--in-place"] {
-      expect run_command("move image table --to 0x1111111111111111 {output}{pages}") == damaged
+      expect run_command("move image table --to 0x1111111111111111 {output}{pages}") == damaged()
     }
   }
 
@@ -309,10 +338,7 @@ test "a move is refused if the saved low bytes would give the wrong carry" with 
   sample = Sample { geometry, image: List.filled(32, u8(0xff)), offsets: [13] }
   with_sample(sample, () => {
     write_file("table", samples.two_page_table(geometry, 13, [0xff, 0xfe, 0xff]))
-    expect run_command("move image table --to 1 --in-place") == refusal(
-      1,
-      "page 0 has been moved already, or isn't from the image that the table was made for",
-    )
+    expect run_command("move image table --to 1 --in-place") == moved_already(0)
 
     write_file("table", samples.two_page_table(geometry, 13, [0xff, 0xff, 0xff]))
     expect run_command("move image table --to 1 --in-place") == CommandResult {}
@@ -324,10 +350,7 @@ test "a page can't be moved twice, unless the table has no checksums" with scena
   sample = small_sample()
   with_sample(sample, () => {
     expect run_command("move image table --to 0x2000 --pages 1 -o once") == CommandResult {}
-    expect run_command("move once table --to 0x2000 -o twice") == refusal(
-      1,
-      "page 1 has been moved already, or isn't from the image that the table was made for",
-    )
+    expect run_command("move once table --to 0x2000 -o twice") == moved_already(1)
     expect read_file_bytes("twice") is none
 
     expect run_command("pack image pointers --page-size 16 --no-checksums -o bare")
@@ -346,9 +369,10 @@ test "a move that would keep a page's checksum is refused" with scenarios {
   with_sample(sample, () => {
     expect run_command("pack image pointers -o table") == CommandResult {}
 
-    // This distance flips the bits of the checksum's polynomial.
+    // The pointer's own bit is below those that these distances flip.
+    (unseen, seen) = (blind << 12, (blind + 1) << 12)
     for output in ["--in-place", "-o moved"] {
-      expect run_command("move image table --to 0x105ec76f1000 {output}") == refusal(
+      expect run_command("move image table --to {unseen} {output}") == refusal(
         1,
         "page 0 would keep its checksum, so use another address, or pack with --no-checksums",
       )
@@ -358,11 +382,11 @@ test "a move that would keep a page's checksum is refused" with scenarios {
     expect read_file_bytes("moved") is none
 
     // Both remedies work.
-    expect run_command("move image table --to 0x105ec76f2000 -o moved") == CommandResult {}
-    expect read_file_bytes("moved") == sample.moved_by(0x105e_c76f_2000)
+    expect run_command("move image table --to {seen} -o moved") == CommandResult {}
+    expect read_file_bytes("moved") == sample.moved_by(seen)
     expect run_command("pack image pointers -o table --no-checksums") == CommandResult {}
-    expect run_command("move image table --to 0x105ec76f1000 -o moved") == CommandResult {}
-    expect read_file_bytes("moved") == sample.moved_by(0x105e_c76f_1000)
+    expect run_command("move image table --to {unseen} -o moved") == CommandResult {}
+    expect read_file_bytes("moved") == sample.moved_by(unseen)
   })
 }
 
@@ -414,20 +438,9 @@ fn with_letters(scene: fn()) {
   })
 }
 
-fn expect_move_gives(arguments: Str, expected: Str) {
+fn expect_move_gives(arguments: Str, expected: [u8]) {
   expect run_command("move {arguments} -o result") == CommandResult {}
-  expect read_file("result") == expected
-}
-
-fn elsewhere(page: Int) -> CommandResult {
-  refusal(
-    1,
-    "page {page} doesn't stand at an address that it may be moved from, so try reloc check",
-  )
-}
-
-fn needs_checksums(what: Str) -> CommandResult {
-  refusal(1, "{what} needs checksums, and the table was packed with --no-checksums")
+  expect read_file_bytes("result") == expected.list()
 }
 
 test "--from moves an image down, up and back to its base" with scenarios {
@@ -502,26 +515,26 @@ test "a move doesn't guess between two addresses that a checksum fits" with scen
   geometry = Geometry { image_size: 16, page_size: 16, pointer_size: 8 }
   sample = Sample { geometry, image: List.filled(16, u8(0)), offsets: [0] }
   with_sample(sample, () => {
-    // The two differ by the checksum's polynomial.
-    write_file("image", sample.moved_by(0x1_05ec_76f1))
+    // The page has the same checksum here as at the base.
+    twin = 0x1000 + blind
+    write_file("image", sample.moved_by(blind))
     for route in [
-      "--from 0x1000 --from 0x105ec86f1 --to 0x2000",
-      "--from 0x105ec86f1 --from 0x1000 --to 0x2000",
-      "--finish --to 0x105ec86f1",
+      "--from 0x1000 --from {twin} --to 0x2000",
+      "--from {twin} --from 0x1000 --to 0x2000",
+      "--finish --to {twin}",
     ] {
-      expect run_command("move image table {route} -o result")
-        == refusal(1, "the checksum of page 0 fits two addresses that give different results")
+      expect run_command("move image table {route} -o result") == ambiguous(0)
     }
 
     // The page passes for the base, so naming just the other address doesn't help.
-    expect run_command("move image table --from 0x105ec86f1 --to 0x2000 -o result") == elsewhere(0)
+    expect run_command("move image table --from {twin} --to 0x2000 -o result") == elsewhere(0)
     expect read_file("result") is none
 
     // It does help where neither of the two is the base.
-    write_file("image", sample.moved_by(0x1_05ec_76f3))
-    expect run_command("move image table --from 0x1002 --from 0x105ec86f3 --to 0x2000 -o result")
-      == refusal(1, "the checksum of page 0 fits two addresses that give different results")
-    expect run_command("move image table --from 0x105ec86f3 --to 0x2000 -o result")
+    write_file("image", sample.moved_by(blind + 2))
+    expect run_command("move image table --from 0x1002 --from {twin + 2} --to 0x2000 -o result")
+      == ambiguous(0)
+    expect run_command("move image table --from {twin + 2} --to 0x2000 -o result")
       == CommandResult {}
     expect read_file_bytes("result") == sample.moved_by(0x1000)
   })
@@ -550,7 +563,7 @@ test "an image that was never moved isn't taken for a moved one" with scenarios 
     expect read_file_bytes("image") == image
 
     // It can still go to that address, and is found there.
-    expect_move_gives_bytes("image table --to 0x1001", sample.moved_by(1))
+    expect_move_gives("image table --to 0x1001", sample.moved_by(1))
     expect_report("result table --at 0x1001", 0, "0x1001: 0\n")
   })
 }
@@ -687,7 +700,7 @@ fn deceptive_sample(edit rng: random.Rng) -> (Sample, u64) {
     // The two addresses give one pointer values that differ by the checksum's polynomial.
     var sample = Sample(Geometry { image_size: 1024, page_size, pointer_size: 8 }, [start])
     sample.image.store_le64(start, value)
-    return (sample, 0x1000 +% value -% (value ^ (0x1_05ec_76f1 << rng.below(31))))
+    return (sample, 0x1000 +% value -% (value ^ (blind << rng.below(31))))
   }
 
   // Any move flips the same bits in each of these, since they're equal.
@@ -752,7 +765,7 @@ test "check refuses a table whose pages disagree about a crossing pointer" with 
     packed = sample.pack()
     expect packed[packed.size - 8] == 3
     write_file("table", samples.with_bits_flipped(packed, [(packed.size - 8) * 8]))
-    expect run_command("check image table{pages}") == refusal(1, "the table is damaged")
+    expect run_command("check image table{pages}") == damaged()
   })
 }
 
@@ -799,19 +812,14 @@ fn with_nulls(scene: fn()) {
   })
 }
 
-fn expect_move_gives_bytes(arguments: Str, expected: [u8]) {
-  expect run_command("move {arguments} -o result") == CommandResult {}
-  expect read_file_bytes("result") == expected.list()
-}
-
 test "a --keep-null table leaves nulls as they are, in every kind of move" with scenarios {
   with_nulls(() => {
-    expect_move_gives_bytes("image table --to 0x1101", nulls_at_0x1101)
-    expect_move_gives_bytes(
+    expect_move_gives("image table --to 0x1101", nulls_at_0x1101)
+    expect_move_gives(
       "moved table --from 0x1101 --to 0x1202",
       with_low_codes("cdcd____________~~_eh~__(no ptr)____ijij...\n"),
     )
-    expect_move_gives_bytes(
+    expect_move_gives(
       "half table --to 0x1101 --finish --pages 0-2 --extract",
       nulls_at_0x1101[..24],
     )
@@ -844,7 +852,7 @@ test "--keep-null works without checksums, and looks at all 8 bytes" with scenar
     write_file("wide", with_low_codes("____________abcdefgh____________\n"))
     pack = "pack wide - --keep-null --no-checksums --base 0x1000 -o bare"
     expect run_command(pack, input: "0\n8\n16\n24\n") == CommandResult {}
-    expect_move_gives_bytes(
+    expect_move_gives(
       "wide bare --to 0x100001001",
       with_low_codes("________^___bbcdffgh^___________\n"),
     )
@@ -857,14 +865,11 @@ test "a move that would make a pointer null is refused, unless nulls aren't kept
   image = List.filled_by(16, at => u8(if at == offset + 1 { 0x10 } else { 0 }))
   geometry = Geometry { image_size: 16, page_size: 8, pointer_size: 4 }
   with_sample(Sample { geometry, image, offsets: [offset] }, () => {
-    expect_move_gives_bytes("image table --to 0", List.filled(16, u8(0)))
+    expect_move_gives("image table --to 0", List.filled(16, u8(0)))
 
     pack = "pack image pointers --base 0x1000 --page-size 8 --pointer-size 4 -o table"
     expect run_command("{pack} --keep-null{checksums}") == CommandResult {}
-    expect run_command("move image table --to 0 --in-place") == refusal(
-      1,
-      "a pointer on page 1 would become null, so use another address, or pack without --keep-null",
-    )
+    expect run_command("move image table --to 0 --in-place") == would_be_null(1)
     expect read_file_bytes("image") == image
   })
 }
@@ -980,10 +985,7 @@ test "without checksums, a crossing pointer still can't become null, and check i
     sizes = "--pointer-size 4 --page-size 8"
     expect run_command("pack image list --keep-null --no-checksums {sizes} --base 0x1000 -o table")
       == CommandResult {}
-    expect run_command("move image table --to 0 --in-place") == refusal(
-      1,
-      "a pointer on page 1 would become null, so use another address, or pack without --keep-null",
-    )
+    expect run_command("move image table --to 0 --in-place") == would_be_null(1)
     expect run_command("check image table") == needs_checksums("check")
   })
 }

@@ -1,6 +1,6 @@
 import random
 import ./geometry { Geometry, PointerSize }
-import ./samples { Sample }
+import ./samples { Sample, blind }
 
 // Moves the pages in a shuffled order. Each gets a new Mover, which sees only that page's bytes.
 fn expect_every_page_moves(sample: Sample, base: u64, address: u64, seed: u64) {
@@ -55,9 +55,6 @@ test "each page with part of a pointer has a checksum, and no other does" (seed:
     expect table.checksum_of(page) == if is_touched { page_checksum(original) } else { none }
   }
 }
-
-// In a page of zeros with one pointer, this distance flips the bits of the checksum's polynomial.
-const blind: u64 = 0x1_05ec_76f1
 
 // The checksum can't tell many of these from each other.
 const confusable: [u64] = [0, 1, blind, blind ^ 1, blind << 1, 0 -% blind, blind + 2]

@@ -9,6 +9,10 @@ import ./program { Operation }
 import ./read_back
 import ./table_file
 
+// The bits of the checksum's polynomial. Flipping them anywhere in a page leaves its checksum as it
+// was, and a move by this distance does that to a pointer that holds zero.
+pub const blind: u64 = 0x1_05ec_76f1
+
 pub data Sample {
   geometry: Geometry,
   image: List<u8>,
