@@ -54,6 +54,19 @@ pub fn generated(seed: u64) -> Sample {
   Sample(Geometry { image_size, page_size, pointer_size }, offsets)
 }
 
+// Returns a few small pages, with pointers that often cross between them.
+pub fn crowded(edit rng: random.Rng) -> Sample {
+  pointer_size = [4, 8][rng.below(2)]
+  var offsets = List<Int>(), end = 0
+  for _ in 0..1 + rng.below(8) {
+    offsets.push(end + [0, 1, 2, 5, 30][rng.below(5)])
+    end = offsets[offsets.size - 1] + pointer_size
+  }
+
+  page_size = [8, 16][rng.below(2)]
+  Sample(Geometry { image_size: end + rng.below(10), page_size, pointer_size }, offsets)
+}
+
 // Makes about a third of the pointers null, and clears the low or the high bytes of another third.
 pub fn Sample.with_zeros(take self, seed: u64) -> Sample {
   var rng = random.new(seed)
@@ -154,4 +167,11 @@ pub fn Sample.moved_by(self, distance: u64) -> List<u8> {
 pub fn Sample.lost_by(self, distance: u64) -> List<Int> {
   moved = Sample { ..self, image: @moved_by(distance) }
   @offsets.filter(offset => @keeps_null and moved.is_null(offset) and not @is_null(offset))
+}
+
+// Whether a pointer could hold the address of each of the image's bytes.
+pub fn Sample.fits_at(self, address: u64) -> Bool {
+  if @image.is_empty() { return true }
+  last = u64(@image.size - 1).checked_add(address) else return false
+  @geometry.pointer_size == 8 or last <= 0xffff_ffff
 }
