@@ -2,6 +2,7 @@ import leb128
 import random
 import ./dictionary { Dictionary }
 import ./geometry { PointerSize }
+import ./program { operations_size, pattern_uses }
 import ./samples
 
 fn layout_with(pointer_size: PointerSize, gaps: [Int], low_bytes: [u8] = []) -> Layout {
@@ -84,11 +85,6 @@ fn cheapest(layout: Layout, matches: [Match] = []) -> (Int, Int) {
   fewest
 }
 
-fn operations_size(planned: [u8]) -> Int {
-  var at = 0
-  Int((leb128.read(planned, edit at) else panic("a program has a header")) / 8)
-}
-
 fn expect_round_trip(layout: Layout, planned: [u8], steps: [dictionary.Step] = []) {
   var decoded = Layout(layout.pointer_size)
   program.decode(planned, steps, 65536, edit decoded)
@@ -122,7 +118,7 @@ test "no plan is shorter for an array whose length is near where a count needs a
   layout = layout_with(4, [300, 1] + record.repeat(length).first_items(length).list() + [7])
   matches = samples.longest_matches(gaps_of(layout), [[0, 3]]).filter(each => each.start <= 2)
   planned = plan(layout, matches)
-  expect (operations_size(planned), pattern_uses(planned)) == cheapest(layout, matches)
+  expect (operations_size(planned), pattern_uses(planned).size) == cheapest(layout, matches)
 }
 
 test "the largest page, when it's full or nearly empty" {
@@ -135,17 +131,11 @@ test "the largest page, when it's full or nearly empty" {
   expect_round_trip(lonely, plan(lonely))
 }
 
-fn pattern_uses(planned: [u8]) -> Int {
-  var reader = program.Reader(planned), uses_so_far = 0
-  while reader.next() is some(operation) { uses_so_far += Int(operation.tail is :pattern(_, _)) }
-  uses_so_far
-}
-
 test "a pattern is used where it's shorter than a bitmap, and not on a tie" {
   for (records, expected_uses) in [(4, 0), (6, 1), (50, 1)] {
     layout = layout_with(8, [0, 8].repeat(records))
     matches = [Match { start: 0, end: records * 2, first_step: 0, length: 2, phase: 0 }]
-    expect pattern_uses(plan(layout, matches)) == expected_uses
+    expect pattern_uses(plan(layout, matches)).size == expected_uses
   }
 }
 
@@ -165,8 +155,8 @@ test "with patterns, a plan is still the cheapest, and each use saves a byte" (s
   layout = layout_with(8, gaps)
   planned = plan(layout, matches)
   expect_round_trip(layout, planned, patterns.steps)
-  expect (operations_size(planned), pattern_uses(planned)) == cheapest(layout, matches)
-  expect operations_size(planned) + min(pattern_uses(planned), 1) <= cheapest(layout).0
+  expect (operations_size(planned), pattern_uses(planned).size) == cheapest(layout, matches)
+  expect operations_size(planned) + min(pattern_uses(planned).size, 1) <= cheapest(layout).0
 }
 
 test "with matches that overlap, a plan is still the cheapest" (seed: u64) {
@@ -182,7 +172,7 @@ test "with matches that overlap, a plan is still the cheapest" (seed: u64) {
   matches = samples.longest_matches(gaps_of(layout), patterns.patterns)
   planned = plan(layout, matches)
   expect_round_trip(layout, planned, patterns.steps)
-  expect (operations_size(planned), pattern_uses(planned)) == cheapest(layout, matches)
+  expect (operations_size(planned), pattern_uses(planned).size) == cheapest(layout, matches)
 }
 
 test "the same holds in a dense page, where patterns and bitmaps often tie" (
@@ -198,5 +188,5 @@ test "the same holds in a dense page, where patterns and bitmaps often tie" (
   }
 
   planned = plan(layout, matches)
-  expect (operations_size(planned), pattern_uses(planned)) == cheapest(layout, matches)
+  expect (operations_size(planned), pattern_uses(planned).size) == cheapest(layout, matches)
 }

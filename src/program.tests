@@ -1,5 +1,11 @@
 import random
 
+// Returns the size of the operations in the program at the start of the bytes.
+pub fn operations_size(bytes: [u8]) -> Int {
+  var at = 0
+  Int((leb128.read(bytes, edit at) else panic("a program has a header")) / 8)
+}
+
 fn starts_of(program: [u8], limit: Amount = 4096) -> List<u16> {
   var layout = Layout(8)
   decode(program, [Step { gap: 0, next: 1 }, Step { gap: 24, next: 0 }], limit, edit layout)

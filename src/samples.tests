@@ -27,9 +27,20 @@ pub fn Sample.new(geometry: Geometry, offsets: [Int]) -> Sample {
   Sample { geometry, image, offsets: offsets.list() }
 }
 
+// Returns the offsets of pointers that have these gaps before them, and where the last one ends.
+pub fn placed(gaps: [Int], pointer_size: Int) -> (List<Int>, Int) {
+  var offsets = List<Int>(), end = 0
+  for gap in gaps {
+    offsets.push(end + gap)
+    end += gap + pointer_size
+  }
+
+  (offsets, end)
+}
+
 // Returns an image of record arrays, both aligned and packed, among scattered pointers and holes.
 pub fn generated(seed: u64) -> Sample {
-  var rng = random.new(seed), offsets = List<Int>(), end = 0
+  var rng = random.new(seed), gaps = List<Int>()
   pointer_size = [4, 8][rng.below(2)]
   page_size = [8, 16, 64, 256, 1024][rng.below(5)]
   records = List.filled_by(3, _ => {
@@ -38,18 +49,14 @@ pub fn generated(seed: u64) -> Sample {
   })
 
   for _ in 0..rng.below(7) {
-    gaps = match rng.below(4) {
+    gaps.extend(match rng.below(4) {
       0 => List.filled_by(rng.below(20), _ => rng.below(4) * pointer_size)
       1 => List.filled_by(rng.below(4), _ => rng.below(300))
       else => records[rng.below(3)].repeat(rng.below(30))
-    }
-
-    for gap in gaps {
-      offsets.push(end + gap)
-      end += gap + pointer_size
-    }
+    })
   }
 
+  (offsets, end) = placed(gaps, pointer_size)
   image_size = end + [0, 1, 300][rng.below(3)]
   Sample(Geometry { image_size, page_size, pointer_size }, offsets)
 }
@@ -57,12 +64,8 @@ pub fn generated(seed: u64) -> Sample {
 // Returns a few small pages, with pointers that often cross between them.
 pub fn crowded(edit rng: random.Rng) -> Sample {
   pointer_size = [4, 8][rng.below(2)]
-  var offsets = List<Int>(), end = 0
-  for _ in 0..1 + rng.below(8) {
-    offsets.push(end + [0, 1, 2, 5, 30][rng.below(5)])
-    end = offsets[offsets.size - 1] + pointer_size
-  }
-
+  gaps = List.filled_by(1 + rng.below(8), _ => [0, 1, 2, 5, 30][rng.below(5)])
+  (offsets, end) = placed(gaps, pointer_size)
   page_size = [8, 16][rng.below(2)]
   Sample(Geometry { image_size: end + rng.below(10), page_size, pointer_size }, offsets)
 }

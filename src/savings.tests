@@ -1,14 +1,13 @@
 // Tests that a pattern is used only where it saves bytes. They know nothing of the chooser: they
 // read the table that was written, write it again with less use of patterns, and compare sizes.
-import leb128
 import random
 import ./dictionary { Dictionary }
 import ./geometry { Geometry }
 import ./layout { Layout }
 import ./planner { Match }
-import ./program
+import ./program { operations_size }
 import ./read_back
-import ./samples { Sample }
+import ./samples { Sample, placed }
 import ./table_file { Table }
 
 // The gaps before a page's pointers from `start` to `end` come from a pattern.
@@ -113,34 +112,25 @@ fn expect_patterns_save(sample: Sample) -> List<Page> {
   pages
 }
 
-// Returns the size of the operations in the program at the start of the bytes.
-fn operations_size(bytes: [u8]) -> Int {
-  var at = 0
-  Int((leb128.read(bytes, edit at) else panic("a program has a header")) / 8)
-}
-
 // Returns short arrays of a few record types, so that many patterns only just pay, or just don't.
 fn marginal(seed: u64) -> Sample {
-  var rng = random.new(seed), offsets = List<Int>(), end = rng.below(8)
+  var rng = random.new(seed), gaps = List<Int>()
+  header_size = rng.below(8)
   pointer_size = [4, 8][rng.below(2)]
   records = List.filled_by(4, _ => {
     unit = [1, pointer_size, pointer_size, 64][rng.below(4)]
     List.filled_by(2 + rng.below(3), _ => rng.below(4) * unit)
   })
 
-  for _ in 0..1 + rng.below(8) {
-    for gap in records[rng.below(4)].repeat(1 + rng.below(16)) {
-      offsets.push(end + gap)
-      end += gap + pointer_size
-    }
-  }
-
+  for _ in 0..1 + rng.below(8) { gaps.extend(records[rng.below(4)].repeat(1 + rng.below(16))) }
+  gaps[0] += header_size
+  (offsets, end) = placed(gaps, pointer_size)
   Sample(Geometry { image_size: end, page_size: 32 << rng.below(8), pointer_size }, offsets)
 }
 
 // Returns arrays of record types that may hold arrays of each other.
 fn nested(seed: u64) -> Sample {
-  var rng = random.new(seed), offsets = List<Int>(), end = 0, records = List<List<Int>>()
+  var rng = random.new(seed), gaps = List<Int>(), records = List<List<Int>>()
   pointer_size = [4, 8][rng.below(2)]
   unit = [1, pointer_size, 64][rng.below(3)]
   for i in 0..4 {
@@ -155,27 +145,23 @@ fn nested(seed: u64) -> Sample {
 
   for _ in 0..1 + rng.below(6) {
     record = records[rng.below(4)]
-    for gap in record.repeat(2 + rng.below(1 + 80 / record.size)) {
-      offsets.push(end + gap)
-      end += gap + pointer_size
-    }
+    gaps.extend(record.repeat(2 + rng.below(1 + 80 / record.size)))
   }
 
+  (offsets, end) = placed(gaps, pointer_size)
   Sample(Geometry { image_size: end, page_size: 256 << rng.below(8), pointer_size }, offsets)
 }
 
 // Returns arrays of one record with a field missing between them. The arrays have only a few
 // lengths, which repeat, so that there are many patterns that are much alike.
 fn alike(seed: u64) -> Sample {
-  var rng = random.new(seed), offsets = List<Int>(), end = 0
+  var rng = random.new(seed), gaps = List<Int>()
   record = List.filled_by(1 + rng.below(2), _ => rng.below(3) * 3)
   for _ in 0..12 + rng.below(24) {
-    for gap in (record.repeat(2 + rng.below(6)) + [11]).repeat(1 + rng.below(5)) {
-      offsets.push(end + gap)
-      end += gap + 8
-    }
+    gaps.extend((record.repeat(2 + rng.below(6)) + [11]).repeat(1 + rng.below(5)))
   }
 
+  (offsets, end) = placed(gaps, 8)
   Sample(Geometry { image_size: end, page_size: 256 << rng.below(4), pointer_size: 8 }, offsets)
 }
 
@@ -209,12 +195,7 @@ test "two arrays in one page, at each length near where their patterns begin to 
   pointer_size = each(4, 8)
   for first_count in 4..20 {
     for second_count in 4..20 {
-      var offsets = List<Int>(), end = 0
-      for gap in first.repeat(first_count) + second.repeat(second_count) {
-        offsets.push(end + gap)
-        end += gap + pointer_size
-      }
-
+      (offsets, end) = placed(first.repeat(first_count) + second.repeat(second_count), pointer_size)
       geometry = Geometry { image_size: end, page_size: 16384, pointer_size }
       _ = expect_patterns_save(Sample { geometry, image: List.filled(end, u8(0)), offsets })
     }
@@ -224,12 +205,7 @@ test "two arrays in one page, at each length near where their patterns begin to 
 test "a long pattern isn't kept where a short one that the table has would do" {
   // There's an array of pairs, and then two records that each hold a hundred such pairs.
   pair: List<Int> = [1, 2]
-  var offsets = List<Int>(), end = 0
-  for gap in pair.repeat(1000) + [9] + (pair.repeat(100) + [5]).repeat(2) {
-    offsets.push(end + gap)
-    end += gap + 8
-  }
-
+  (offsets, end) = placed(pair.repeat(1000) + [9] + (pair.repeat(100) + [5]).repeat(2), 8)
   bytes = Sample(Geometry { image_size: end, page_size: 65536, pointer_size: 8 }, offsets).pack()
   expect bytes.size == 62
   expect table_file.read(bytes).dictionary.patterns == [[1, 2]]
