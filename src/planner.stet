@@ -5,6 +5,7 @@
 // quadratic time. But a longer operation never takes fewer bytes, so an end is only worth trying if
 // it leaves a cheaper rest than every nearer end does. Each pointer links to the next such end, and
 // those chains are short, since one operation's few bytes bound what a chain can gain.
+import ./geometry { PointerSize }
 import ./layout { Layout }
 import ./program { Operation, UnitShift }
 
@@ -70,8 +71,8 @@ pub fn is_even(gaps: [u16]) -> Bool {
   gaps.all(gap => gap == gaps[0] and varint_size(gap) * byte_cost < step_cost)
 }
 
-// Returns the number of the step that gives the gap before a pointer. As in `solve`, that's from
-// the last match to start there or earlier, which reaches furthest.
+// Returns the number of the step that gives the gap before a pointer. As in `best_tail`, that's
+// from the last match to start there or earlier, which reaches furthest.
 fn step_before(pointer: Size, matches: [Match]) -> u16 {
   found = matches[matches.partition_point(each => each.start <= pointer) - 1]
   u16(found.first_step + (found.phase + pointer - found.start) % found.length)
@@ -85,94 +86,175 @@ fn largest_unit(gaps: [u16]) -> UnitShift {
 
 // Returns a suffix for each pointer that's worth starting at, and an empty one after them all.
 fn solve(layout: Layout, gaps: [u16], unit_shift: UnitShift, matches: [Match]) -> List<Suffix> {
+  var search = Search(layout, gaps, unit_shift, matches)
+
+  // These are the last two indexes that were given a suffix.
+  var next = gaps.size, after_next = gaps.size + 1
+  while next > 0 {
+    search.link_bitmap_end(next, after_next)
+    search.drop_later_matches(next)
+    tail = search.best_tail(next)
+    start = search.earliest_start(next, tail)
+    search.set_suffix(start, next, tail)
+    (next, after_next) = (start, next)
+  }
+
+  take search.suffixes
+}
+
+// In these methods, `next` is the earliest index that has a suffix. The operation that's being
+// chosen starts with the pointer before it. They're inline because they run for each pointer.
+type Search {
+  starts: [u16],
+  gaps: [u16],
+  pointer_size: PointerSize,
+  unit_shift: UnitShift,
+  span_shift: Int,  // One byte of a bitmap spans eight slots, or 1 << span_shift bytes of the page.
+  suffixes: List<Suffix>,
+  // These say how far each kind of tail can reach. A pattern goes by the last of the matches.
+  matches: [Match],
+  stride_reach: Int,
+  bitmap_reach: Int,
+}
+
+inline fn Search.new(
+  layout: Layout,
+  gaps: [u16],
+  unit_shift: UnitShift,
+  matches: [Match],
+) -> Search {
   count = gaps.size
-  starts = layout.starts[..count]
-  pointer_size = layout.pointer_size
-  span_shift = 3 + pointer_size.trailing_zeros()  // One byte of a bitmap spans eight slots.
   nowhere = i32(count + 1)
-  var suffixes = List.filled(count + 1, Suffix {
+  empty = Suffix {
     cost: 0,
     kind: :single,
     end: 0,
     cheaper: nowhere,
     bitmap_key: 0,
     next_end: nowhere,
-  })
-
-  // How far a stride and a bitmap can reach from the current pointer.
-  var stride_reach = count, bitmap_reach = count
-  var matches_left = matches.size
-
-  // These are the last two indexes that were given a suffix.
-  var next = count, after_next = count + 1
-  while next > 0 {
-    var at = next - 1
-    suffixes[next].bitmap_key = i32(starts[at]) + ((suffixes[next].cost / byte_cost) << span_shift)
-    var next_end = after_next
-    while next_end <= count
-        and ends_bitmap_as_well(suffixes[next], suffixes[next_end], span_shift) {
-      next_end = suffixes[next_end].next_end
-    }
-
-    suffixes[next].next_end = i32(next_end)
-
-    var best = Choice { cost: i32.max_value(), kind: :single, end: next }
-    while matches_left > 0 and matches[matches_left - 1].start > next { matches_left -= 1 }
-    if matches_left > 0 {
-      best.try_repeats(suffixes, at, matches[matches_left - 1].end, :pattern, step_cost)
-    }
-
-    best.consider(suffixes[next].cost, :single, next)
-    if next < count {
-      gap = Int(gaps[next])
-      if next + 1 < count and gaps[next + 1] != gap { stride_reach = next + 1 }
-      if gap == 0 {
-        best.try_repeats(suffixes, at, stride_reach, :run, 0)
-      } else {
-        gap_cost = varint_size(gap >> unit_shift) * byte_cost
-        best.try_repeats(suffixes, at, stride_reach, :stride, gap_cost)
-      }
-
-      if gap & (pointer_size - 1) != 0 { bitmap_reach = next }
-      var end = next_end
-      while end <= bitmap_reach {
-        size = (Int(starts[end - 1] - starts[at]) + (1 << span_shift) - 1) >> span_shift
-        best.consider((tag_size(size) + size) * byte_cost + suffixes[end].cost, :bitmap, end)
-        end = suffixes[end].next_end
-      }
-    }
-
-    // One more pointer never makes the best tail cheaper. So while this one can take in earlier
-    // pointers for nothing, it's the best for them too, and only the first needs a suffix.
-    head_size = head_size_of(gaps[at], unit_shift)
-    if best.kind is :run | :stride | :pattern {
-      is_pattern = best.kind is :pattern
-      match_start = if is_pattern { matches[matches_left - 1].start } else { 0 }
-      first_gap = max(max(1, match_start), best.end - most_for_tag(best.end - next))
-      while at >= first_gap and head_size_of(gaps[at - 1], unit_shift) == head_size {
-        if gaps[at] != gaps[at + 1] {
-          if not is_pattern { break }
-          stride_reach = at + 1
-        }
-
-        if gaps[at] & (pointer_size - 1) != 0 { bitmap_reach = at }
-        at -= 1
-      }
-    }
-
-    cost = best.cost + head_size * byte_cost
-    var cheaper = next
-    while cheaper <= count and suffixes[cheaper].cost >= cost {
-      cheaper = suffixes[cheaper].cheaper
-    }
-
-    edit suffix = suffixes[at]
-    (suffix.cost, suffix.cheaper) = (i32(cost), i32(cheaper))
-    (suffix.kind, suffix.end) = (best.kind, i32(best.end))
-    (next, after_next) = (at, next)
   }
 
-  suffixes
+  Search {
+    starts: layout.starts[..count],
+    gaps,
+    pointer_size: layout.pointer_size,
+    unit_shift,
+    span_shift: 3 + layout.pointer_size.trailing_zeros(),
+    suffixes: List.filled(count + 1, empty),
+    matches,
+    stride_reach: count,
+    bitmap_reach: count,
+  }
+}
+
+// Puts `next` at the head of the chain of ends for a bitmap, and passes over those that it beats.
+inline fn Search.link_bitmap_end(edit self, next: Int, after_next: Int) {
+  rest_size = @suffixes[next].cost / byte_cost
+  @suffixes[next].bitmap_key = i32(@starts[next - 1]) + (rest_size << @span_shift)
+  var end = after_next
+  while end <= @gaps.size and ends_bitmap_as_well(@suffixes[next], @suffixes[end], @span_shift) {
+    end = @suffixes[end].next_end
+  }
+
+  @suffixes[next].next_end = i32(end)
+}
+
+// Forgets the matches that start too late to give the gap before `next`.
+inline fn Search.drop_later_matches(edit self, next: Int) {
+  while @matches.last() is some(last) and last.start > next {
+    @matches = @matches[..@matches.size - 1]
+  }
+}
+
+// Updates the reaches for tails that have the gap before a pointer. A stride stops where the gaps
+// change, and a bitmap at a gap that isn't a whole number of slots.
+inline fn Search.pass_gap(edit self, at: Int) {
+  if at + 1 < @gaps.size and @gaps[at + 1] != @gaps[at] { @stride_reach = at + 1 }
+  if @gaps[at] & (@pointer_size - 1) != 0 { @bitmap_reach = at }
+}
+
+// Tries each kind of tail. Of two that cost the same, the one that's tried first wins.
+inline fn Search.best_tail(edit self, next: Int) -> BestTail {
+  var best = BestTail { cost: i32.max_value(), kind: :single, end: next }
+  if @matches.last() is some(last) { @try_repeats(edit best, next, last.end, :pattern, step_cost) }
+  best.consider(@suffixes[next].cost, :single, next)
+  if next == @gaps.size { return best }
+
+  @pass_gap(next)
+  gap = Int(@gaps[next])
+  if gap == 0 {
+    @try_repeats(edit best, next, @stride_reach, :run, 0)
+  } else {
+    gap_cost = varint_size(gap >> @unit_shift) * byte_cost
+    @try_repeats(edit best, next, @stride_reach, :stride, gap_cost)
+  }
+
+  @try_bitmaps(edit best, next)
+  best
+}
+
+// Tries a tail that holds a count of pointers and costs `extra` more, at each end up to `reach`.
+inline fn Search.try_repeats(
+  self,
+  edit best: BestTail,
+  next: Int,
+  reach: Int,
+  kind: Kind,
+  extra: Int,
+) {
+  var end = Int(@suffixes[next].cheaper)
+  while end <= reach {
+    best.consider(tag_size(end - next) * byte_cost + extra + @suffixes[end].cost, kind, end)
+    end = @suffixes[end].cheaper
+  }
+}
+
+inline fn Search.try_bitmaps(self, edit best: BestTail, next: Int) {
+  var end = Int(@suffixes[next].next_end)
+  while end <= @bitmap_reach {
+    size = (Int(@starts[end - 1] - @starts[next - 1]) + (1 << @span_shift) - 1) >> @span_shift
+    best.consider((tag_size(size) + size) * byte_cost + @suffixes[end].cost, :bitmap, end)
+    end = @suffixes[end].next_end
+  }
+}
+
+// Returns the earliest pointer from which an operation with this tail costs no more.
+//
+// One more pointer never makes the best tail cheaper. So while this one can take in earlier
+// pointers for nothing, it's the best for them too, and only the first needs a suffix.
+inline fn Search.earliest_start(edit self, next: Int, tail: BestTail) -> Int {
+  var at = next - 1
+  if tail.kind is :single | :bitmap { return at }
+
+  is_pattern = tail.kind is :pattern
+  match_start = if is_pattern { @matches[@matches.size - 1].start } else { 0 }
+  first_gap = max(max(1, match_start), tail.end - most_for_tag(tail.end - next))
+  head_size = @head_size(at)
+  while at >= first_gap and @head_size(at - 1) == head_size {
+    if not is_pattern and @gaps[at] != @gaps[at + 1] { break }
+    @pass_gap(at)
+    at -= 1
+  }
+
+  at
+}
+
+// Records the operation that starts at a pointer, and links it to the next cheaper suffix.
+inline fn Search.set_suffix(edit self, start: Int, next: Int, tail: BestTail) {
+  cost = tail.cost + @head_size(start) * byte_cost
+  var cheaper = next
+  while cheaper <= @gaps.size and @suffixes[cheaper].cost >= cost {
+    cheaper = @suffixes[cheaper].cheaper
+  }
+
+  edit suffix = @suffixes[start]
+  (suffix.cost, suffix.cheaper) = (i32(cost), i32(cheaper))
+  (suffix.kind, suffix.end) = (tail.kind, i32(tail.end))
+}
+
+// Returns the size of the number that begins an operation, if it starts at this pointer.
+inline fn Search.head_size(self, at: Int) -> Int {
+  varint_size((Int(@gaps[at]) >> @unit_shift) * 2)
 }
 
 // Whether a bitmap that ends before the nearer suffix is sure to cost no more in all, wherever it
@@ -183,35 +265,14 @@ fn ends_bitmap_as_well(nearer: Suffix, further: Suffix, span_shift: Int) -> Bool
 }
 
 // The best tail so far for an operation. Its cost includes the rest of the page.
-data Choice { cost: Int, kind: Kind, end: Int }
+data BestTail { cost: Int, kind: Kind, end: Int }
 
-inline fn Choice.consider(edit self, cost: Int, kind: Kind, end: Int) {
-  if cost < @cost { self = Choice { cost, kind, end } }
-}
-
-// Tries a tail that holds a count of pointers and costs `extra` more, at each end up to `reach`.
-inline fn Choice.try_repeats(
-  edit self,
-  suffixes: [Suffix],
-  at: Int,
-  reach: Int,
-  kind: Kind,
-  extra: Int,
-) {
-  var end = Int(suffixes[at + 1].cheaper)
-  while end <= reach {
-    @consider(tag_size(end - at - 1) * byte_cost + extra + suffixes[end].cost, kind, end)
-    end = suffixes[end].cheaper
-  }
+inline fn BestTail.consider(edit self, cost: Int, kind: Kind, end: Int) {
+  if cost < @cost { self = BestTail { cost, kind, end } }
 }
 
 // No number in a program needs more than three bytes.
 fn varint_size(n: Int) -> Int { 1 + Int(n >= 1 << 7) + Int(n >= 1 << 14) }
-
-// Returns the size of the number that begins an operation.
-fn head_size_of(gap: u16, unit_shift: UnitShift) -> Int {
-  varint_size((Int(gap) >> unit_shift) * 2)
-}
 
 fn tag_size(count: Int) -> Int { varint_size((count - 1) * 4) }
 

@@ -1,7 +1,6 @@
 import leb128
 import random
 import ./dictionary { Dictionary }
-import ./geometry { PointerSize }
 import ./program { operations_size, pattern_uses }
 import ./samples
 
