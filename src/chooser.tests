@@ -1,35 +1,36 @@
 import random
+import ./layout { Layout }
 import ./program
 import ./samples
 
-// Each list of gaps fills a page of its own.
-fn pages_of(gaps_by_page: [List<u16>]) -> List<Page> {
-  var pages = List<Page>(), first_pointer = 0
+// Each list of gaps is a layout of its own.
+fn layouts_of(gaps_by_page: [List<u16>]) -> List<SharedLayout> {
+  var layouts = List<SharedLayout>(), first_pointer = 0
   for gaps in gaps_by_page {
     var layout = Layout(8)
     for gap in gaps { layout.add(layout.end + gap) }
-    pages.push(Page { layout, first_pointer })
+    layouts.push(SharedLayout { layout, first_pointer })
     first_pointer += gaps.size
   }
 
-  pages
+  layouts
 }
 
-fn total_size(choice: Choice) -> Int {
+fn total_size(encoded: Encoding) -> Int {
   var bytes = List<u8>()
-  choice.dictionary.write(edit bytes)
-  bytes.size + choice.programs.flatten().size
+  encoded.dictionary.write(edit bytes)
+  bytes.size + encoded.programs.flatten().size
 }
 
 // Returns the size with exactly these patterns, whether they pay or not.
-fn size_with(pages: [Page], patterns: [List<u16>]) -> Int {
+fn size_with(layouts: [SharedLayout], patterns: [List<u16>]) -> Int {
   var kept = Dictionary()
   for gaps in patterns { _ = kept.add(gaps) }
-  programs = pages.map(page => {
-    planner.plan(page.layout, samples.longest_matches(planner.gaps_of(page.layout), patterns))
+  programs = layouts.map(shared => {
+    planner.plan(shared.layout, samples.longest_matches(planner.gaps_of(shared.layout), patterns))
   })
 
-  total_size(Choice { dictionary: kept, programs })
+  total_size(Encoding { dictionary: kept, programs })
 }
 
 test "a pattern has to save more than its definition takes" {
@@ -39,15 +40,15 @@ test "a pattern has to save more than its definition takes" {
     gaps = record.repeat(records)
     found = repeats.find(gaps)
     expect found.patterns == [record]
-    expect choose(pages_of([gaps]), found).dictionary.patterns.size == pattern_count
+    expect choose(layouts_of([gaps]), found).dictionary.patterns.size == pattern_count
   }
 }
 
 test "small savings on several pages add up" {
   record: List<u16> = [0, 8]
   gaps_by_page = [record.repeat(8)].repeat(4)
-  choice = choose(pages_of(gaps_by_page), repeats.find(gaps_by_page.flatten()))
-  expect choice.dictionary.patterns == [record]
+  encoded = choose(layouts_of(gaps_by_page), repeats.find(gaps_by_page.flatten()))
+  expect encoded.dictionary.patterns == [record]
 }
 
 test "a pattern is dropped once a later one has taken its saving" {
@@ -56,10 +57,10 @@ test "a pattern is dropped once a later one has taken its saving" {
   first: List<u16> = [0, 8]
   second: List<u16> = [1, 2]
   gaps = first.repeat(13) + second.repeat(5)
-  pages = pages_of([gaps])
+  layouts = layouts_of([gaps])
   found = repeats.find(gaps)
-  expect size_with(pages, [first]) < size_with(pages, [])
-  expect choose(pages, found).dictionary.patterns == [second]
+  expect size_with(layouts, [first]) < size_with(layouts, [])
+  expect choose(layouts, found).dictionary.patterns == [second]
 }
 
 test "the table would be larger without any one of its patterns, or without all" (seed: u64) {
@@ -69,19 +70,19 @@ test "the table would be larger without any one of its patterns, or without all"
     List.filled_by(rng.below(5), _ => records[rng.below(4)].repeat(1 + rng.below(16))).flatten()
   })
 
-  pages = pages_of(gaps_by_page)
+  layouts = layouts_of(gaps_by_page)
   found = repeats.find(gaps_by_page.flatten())
-  choice = choose(pages, found)
-  chosen = choice.dictionary.patterns
+  encoded = choose(layouts, found)
+  chosen = encoded.dictionary.patterns
   for pattern in chosen {
-    expect size_with(pages, chosen.filter(other => other != pattern)) > total_size(choice)
-    expect size_with(pages, []) > total_size(choice)
+    expect size_with(layouts, chosen.filter(other => other != pattern)) > total_size(encoded)
+    expect size_with(layouts, []) > total_size(encoded)
   }
 
-  for number, page in pages {
+  for number, shared in layouts {
     var decoded = Layout(8)
-    program.decode(choice.programs[number], choice.dictionary.steps, 65536, edit decoded)
-    expect decoded == page.layout
+    program.decode(encoded.programs[number], encoded.dictionary.steps, 65536, edit decoded)
+    expect decoded == shared.layout
   }
 }
 
@@ -89,12 +90,12 @@ test "when the dictionary is full, other records do without a pattern" {
   set_time_limit(120s)
   var rng = random.new(1)
   gaps_by_page = List.filled_by(258, _ => List.filled_by(256, _ => u16(rng.below(32))).repeat(3))
-  pages = pages_of(gaps_by_page)
-  choice = choose(pages, repeats.find(gaps_by_page.flatten()))
-  expect choice.dictionary.steps.size == dictionary.max_steps
-  for number, page in pages {
+  layouts = layouts_of(gaps_by_page)
+  encoded = choose(layouts, repeats.find(gaps_by_page.flatten()))
+  expect encoded.dictionary.steps.size == dictionary.max_steps
+  for number, shared in layouts {
     var decoded = Layout(8)
-    program.decode(choice.programs[number], choice.dictionary.steps, 65536, edit decoded)
-    expect decoded == page.layout
+    program.decode(encoded.programs[number], encoded.dictionary.steps, 65536, edit decoded)
+    expect decoded == shared.layout
   }
 }

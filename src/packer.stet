@@ -1,5 +1,6 @@
 // Builds the table for an image, which it's shown a page at a time.
 import ./chooser
+import ./encoding { SharedLayout }
 import ./layout { Layout, Nulls }
 import ./pointers { Pointers }
 import ./read_back
@@ -70,14 +71,14 @@ pub fn Packer.finish(take self, base: u64) -> List<u8> {
   claim read_back.describes(table_file.read(result), old @pointers, base, old @page_ends)
   claim read_back.marks_nulls(table_file.read(result), old @keeps_null, old @leading_zeros)
 
-  var pages = List<chooser.Page>()
+  var layouts = List<SharedLayout>()
   for layout, number in @layout_numbers {
-    pages.push(chooser.Page { layout, first_pointer: @first_pointers[number] })
+    layouts.push(SharedLayout { layout, first_pointer: @first_pointers[number] })
   }
 
-  choice = chooser.choose(pages, repeats.find(@pointers.gaps()))
+  chosen = chooser.choose(layouts, repeats.find(@pointers.gaps()))
   var programs = List<u8>(), program_offsets = List<Size>()
-  for program in choice.programs {
+  for program in chosen.programs {
     program_offsets.push(programs.size)
     programs.extend(program)
   }
@@ -86,7 +87,7 @@ pub fn Packer.finish(take self, base: u64) -> List<u8> {
   bytes = table_file.write(table_file.Contents {
     geometry: @pointers.geometry,
     base,
-    dictionary: choice.dictionary,
+    dictionary: chosen.dictionary,
     entry_points,
     checksums: @checksums,
     keeps_null: @keeps_null,

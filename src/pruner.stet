@@ -1,16 +1,17 @@
-// Drops the patterns that don't pay for their definitions, and plans the pages with the rest.
+// Drops the patterns that don't pay for their definitions, and plans the layouts with the rest.
 //
-// Here a page may use any pattern wherever it fits, so one is only kept if it saves bytes over all
-// that the others could do in its place.
+// Here a layout may use any pattern wherever it fits, so one is only kept if it saves bytes over
+// all that the others could do in its place.
 import parallel
-import ./chooser { Choice, Page }
+import ./batches
 import ./dictionary { Dictionary }
+import ./encoding { Encoding, SharedLayout }
 import ./matcher { Matcher }
 import ./planner
 import ./program { PatternUse }
 
-pub fn prune(pages: [Page], candidates: Dictionary) -> Choice {
-  var pruner = Pruner(pages, candidates)
+pub fn prune(layouts: [SharedLayout], candidates: Dictionary) -> Encoding {
+  var pruner = Pruner(layouts, candidates)
 
   // Where a long one and a short one can do each other's work, the short one should stay, so the
   // longest are tried first.
@@ -20,47 +21,47 @@ pub fn prune(pages: [Page], candidates: Dictionary) -> Choice {
   loop {
     count = left.size
     left.retain(pattern => not pruner.try_dropping(pattern))
-    if left.size == count { return pruner.choice_of(Set.of(left)) }
+    if left.size == count { return pruner.encoding_with(Set.of(left)) }
   }
 }
 
 type Pruner {
-  pages: [Page],
+  layouts: [SharedLayout],
   patterns: [List<u16>],
   matcher: Matcher,
-  // For each pattern, the pages that use it or have done.
+  // For each pattern, the layouts that use it or have done.
   users: List<Set<Size>>,
-  // For each pattern, the sizes that some of those pages' programs had without it. Others may have
-  // been dropped since, but that makes no program shorter.
+  // For each pattern, the sizes that some of those layouts' programs had without it. Others may
+  // have been dropped since, but that makes no program shorter.
   sizes_without: List<Map<Size, Size>>,
   programs: List<List<u8>>,
 }
 
-fn Pruner.new(pages: [Page], candidates: Dictionary) -> Pruner {
+fn Pruner.new(layouts: [SharedLayout], candidates: Dictionary) -> Pruner {
   var pruner = Pruner {
-    pages,
+    layouts,
     patterns: candidates.patterns,
     matcher: Matcher(candidates),
     users: List.filled(candidates.patterns.size, Set<Size>()),
     sizes_without: List.filled(candidates.patterns.size, Map<Size, Size>()),
-    programs: List.filled(pages.size, List<u8>()),
+    programs: List.filled(layouts.size, List<u8>()),
   }
 
-  programs = parallel.filled_by(pages.size, number => pruner.plan(number))
+  programs = parallel.filled_by(layouts.size, number => pruner.plan(number))
   for number, planned in take programs { pruner.keep(number, planned) }
   pruner
 }
 
-// No program gets shorter without the pattern, so it pays as soon as some of its pages show that.
+// No program gets shorter without the pattern, so it pays as soon as some of its layouts show that.
 fn Pruner.try_dropping(edit self, pattern: Size) -> Bool {
   cost = dictionary.definition_size(@patterns[pattern])
   var saved_bytes = @sizes_without[pattern].keys().sum(number => @known_saving(pattern, number))
   if saved_bytes > cost { return false }
 
-  // The pages that haven't been tried yet have the most to add.
+  // The layouts that haven't been tried yet have the most to add.
   users = @users[pattern].keys().sorted_by(number => @sizes_without[pattern].has(number))
   var without_it = List<List<u8>>()
-  for batch in chooser.batches(users) {
+  for batch in batches.split(users) {
     for i, planned in take parallel.map(batch, number => @plan_without(pattern, number)) {
       saved_bytes -= @known_saving(pattern, batch[i])
       @sizes_without[pattern][batch[i]] = planned.size
@@ -77,14 +78,14 @@ fn Pruner.try_dropping(edit self, pattern: Size) -> Bool {
   true
 }
 
-// Returns the least that a pattern is known to save on a page.
+// Returns the least that a pattern is known to save on a layout.
 fn Pruner.known_saving(self, pattern: Size, number: Size) -> Size {
   size_without = @sizes_without[pattern].get(number) else return 0
   max(size_without - @programs[number].size, 0)
 }
 
 fn Pruner.plan(self, number: Size, without: Size? = none) -> List<u8> {
-  layout = @pages[number].layout
+  layout = @layouts[number].layout
   planner.plan(layout, @matcher.matches(planner.gaps_of(layout), without))
 }
 
@@ -100,7 +101,7 @@ fn Pruner.keep(edit self, number: Size, take planned: List<u8>) {
 }
 
 // Numbers the steps again, for a dictionary that has only the patterns that are left.
-fn Pruner.choice_of(self, left: Set<Int>) -> Choice {
+fn Pruner.encoding_with(self, left: Set<Int>) -> Encoding {
   var kept = Dictionary(), new_steps = List<u16?>()
   for pattern, gaps in @patterns {
     first: u16? = if left.has(pattern) { kept.add(gaps) } else { none }
@@ -108,10 +109,10 @@ fn Pruner.choice_of(self, left: Set<Int>) -> Choice {
   }
 
   programs = parallel.map(@programs, planned => {
-    with_steps(planned, use => new_steps[use.step]) else panic("no page uses a dropped pattern")
+    with_steps(planned, use => new_steps[use.step]) else panic("no layout uses a dropped pattern")
   })
 
-  Choice { dictionary: kept, programs }
+  Encoding { dictionary: kept, programs }
 }
 
 // Returns a program with a new step for each use of a pattern, or none if one of them has none.
