@@ -18,8 +18,10 @@ pub data Step { gap: u16, next: u16 }
 
 pub type Dictionary {
   pub readonly patterns: List<List<u16>> = [],
+  pub readonly first_steps: List<u16> = [],  // For each pattern, the number of its first step.
   pub readonly steps: List<Step> = [],
 }
+  claim @first_steps.size == @patterns.size
   claim 2 * @patterns.size <= @steps.size <= max_steps
   claim every gaps in @patterns { 2 <= gaps.size <= max_pattern_length }
 
@@ -37,6 +39,7 @@ pub fn Dictionary.add(edit self, gaps: [u16]) -> u16 {
   }
 
   @patterns.push(gaps.list())
+  @first_steps.push(u16(first))
   u16(first)
 }
 

@@ -7,6 +7,7 @@ test "each pattern's steps form a cycle, and it reads back" {
   var dictionary = Dictionary(), bytes = List<u8>()
   expect dictionary.add([0, 24]) == 0
   expect dictionary.add([8, 200, 3]) == 2
+  expect dictionary.first_steps == [0, 2]
   expect dictionary.steps.map(step => step.next) == [1, 0, 3, 4, 2]
 
   dictionary.write(edit bytes)

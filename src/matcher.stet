@@ -7,28 +7,22 @@ import ./series { Series }
 
 pub type Matcher {
   patterns: [List<u16>],
-  spans: List<Span>,   // For each pattern, its steps.
+  first_steps: [u16],
   owners: List<Size>,  // For each step, its pattern.
   forward: Series,
   backward: Series,  // This has each pattern reversed.
 }
 
-data Span { first_step: u16, length: Size }
+pub fn Matcher.new(known: Dictionary) -> Matcher {
+  var owners = List<Size>()
+  for pattern, gaps in known.patterns { owners.grow_by(gaps.size, pattern) }
 
-pub fn Matcher.new(patterns: Dictionary) -> Matcher {
-  var spans = List<Span>(), owners = List<Size>()
-  for pattern, gaps in patterns.patterns {
-    spans.push(Span { first_step: u16(owners.size), length: gaps.size })
-    owners.grow_by(gaps.size, pattern)
-  }
-
-  backward = Series(patterns.patterns.map(gaps => gaps.reversed()))
   Matcher {
-    patterns: patterns.patterns,
-    spans,
+    patterns: known.patterns,
+    first_steps: known.first_steps,
     owners,
-    forward: Series(patterns.patterns),
-    backward,
+    forward: Series(known.patterns),
+    backward: Series(known.patterns.map(gaps => gaps.reversed())),
   }
 }
 
@@ -38,10 +32,10 @@ pub fn Matcher.pattern_of(self, step: u16) -> Size { @owners[step] }
 // `without`.
 pub fn Matcher.stand_in(self, step: u16, count: Count, without: Size) -> u16? {
   if @owners[step] != without { return step }
-  (cycle, phase) = (@patterns[without], Int(step) - @spans[without].first_step)
+  (cycle, phase) = (@patterns[without], Int(step) - @first_steps[without])
   gaps = cycle.repeat(count / cycle.size + 2)
   fit = try @forward.longest(gaps[phase..phase + count], without)
-  if fit.count == count { u16(Int(@spans[fit.pattern].first_step) + fit.phase) } else { none }
+  if fit.count == count { u16(Int(@first_steps[fit.pattern]) + fit.phase) } else { none }
 }
 
 // Stops finding a pattern.
@@ -67,7 +61,7 @@ pub fn Matcher.matches(self, gaps: [u16], without: Size? = none) -> List<Match> 
     // Many patterns may fit as far as that. Taking the one that begins earliest saves a search at
     // each gap on the way there.
     back = @backward.longest(reversed[gaps.size - end..], without) else panic("one ends there")
-    Span { first_step, length } = @spans[back.pattern]
+    (first_step, length) = (@first_steps[back.pattern], @patterns[back.pattern].size)
     phase = (-back.phase - back.count).floor_mod(length)
     found.push(Match { start: end - back.count, end, first_step, length, phase })
     at = end - back.count - 1

@@ -24,11 +24,10 @@ pub fn summary(table: Table) -> Text {
   text.add("table     {sizes.total} bytes: {sizes.index} of entry points, ")
   text.add("{sizes.checksums} of checksums and {sizes.programs} of programs\n")
 
-  var first_step = 0
-  for gaps in table.dictionary.patterns {
+  for pattern, gaps in table.dictionary.patterns {
+    first_step = Int(table.dictionary.first_steps[pattern])
     steps = "steps {first_step}-{first_step + gaps.size - 1}"
     text.add("pattern   {steps}: {describe_record(gaps, shape.pointer_size)}\n")
-    first_step += gaps.size
   }
 
   text
