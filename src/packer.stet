@@ -18,9 +18,8 @@ pub type Packer {
   page_layouts: List<Size?> = [],   // A page with no pointers has none.
   checksums: List<u32>?,
   keeps_null: Bool,
-  // These are only for checking the table, so they're kept whatever the layouts say.
-  page_ends: List<read_back.PageEnd> = [],
-  leading_zeros: List<u8> = [],  // This is empty unless nulls are kept.
+  // For each page. They're only for checking the table, so they're kept whatever the layouts say.
+  edges: List<read_back.Edges> = [],
 }
 
 pub fn Packer.new(take pointers: Pointers, has_checksums: Bool, keeps_null: Bool) -> Packer {
@@ -33,9 +32,8 @@ pub fn Packer.add_page(edit self, bytes: [u8]) {
   require @page_layouts.size < @pointers.geometry.page_count()
   require bytes.size == @pointers.geometry.page_length(@page_layouts.size)
 
-  if bytes.size == @pointers.geometry.page_size { @page_ends.push(read_back.end_of(bytes)) }
+  @edges.push(read_back.edges_of(bytes))
   if @keeps_null {
-    @leading_zeros.push(read_back.leading_zeros_of(bytes))
     @layout.set_nulls(Nulls { crosses_in: null_crosses_in(@layout, bytes) })
   }
 
@@ -68,8 +66,8 @@ pub fn Packer.finish(take self, base: u64) -> List<u8> {
   require @page_layouts.size == @pointers.geometry.page_count()
 
   // This holds because of the check at the end.
-  claim read_back.describes(table_file.read(result), old @pointers, base, old @page_ends)
-  claim read_back.marks_nulls(table_file.read(result), old @keeps_null, old @leading_zeros)
+  claim read_back.describes(table_file.read(result), old @pointers, base, old @edges)
+  claim read_back.marks_nulls(table_file.read(result), old @keeps_null, old @edges)
 
   var layouts = List<SharedLayout>()
   for layout, number in @layout_numbers {
@@ -94,7 +92,8 @@ pub fn Packer.finish(take self, base: u64) -> List<u8> {
     programs,
   })
 
-  if not read_back.matches(bytes, @pointers, base, @page_ends, @keeps_null, @leading_zeros) {
+  source = read_back.Source { listed: @pointers, base, keeps_null: @keeps_null, edges: @edges }
+  if not read_back.matches(bytes, source) {
     panic("the table doesn't match the list and the image")
   }
 

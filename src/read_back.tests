@@ -1,12 +1,7 @@
 import ./geometry { Geometry }
-import ./samples { Sample }
+import ./samples { Sample, is_table_of }
 
 const shape = Geometry { image_size: 64, page_size: 16, pointer_size: 8 }
-
-fn is_table_of(bytes: [u8], sample: Sample, base: u64 = 0) -> Bool {
-  zeros = sample.image.chunks(sample.geometry.page_size).map(page => leading_zeros_of(page))
-  matches(bytes, sample.listed(), base, sample.page_ends(), sample.keeps_null, zeros)
-}
 
 test "reading a table back notices a missing, extra or misplaced pointer" {
   bytes = Sample(shape, [3, 40]).pack()
@@ -49,4 +44,9 @@ test "it notices a table that's wrong about nulls" {
     expect is_table_of(null.pack(), other) == (at > 20)
     expect is_table_of(other.pack(), null) == (at > 20)
   }
+}
+
+test "a last page may be too short to have a whole edge" {
+  sample = Sample(Geometry { ..shape, image_size: 16 + each(1..=7) }, [9])
+  expect is_table_of(sample.pack(), sample)
 }

@@ -89,15 +89,17 @@ pub fn Sample.is_null(self, offset: Int) -> Bool {
   @image[offset..offset + @geometry.pointer_size].all(byte => byte == 0)
 }
 
-pub fn Sample.listed(self) -> pointers.Pointers {
+fn Sample.listed(self) -> pointers.Pointers {
   var collector = pointers.Collector(@geometry)
   for offset in @offsets { collector.add(u64(offset)) }
   collector.finish()
 }
 
-pub fn Sample.page_ends(self) -> List<read_back.PageEnd> {
-  whole_pages = @image.chunks(@geometry.page_size).filter(page => page.size == @geometry.page_size)
-  whole_pages.map(page => read_back.end_of(page))
+// Whether a table passes the check that `pack` makes of one for the sample.
+pub fn is_table_of(table: [u8], sample: Sample, base: u64 = 0) -> Bool {
+  listed = sample.listed()
+  edges = sample.image.chunks(sample.geometry.page_size).map(page => read_back.edges_of(page))
+  read_back.matches(table, read_back.Source { listed, base, keeps_null: sample.keeps_null, edges })
 }
 
 pub fn Sample.pack(self, base: u64 = 0, has_checksums: Bool = true) -> List<u8> {

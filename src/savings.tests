@@ -6,7 +6,6 @@ import ./geometry { Geometry }
 import ./layout { Layout }
 import ./planner { Match }
 import ./program { operations_size }
-import ./read_back
 import ./samples { Sample, placed }
 import ./table_file { Table }
 
@@ -80,7 +79,7 @@ fn size_with(sample: Sample, pages: [Page], patterns: [List<u16>], freely: Bool 
     programs,
   })
 
-  expect read_back.matches(bytes, sample.listed(), 0, sample.page_ends())
+  expect samples.is_table_of(bytes, sample)
   bytes.size
 }
 
