@@ -11,6 +11,9 @@ import ./geometry { PointerSize, max_page_size }
 
 // What a page needs to know to leave null pointers as they are. Neither page of a crossing pointer
 // has all of its bytes, so each is told whether it's null.
+//
+// Only `crosses_in` is part of the page's own program, and `Layout.restart` sets it. The others
+// come from the table's header and from the next page, and `Layout.keep_nulls` sets them.
 pub data Nulls { are_kept: Bool = false, crosses_in: Bool = false, crosses_out: Bool = false }
 
 pub type Layout {
@@ -34,17 +37,21 @@ pub type Layout {
 pub fn Layout.new(pointer_size: PointerSize) -> Layout { Layout { pointer_size } }
 
 // Forgets all the pointers, to describe another page.
-pub fn Layout.restart(edit self, low_bytes: [u8]) {
+pub fn Layout.restart(edit self, low_bytes: [u8], null_crosses_in: Bool = false) {
   require low_bytes.size < @pointer_size
 
   @low_bytes.clear()
   @low_bytes.extend(low_bytes)
   @starts.clear()
-  @nulls = Nulls {}
+  @nulls = Nulls { crosses_in: null_crosses_in }
   @end = if low_bytes.is_empty() { 0 } else { @pointer_size - low_bytes.size }
 }
 
-pub fn Layout.set_nulls(edit self, nulls: Nulls) { @nulls = nulls }
+// Has moves of this page leave its nulls as they are.
+pub fn Layout.keep_nulls(edit self, null_crosses_out: Bool) {
+  @nulls.are_kept = true
+  @nulls.crosses_out = null_crosses_out
+}
 
 // Adds a pointer after all the others.
 pub fn Layout.add(edit self, start: Int) {

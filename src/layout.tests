@@ -57,8 +57,11 @@ test "each part of a cut pointer can be moved on from its own address" (
   }
 }
 
-fn keeping(take layout: Layout, crosses_in: Bool = false, crosses_out: Bool = false) -> Layout {
-  layout.set_nulls(Nulls { are_kept: true, crosses_in, crosses_out })
+fn keeping(plain: Layout, crosses_in: Bool = false, crosses_out: Bool = false) -> Layout {
+  var layout = Layout(plain.pointer_size)
+  layout.restart(plain.low_bytes, crosses_in)
+  for start in plain.starts { layout.add(start) }
+  layout.keep_nulls(crosses_out)
   layout
 }
 

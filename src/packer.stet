@@ -1,7 +1,7 @@
 // Builds the table for an image, which it's shown a page at a time.
 import ./chooser
 import ./encoding { SharedLayout }
-import ./layout { Layout, Nulls }
+import ./layout { Layout }
 import ./pointers { Pointers }
 import ./read_back
 import ./repeats
@@ -10,9 +10,11 @@ import ./table_file
 pub type Packer {
   pointers: Pointers,
   next_pointer: Size = 0,
-  // The next page's layout, which so far has only the pointer that crosses into it.
-  layout: Layout,
-  // A long array of records repeats a few layouts, and each is planned and stored only once.
+  low_bytes: List<u8> = [],  // Those of the pointer that crosses into the next page, if one does.
+  layout: Layout,  // This is for the page that's being added, and is only kept to save allocating.
+  // A long array of records repeats a few layouts, and each is planned and stored only once. So
+  // they hold just what goes into a program, and `keep_nulls` isn't called even with --keep-null.
+  // Pages share a program whether or not a null crosses out of them.
   layout_numbers: Map<Layout, Size> = Map(),
   first_pointers: List<Size> = [],  // For each layout, where it was first seen.
   page_layouts: List<Size?> = [],   // A page with no pointers has none.
@@ -33,9 +35,7 @@ pub fn Packer.add_page(edit self, bytes: [u8]) {
   require bytes.size == @pointers.geometry.page_length(@page_layouts.size)
 
   @edges.push(read_back.edges_of(bytes))
-  if @keeps_null {
-    @layout.set_nulls(Nulls { crosses_in: null_crosses_in(@layout, bytes) })
-  }
+  @layout.restart(@low_bytes, @keeps_null and @null_crosses_into(bytes))
 
   page_start = @page_layouts.size * @pointers.geometry.page_size
   for offset in @pointers.offsets[@next_pointer..] {
@@ -51,14 +51,16 @@ pub fn Packer.add_page(edit self, bytes: [u8]) {
   if @layout_numbers.size > new_number { @first_pointers.push(@next_pointer) }
   @next_pointer += @layout.starts.size
 
-  crosses_out = @layout.end > bytes.size
-  @layout.restart(if crosses_out { bytes[@layout.end - @layout.pointer_size..] } else { [] })
+  @low_bytes.clear()
+  if @layout.end > bytes.size {
+    @low_bytes.extend(bytes[@layout.end - @layout.pointer_size..])
+  }
 }
 
-fn null_crosses_in(layout: Layout, page: [u8]) -> Bool {
-  not layout.low_bytes.is_empty()
-    and layout.low_bytes.all(byte => byte == 0)
-    and page[..layout.crossing_size()].all(byte => byte == 0)
+fn Packer.null_crosses_into(self, page: [u8]) -> Bool {
+  not @low_bytes.is_empty()
+    and @low_bytes.all(byte => byte == 0)
+    and page[..@pointers.geometry.pointer_size - @low_bytes.size].all(byte => byte == 0)
 }
 
 // Returns the table, for an image that was built to be loaded at `base`.

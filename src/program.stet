@@ -182,7 +182,7 @@ pub fn decode(bytes: [u8], steps: [Step], limit: Amount, edit layout: Layout) {
 
   var reader = Reader(bytes)
   if reader.low_bytes.size >= layout.pointer_size { fail Malformed {} }
-  layout.restart(reader.low_bytes)
+  layout.restart(reader.low_bytes, reader.null_crosses_in)
   while reader.next() is some(operation) {
     place(operation.gap, limit, edit layout)
     match operation.tail {
@@ -193,8 +193,6 @@ pub fn decode(bytes: [u8], steps: [Step], limit: Amount, edit layout: Layout) {
       :pattern(count, step) => place_pattern(steps, step, count, limit, edit layout)
     }
   }
-
-  layout.set_nulls(Nulls { crosses_in: reader.null_crosses_in })
 }
 
 // Whether all the pointers that start in the page do so before the limit.
@@ -210,6 +208,7 @@ inline fn place(gap: Size, limit: Amount, edit layout: Layout) {
 
 fn place_bitmap(bits: [u8], limit: Amount, edit layout: Layout) {
   claim layout.pointer_size == old layout.pointer_size, layout.low_bytes == old layout.low_bytes
+  claim layout.nulls == old layout.nulls
   claim if stays_before(old layout, limit) { stays_before(layout, limit) }
 
   var next_slot = 0
@@ -226,6 +225,7 @@ fn place_bitmap(bits: [u8], limit: Amount, edit layout: Layout) {
 
 fn place_pattern(steps: [Step], first_step: u16, count: Count, limit: Amount, edit layout: Layout) {
   claim layout.pointer_size == old layout.pointer_size, layout.low_bytes == old layout.low_bytes
+  claim layout.nulls == old layout.nulls
   claim if stays_before(old layout, limit) { stays_before(layout, limit) }
 
   var number = first_step

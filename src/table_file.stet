@@ -7,7 +7,7 @@ import cursor
 import leb128
 import ./dictionary { Dictionary }
 import ./geometry { Geometry, PageSize, PointerSize }
-import ./layout { Layout, Nulls }
+import ./layout { Layout }
 import ./pages { Pages }
 import ./program
 
@@ -287,16 +287,9 @@ fn Table.fill_layout(self, page: Size, edit layout: Layout) fails Unreadable {
 
   if layout.crossing_size() > length or (page == 0 and layout.crossing_size() > 0) { fail :damaged }
   if @low_bytes_of(page + 1)?.size != layout.low_size_before(length) { fail :damaged }
-
-  crosses_in = layout.nulls.crosses_in
+  if layout.nulls.crosses_in and not @keeps_null { fail :damaged }
   if @keeps_null {
-    layout.set_nulls(Nulls {
-      are_kept: true,
-      crosses_in,
-      crosses_out: @null_crosses_into(page + 1),
-    })
-  } else if crosses_in {
-    fail :damaged
+    layout.keep_nulls(null_crosses_out: @null_crosses_into(page + 1))
   }
 }
 

@@ -1,4 +1,5 @@
 import random
+import ./layout { Nulls }
 import ./samples
 
 // Pages 0 and 1 share a program, which has one pointer at offset 8.
