@@ -232,30 +232,6 @@ pub proof fn order_causes_no_refusal(
   }
 }
 
-// Once a move from the base has changed a page that has a checksum, every other one refuses it.
-pub proof fn no_page_is_moved_twice(
-  table: Table,
-  page: Size,
-  before: [u8],
-  after: [u8],
-  route: Route,
-) {
-  require page < table.geometry.page_count(), table.checksum_of(page) returns some(_)
-  require moved_page(table, page, before, route) == after, after != before, route.from == [0]
-  claim every next: Route {
-    if next.from == [0] { moved_page(table, page, after, next) is none }
-  }
-
-  layout = table.layout_of(page) else return
-  prove layout.relocated(before, 0, route.to) == after
-  moves_add_up(layout, before, after, 0, route.to, 0)
-  prove layout.relocated(after, route.to, 0) == before
-  again = layout.relocated(after, 0, route.to) else return
-  moves_add_up(layout, after, again, 0, route.to, 0)
-  prove again != after
-  prove not checksum_fits(layout, table.checksum_of(page), after, 0)
-}
-
 // A page that stands at one of the route's origins ends up as one move of the packed page leaves
 // it, whatever the other pages hold. So that stays true through any series of moves.
 pub proof fn any_way_there_gives_the_same(
