@@ -3,6 +3,7 @@
 part of layout
 
 // A move by way of another address gives what the direct move does. So a move back undoes one.
+// This is rule 3 of NOTES.md for one page, and the test of where a page stands rests on it too.
 pub proof fn moves_add_up(layout: Layout, first: [u8], second: [u8], from: u64, via: u64, to: u64) {
   require layout.relocated(first, from, via) == second
   claim layout.relocated(second, via, to) == layout.relocated(first, from, to)

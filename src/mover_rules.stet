@@ -1,6 +1,9 @@
 // What a move does to a whole image. `Mover.move_chunk` is proved to meet `is_move`, and these
-// rules follow from that, for any table that can be read.
+// proofs follow from that, for any table that can be read. They're grouped by the rule of NOTES.md
+// that they're for. The rules that are left out here aren't about what a move does to an image.
 part of mover
+
+// Rule 1: Every pointer is adjusted exactly once.
 
 // A pointer gets its old value plus the distance, once the one or two pages that it's on are moved
 // from one address. If the table keeps nulls, a null stays as it is, and no other becomes one.
@@ -79,61 +82,7 @@ pub proof fn each_pointer_is_adjusted(
   value_of_bytes(pointer +% distance, after, offset, size)
 }
 
-// If the table keeps nulls, no move changes one, whichever pages it takes and wherever they stand.
-// One that crosses a boundary has to have been null when it was packed.
-pub proof fn no_null_changes(
-  table: Table,
-  chosen: Pages,
-  route: Route,
-  before: [u8],
-  after: [u8],
-  offset: Size,
-) {
-  spec size = table.geometry.pointer_size
-  spec page_size = table.geometry.page_size
-
-  require before.size == table.geometry.image_size
-  require is_move(table, chosen, route, 0, before, after)
-  require table.keeps_null, table.has_pointer(offset), is_null(before, offset, size)
-  require offset % page_size + size <= page_size or table.null_crosses_into(offset / page_size + 1)
-
-  claim is_null(after, offset, size)
-
-  page = offset / page_size
-  start = offset % page_size
-  low_size = min(size, page_size - start)
-  page_is_moved(table, chosen, route, before, after, page)
-  if covers(chosen.ranges, page) {
-    low_part_stays_null(
-      table,
-      page,
-      page_in(before, page, table),
-      page_in(after, page, table),
-      route,
-      start,
-    )
-  }
-
-  prove is_part_of(0, 0, page_in(after, page, table), start, start + low_size)
-  if low_size == size { return }
-  page_is_moved(table, chosen, route, before, after, page + 1)
-  if covers(chosen.ranges, page + 1) {
-    high_part_stays_null(
-      table,
-      page + 1,
-      page_in(before, page + 1, table),
-      page_in(after, page + 1, table),
-      route,
-      low_size,
-    )
-  }
-}
-
-pub spec fn is_null(image: [u8], offset: Int, size: Int) -> Bool {
-  0 <= offset
-    and offset + size <= image.size
-    and every at in offset..offset + size { image[at] == 0 }
-}
+// Rule 2: No other byte changes.
 
 // A byte only changes if it's on a chosen page, and is part of a pointer.
 pub proof fn no_other_byte_changes(
@@ -176,6 +125,8 @@ pub proof fn no_other_byte_changes(
   previous = table.layout_of(page - 1) else return
   table_file.start_is_pointer(table, page - 1, previous.end - previous.pointer_size)
 }
+
+// Rule 3: However pages reach an address, they hold what one move gives.
 
 // However the pages are shared out among separate moves, and in whatever order those run, the last
 // image is the one that moving them together gives.
@@ -256,74 +207,17 @@ pub proof fn any_way_there_gives_the_same(
   moves_add_up(layout, packed, before, 0, from, route.to)
 }
 
-// With a checksum, a page that's still as it was packed is only moved from an address where it
-// would hold the same bytes. So no choice of origins can spoil it, whatever its checksum fits.
-pub proof fn packed_page_is_never_spoiled(
-  table: Table,
-  page: Size,
-  packed: [u8],
-  after: [u8],
-  route: Route,
-) {
-  require page < table.geometry.page_count(), table.checksum_of(page) returns some(_)
-  require passes_for(table, page, packed, 0), moved_page(table, page, packed, route) == after
-  claim any from in route.from { stands_at(table, page, packed, packed, from) }
-  claim stands_at(table, page, packed, after, route.to)
-
-  layout = table.layout_of(page) else return
-  from = first_fit(layout, table.checksum_of(page), packed, route.from) else return
-  prove stands_at(table, page, packed, packed, from)
-  any_way_there_gives_the_same(table, page, packed, packed, after, route, from)
+// Whether each step moves its pages of one image, and gives the next.
+pub spec fn is_series(table: Table, route: Route, steps: [Pages], images: [List<u8>]) -> Bool {
+  images.size == steps.size + 1
+    and every i, step in steps { is_move(table, step, route, 0, images[i], images[i + 1]) }
 }
 
-// A page that stands at an origin is only refused if a checksum collides: seen from an origin or
-// from the base, the page or its result has the packed page's checksum, and isn't that page.
-pub proof fn only_a_collision_refuses(
-  table: Table,
-  page: Size,
-  packed: [u8],
-  before: [u8],
-  after: [u8],
-  route: Route,
-  from: u64,
-) {
-  require stands_at(table, page, packed, before, from), route.from.has(from)
-  require stands_at(table, page, packed, after, route.to)
-  require table.layout_of(page) is some(layout)
-    and table.checksum_of(page) returns checksum
-    and not could_become_other(layout, checksum, before, route.from, 0, packed)
-    and (checksum is none
-      or (not could_become_other(layout, checksum, before, [0], 0, packed)
-        and not could_become_other(layout, checksum, after, route.from, 0, packed)
-        and not could_become_other(layout, checksum, after, [0], 0, packed)))
-  claim moved_page(table, page, before, route) == after
-
-  layout = table.layout_of(page) else return
-  checksum = table.checksum_of(page)
-  standing_is_noticed(table, page, packed, before, from)
-  same_page_same_result(layout, checksum, before, route.from, route.to, packed, after)
-  if checksum is not none {
-    same_page_same_result(layout, checksum, after, route.from, route.to, packed, after)
-    same_page_same_result(layout, checksum, after, [0], route.to, packed, after)
-  }
-
-  first = first_fit(layout, checksum, before, route.from) else return
-  moves_add_up(layout, before, packed, first, 0, first)
-  standing_is_noticed(table, page, packed, before, first)
+pub spec fn times_chosen(steps: [Pages], page: Int) -> Int {
+  steps.count(step => covers(step.ranges, page))
 }
 
-// Whichever origin the checksum fits, the result is the same.
-pub proof fn no_move_guesses(table: Table, page: Size, before: [u8], after: [u8], route: Route) {
-  require moved_page(table, page, before, route) == after
-  claim any from in route.from { passes_for(table, page, before, from) }
-  claim table.layout_of(page) is some(layout)
-    and table.checksum_of(page) returns checksum
-    and every from in route.from {
-      if checksum_fits(layout, checksum, before, from) {
-        layout.relocated(before, from, route.to) == after
-      }
-    }
-}
+// Rule 6: No page is moved twice.
 
 // With a checksum, any move that's run again on its own result is refused or changes nothing.
 pub proof fn running_again_changes_nothing(
@@ -364,14 +258,138 @@ pub proof fn moved_page_is_not_at_base(
   prove not checksum_fits(layout, table.checksum_of(page), after, 0)
 }
 
-// Whether each step moves its pages of one image, and gives the next.
-pub spec fn is_series(table: Table, route: Route, steps: [Pages], images: [List<u8>]) -> Bool {
-  images.size == steps.size + 1
-    and every i, step in steps { is_move(table, step, route, 0, images[i], images[i + 1]) }
+// Rule 7: A move never guesses.
+
+// Whichever origin the checksum fits, the result is the same.
+pub proof fn no_move_guesses(table: Table, page: Size, before: [u8], after: [u8], route: Route) {
+  require moved_page(table, page, before, route) == after
+  claim any from in route.from { passes_for(table, page, before, from) }
+  claim table.layout_of(page) is some(layout)
+    and table.checksum_of(page) returns checksum
+    and every from in route.from {
+      if checksum_fits(layout, checksum, before, from) {
+        layout.relocated(before, from, route.to) == after
+      }
+    }
 }
 
-pub spec fn times_chosen(steps: [Pages], page: Int) -> Int {
-  steps.count(step => covers(step.ranges, page))
+// Rule 8: A packed page is never moved from where it would hold other bytes. `Survey.group_of`
+// claims the same of `check`.
+
+// With a checksum, a page that's still as it was packed is only moved from an address where it
+// would hold the same bytes. So no choice of origins can spoil it, whatever its checksum fits.
+pub proof fn packed_page_is_never_spoiled(
+  table: Table,
+  page: Size,
+  packed: [u8],
+  after: [u8],
+  route: Route,
+) {
+  require page < table.geometry.page_count(), table.checksum_of(page) returns some(_)
+  require passes_for(table, page, packed, 0), moved_page(table, page, packed, route) == after
+  claim any from in route.from { stands_at(table, page, packed, packed, from) }
+  claim stands_at(table, page, packed, after, route.to)
+
+  layout = table.layout_of(page) else return
+  from = first_fit(layout, table.checksum_of(page), packed, route.from) else return
+  prove stands_at(table, page, packed, packed, from)
+  any_way_there_gives_the_same(table, page, packed, packed, after, route, from)
+}
+
+// Rules 6 to 8 could be kept by refusing every page, so this says that they aren't.
+
+// A page that stands at an origin is only refused if a checksum collides: seen from an origin or
+// from the base, the page or its result has the packed page's checksum, and isn't that page.
+pub proof fn only_a_collision_refuses(
+  table: Table,
+  page: Size,
+  packed: [u8],
+  before: [u8],
+  after: [u8],
+  route: Route,
+  from: u64,
+) {
+  require stands_at(table, page, packed, before, from), route.from.has(from)
+  require stands_at(table, page, packed, after, route.to)
+  require table.layout_of(page) is some(layout)
+    and table.checksum_of(page) returns checksum
+    and not could_become_other(layout, checksum, before, route.from, 0, packed)
+    and (checksum is none
+      or (not could_become_other(layout, checksum, before, [0], 0, packed)
+        and not could_become_other(layout, checksum, after, route.from, 0, packed)
+        and not could_become_other(layout, checksum, after, [0], 0, packed)))
+  claim moved_page(table, page, before, route) == after
+
+  layout = table.layout_of(page) else return
+  checksum = table.checksum_of(page)
+  standing_is_noticed(table, page, packed, before, from)
+  same_page_same_result(layout, checksum, before, route.from, route.to, packed, after)
+  if checksum is not none {
+    same_page_same_result(layout, checksum, after, route.from, route.to, packed, after)
+    same_page_same_result(layout, checksum, after, [0], route.to, packed, after)
+  }
+
+  first = first_fit(layout, checksum, before, route.from) else return
+  moves_add_up(layout, before, packed, first, 0, first)
+  standing_is_noticed(table, page, packed, before, first)
+}
+
+// Rule 9: No move changes a null. That none makes a new one is in `each_pointer_is_adjusted`.
+
+// If the table keeps nulls, no move changes one, whichever pages it takes and wherever they stand.
+// One that crosses a boundary has to have been null when it was packed.
+pub proof fn no_null_changes(
+  table: Table,
+  chosen: Pages,
+  route: Route,
+  before: [u8],
+  after: [u8],
+  offset: Size,
+) {
+  spec size = table.geometry.pointer_size
+  spec page_size = table.geometry.page_size
+
+  require before.size == table.geometry.image_size
+  require is_move(table, chosen, route, 0, before, after)
+  require table.keeps_null, table.has_pointer(offset), is_null(before, offset, size)
+  require offset % page_size + size <= page_size or table.null_crosses_into(offset / page_size + 1)
+
+  claim is_null(after, offset, size)
+
+  page = offset / page_size
+  start = offset % page_size
+  low_size = min(size, page_size - start)
+  page_is_moved(table, chosen, route, before, after, page)
+  if covers(chosen.ranges, page) {
+    low_part_stays_null(
+      table,
+      page,
+      page_in(before, page, table),
+      page_in(after, page, table),
+      route,
+      start,
+    )
+  }
+
+  prove is_part_of(0, 0, page_in(after, page, table), start, start + low_size)
+  if low_size == size { return }
+  page_is_moved(table, chosen, route, before, after, page + 1)
+  if covers(chosen.ranges, page + 1) {
+    high_part_stays_null(
+      table,
+      page + 1,
+      page_in(before, page + 1, table),
+      page_in(after, page + 1, table),
+      route,
+      low_size,
+    )
+  }
+}
+
+pub spec fn is_null(image: [u8], offset: Int, size: Int) -> Bool {
+  0 <= offset
+    and offset + size <= image.size
+    and every at in offset..offset + size { image[at] == 0 }
 }
 
 // Helpers

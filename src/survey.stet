@@ -49,6 +49,7 @@ fn Survey.group_of(edit self, page: Size, bytes: [u8]) -> Size? {
   }
 
   // A page that's still as it was packed is only counted where it would hold the same bytes.
+  // That's rule 8 of NOTES.md.
   claim if succeeds and result is some(group) and @addresses.get(group) is some(address) {
     if @table.checksum_of(page) returns some(_) and passes_for(@table, page, bytes, 0) {
       stands_at(@table, page, bytes, bytes, @table.distance_to(address.value))
