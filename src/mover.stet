@@ -184,7 +184,8 @@ pub spec fn could_become_other(
   }
 }
 
-// Adjusts the bytes of one page. If it fails, they're as they were.
+// Adjusts the bytes of one page. If it fails, they're as they were. The steps below are inline,
+// since with small pages the calls would show in the time.
 fn Mover.move_page(edit self, page: Size, edit bytes: [u8]) {
   require page < @table.geometry.page_count()
   require bytes.size == @table.geometry.page_length(page)
@@ -208,7 +209,7 @@ fn Mover.move_page(edit self, page: Size, edit bytes: [u8]) {
 }
 
 // Returns the origin that the page is moved from, or fails with the reason that there's none.
-fn find_origin(edit judge: Judge, bytes: [u8], route: Route) -> u64 {
+inline fn find_origin(edit judge: Judge, bytes: [u8], route: Route) -> u64 {
   proved require judge.is_ready_for(bytes)
 
   if sole_fit(edit judge, bytes, route) is some(from)
@@ -223,7 +224,7 @@ fn find_origin(edit judge: Judge, bytes: [u8], route: Route) -> u64 {
 
 // Returns the first of the route's origins that the page's checksum fits. Fails if it fits another
 // that would give a different result.
-fn sole_fit(edit judge: Judge, bytes: [u8], route: Route) -> u64? {
+inline fn sole_fit(edit judge: Judge, bytes: [u8], route: Route) -> u64? {
   spec layout = (old judge).layout
   spec checksum = (old judge).checksum
   proved require judge.layout.fits(bytes.size)
@@ -269,7 +270,7 @@ fn sole_fit(edit judge: Judge, bytes: [u8], route: Route) -> u64? {
 
 // No 32-bit checksum can change for every distance. Returns true if that of a page which has been
 // moved still fits one of the route's origins, or the base, so that another move would change it.
-fn could_move_again(edit judge: Judge, bytes: [u8], route: Route) -> Bool {
+inline fn could_move_again(edit judge: Judge, bytes: [u8], route: Route) -> Bool {
   proved require judge.layout.fits(bytes.size), judge.checksum is not none
 
   looks_unmoved(edit judge, bytes, route.from, route.to)
@@ -277,7 +278,7 @@ fn could_move_again(edit judge: Judge, bytes: [u8], route: Route) -> Bool {
 }
 
 // Returns true if a page that has reached `to` would be changed by a move from one of the origins.
-fn looks_unmoved(edit judge: Judge, bytes: [u8], origins: [u64], to: u64) -> Bool {
+inline fn looks_unmoved(edit judge: Judge, bytes: [u8], origins: [u64], to: u64) -> Bool {
   proved require judge.layout.fits(bytes.size), judge.checksum is not none
   claim result == could_become_other(judge.layout, judge.checksum, bytes, origins, to, bytes)
 

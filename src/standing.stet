@@ -98,7 +98,13 @@ inline fn Judge.is_only_at_base(self, bytes: [u8], distance: u64) -> Bool {
 
 // The next page takes its carry from the saved low bytes of a pointer that crosses into it. Returns
 // true if they give the ones that are on this page, or if no pointer crosses out of it.
-fn fits_low_bytes(table: Table, page: Size, layout: Layout, bytes: [u8], distance: u64) -> Bool {
+inline fn fits_low_bytes(
+  table: Table,
+  page: Size,
+  layout: Layout,
+  bytes: [u8],
+  distance: u64,
+) -> Bool {
   require page < table.geometry.page_count(), layout.fits(bytes.size)
 
   low_size = layout.low_size_before(bytes.size)
