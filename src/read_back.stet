@@ -1,6 +1,5 @@
 // Checks a new table against what it was made from. The planner, the search for patterns and the
 // code that writes a table aren't proved, so each table is read back before it's saved.
-import arrays
 import ./layout { Layout }
 import ./pointers { Pointers }
 import ./table_file { Table }
@@ -18,11 +17,10 @@ pub data Source {
 pub data Edges { leading_zeros: u8, last_bytes: [u8; 7] }
 
 pub fn edges_of(page: [u8]) -> Edges {
-  leading_zeros = u8(page.load_le64_padded().trailing_zeros() / 8)
-
-  // Only the last page can be this short, and no pointer crosses out of that.
-  if page.size < 7 { return Edges { leading_zeros, last_bytes: [0; 7] } }
-  Edges { leading_zeros, last_bytes: arrays.filled_by(i => page[page.size - 7 + i]) }
+  // Only the last page can be shorter, and no pointer crosses out of that.
+  var last_bytes: [u8; 7] = [0; 7]
+  if page.size >= 7 { last_bytes.copy_from(page[page.size - 7..]) }
+  Edges { leading_zeros: u8(page.load_le64_padded().trailing_zeros() / 8), last_bytes }
 }
 
 // Whether the table has this base, exactly these pointers, and the image's own low bytes for each
