@@ -42,7 +42,7 @@ These are the ones that neither SPEC.md nor README.md gives.
   that pointer crosses a boundary, this only goes for its second page. The first can be moved there
   alone, and back.
 - A `--keep-null` table records whether each pointer that crosses a boundary is null. Even without
-  checksums, a move of both its pages is refused if it has become null since, or has stopped being so.
+  checksums, a move of both its pages is refused if it has become null since, or is null no more.
 - Even without checksums, a page doesn't stand at an address unless the low bytes of a pointer that
   crosses out of it are the packed ones, moved to that address.
 - A `--no-checksums` table takes one `--from` however often it's given. What needs checksums is

@@ -58,3 +58,8 @@ chmod 600 link
 expect_exit 0 "$PROGRAM" move link table --to 1 --out copy
 ls -l copy > out
 expect_text out '-rw-------'
+
+# Its table has the usual mode.
+expect_exit 0 "$PROGRAM" pack link pointers --out new_table
+ls -l new_table > out
+expect_text out '-rw-r--r--'
