@@ -272,6 +272,9 @@ inline fn sole_fit(edit judge: Judge, bytes: [u8], route: Route) -> u64? {
 // moved still fits one of the route's origins, or the base, so that another move would change it.
 inline fn could_move_again(edit judge: Judge, bytes: [u8], route: Route) -> Bool {
   proved require judge.layout.fits(bytes.size), judge.checksum is not none
+  claim result
+    == (could_become_other(judge.layout, judge.checksum, bytes, route.from, route.to, bytes)
+      or could_become_other(judge.layout, judge.checksum, bytes, [0], route.to, bytes))
 
   looks_unmoved(edit judge, bytes, route.from, route.to)
     or (not route.from.has(0) and looks_unmoved(edit judge, bytes, [0], route.to))
