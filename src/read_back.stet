@@ -17,9 +17,13 @@ pub data Source {
 pub data Edges { leading_zeros: u8, last_bytes: [u8; 7] }
 
 pub fn edges_of(page: [u8]) -> Edges {
-  // Only the last page can be shorter, and no pointer crosses out of that.
   var last_bytes: [u8; 7] = [0; 7]
-  if page.size >= 7 { last_bytes.copy_from(page[page.size - 7..]) }
+
+  // Only the last page can be shorter, and no pointer crosses out of that.
+  if page.size >= 7 {
+    for i in 0..7 { last_bytes[i] = page[page.size - 7 + i] }  // `copy_from` is slower for so few.
+  }
+
   Edges { leading_zeros: u8(page.load_le64_padded().trailing_zeros() / 8), last_bytes }
 }
 
